@@ -1,0 +1,74 @@
+// The ring of recent roots. Each slot is a block, and generation g always goes in slot g % 16, so
+// no two roots in a ring have the same generation. A root fits in one sector:
+//
+//   "REWIND01" (8), generation (8), time in ms (8), the top folder's size (8) and pointer (16),
+//   xxHash64 of those 48 bytes (8)
+must not panic
+
+import ./layout { Branch, block_size, ring_slots }
+
+const magic = "REWIND01"
+const checked_size = 48
+
+pub const ring_size = ring_slots * block_size
+
+pub type Generation = Int where it >= 1
+pub type Slot = Int where 0 <= it < ring_slots
+
+pub data Root { generation: Generation, saved_at: Moment, top: Branch }
+
+pub data Ring {
+  roots: List<Root>,             // The newest is first.
+  unreadable_slots: List<Slot>,  // These have something in them that isn't a root.
+}
+
+pub fn slot_of(generation: Generation) -> Slot { generation % ring_slots }
+
+pub fn Root.encode(self) -> List<u8> {
+  var out = copy magic.bytes
+  out.put_le64(u64(@generation))
+  out.put_le64(u64.wrap(@saved_at.ms()))
+  layout.put_branch(edit out, @top)
+  out.put_le64(layout.checksum(out))
+  out
+}
+
+fn decode_root(block: [u8]) -> Root? {
+  checked = try block.slice(0, checked_size)
+  if not checked.starts_with(magic) { return none }
+  if block.le64(checked_size) != layout.checksum(checked) { return none }
+
+  Root {
+    generation: try Generation.of(try Int.of(try checked.le64(8))),
+    saved_at: try Moment.checked_from_ms(Int.wrap(try checked.le64(16))),
+    top: try layout.decode_branch(checked, 24, :folder, Int.max_value()),
+  }
+}
+
+pub fn decode(bytes: [u8]) -> Ring {
+  require bytes.size == ring_size
+
+  var roots = List<Root>(), unreadable_slots = List<Slot>()
+  for slot in 0..ring_slots {
+    block = bytes[slot * block_size..(slot + 1) * block_size]
+    if decode_root(block) is some(root) and slot_of(root.generation) == slot {
+      roots.push(root)
+    } else if block.any(byte => byte != 0) {
+      unreadable_slots.push(slot)
+    }
+  }
+
+  roots.sort_by(root => -root.generation)
+  Ring { roots, unreadable_slots }
+}
+
+// Returns the generation for a root that builds on `base`, or none if the numbers have run out. It
+// skips a number if that would take base's slot, where a torn write could destroy the only sound
+// root.
+pub fn next_generation(newest: Generation, base: Generation) -> Generation? {
+  claim if result is some(next) { next > newest and next % ring_slots != base % ring_slots }
+  claim if newest <= Int.max_value() - 2 { result is not none }
+
+  next = try newest.checked_add(1)
+  if slot_of(next) == slot_of(base) { next.checked_add(1) } else { next }
+}
