@@ -1,0 +1,112 @@
+// Writes and reads the bytes of one file or folder, as leaves under index blocks.
+import ./layout { Address, Branch, Entry, Kind, Length, block_size, fanout }
+import ./volume { Damage, Volume }
+
+// The entries on a folder's readable pages, and the damage that hides any others.
+pub data Listing { entries: List<Entry> = [], damage: Damage? = none }
+
+fn children_of(volume: Volume, index: Branch) -> List<Branch> {
+  :index(children) = volume.read_node(index) else panic("a branch of many blocks has an index")
+  children
+}
+
+// Passes a file's bytes to `add`, a block at a time. Fails at the first block that doesn't verify.
+pub fn read_file<E>(volume: Volume, file: Branch, add: fn([u8]) fails E) {
+  if file.is_leaf() {
+    add(volume.read_verified(file)[..file.size])
+  } else if not file.is_empty() {
+    for child in children_of(volume, file) { read_file(volume, child, add) }
+  }
+}
+
+pub fn read_folder(volume: Volume, folder: Branch) -> Listing {
+  var listing = Listing {}
+  listing.add(volume, folder)
+  listing
+}
+
+fn Listing.add(edit self, volume: Volume, branch: Branch) {
+  if branch.is_empty() { return }
+  node = volume.read_node(branch) catch Damage(damage) {
+    @damage = @damage else damage
+    return
+  }
+
+  match take node {
+    :index(children) => for child in children { @add(volume, child) }
+    :page(entries) => @entries.append(entries)
+  }
+}
+
+// Writes a new version of a file or folder, which shares its unchanged blocks with the old one.
+pub type Writer {
+  kind: Kind,
+  old_blocks: Map<(Length, u64), Address>,  // By size and checksum.
+  leaves: List<Branch> = [],
+  partial_leaf: List<u8> = [],
+}
+
+pub fn Writer.new(volume: Volume, old_version: Branch) -> Writer {
+  var old_blocks = Map<(Length, u64), Address>(), to_visit: List<Branch> = [old_version]
+  while to_visit.pop() is some(branch) {
+    if branch.size > block_size {
+      to_visit.append(children_of(volume, branch) catch Damage(_) { continue })
+    }
+
+    old_blocks[(branch.size, branch.checksum)] = branch.block
+  }
+
+  Writer { kind: old_version.kind, old_blocks }
+}
+
+pub fn Writer.add(edit self, edit volume: Volume, bytes: [u8]) {
+  var at = 0
+  while at < bytes.size {
+    end = min(at + block_size - @partial_leaf.size, bytes.size)
+    @partial_leaf.extend(bytes[at..end])
+    if @partial_leaf.size == block_size { @end_leaf(edit volume) }
+    at = end
+  }
+}
+
+pub fn Writer.finish(edit self, edit volume: Volume) -> Branch {
+  if not @partial_leaf.is_empty() { @end_leaf(edit volume) }
+
+  var level = replace(edit @leaves, [])
+  while level.size > 1 {
+    var parents = List<Branch>()
+    for children in level.chunks(fanout) {
+      parents.push(
+        if children is [only] {
+          only
+        } else {
+          @store(edit volume, children.sum(child => child.size), layout.encode_index(children))
+        }
+      )
+    }
+
+    level = parents
+  }
+
+  level.first() else Branch.empty(@kind)
+}
+
+fn Writer.end_leaf(edit self, edit volume: Volume) {
+  @leaves.push(@store(edit volume, @partial_leaf.size, @partial_leaf))
+  @partial_leaf.clear()
+}
+
+fn Writer.store(self, edit volume: Volume, size: Length, contents: [u8]) -> Branch {
+  var bytes = [u8(0); block_size]
+  bytes[..contents.size].copy_from(contents)
+  checksum = layout.checksum(bytes)
+
+  // The old block is read back first, so that writing a file again mends it if the disk lost one.
+  if @old_blocks.get((size, checksum)) is some(block) {
+    var stored = [u8(0); block_size]
+    volume.read_blocks(block, edit stored)
+    if stored == bytes { return Branch { kind: @kind, size, block, checksum } }
+  }
+
+  Branch { kind: @kind, size, block: volume.append(bytes), checksum }
+}
