@@ -1,6 +1,9 @@
 // Helpers for the tests that keep a volume, named v, on a fake disk.
 import io
-import ./layout { block_size }
+import ./draft { Draft }
+import ./layout { Branch, block_size }
+import ./leaves
+import ./tree
 import ./volume { Volume }
 
 pub fn new_volume() -> Volume {
@@ -18,4 +21,41 @@ pub fn sample(size: Size, seed: u8 = 0) -> List<u8> {
   var bytes = List.filled(size, seed | 0x80)
   for at in 0..size - 3 by block_size { bytes.store_le32(at, u32(at + 1)) }
   bytes
+}
+
+// Commits one generation, in which each path gets these contents, or is removed if they're none.
+pub fn commit(changes: [(Str, Str?)]) {
+  var disk = volume.open_to_write("v")
+  var draft = Draft(disk, disk.ring.roots[0])
+  for (path, contents) in changes {
+    if contents is some(text) {
+      draft.write_bytes(edit disk, tree.parse_path(path), copy text.bytes)
+    } else {
+      draft.remove(disk, tree.parse_path(path))
+    }
+  }
+
+  draft.commit(edit disk, Moment.epoch())
+}
+
+pub fn put(path: Str, contents: Str) { commit([(path, contents)]) }
+
+pub fn remove(path: Str) { commit([(path, none)]) }
+
+// Finds a file in the newest tree.
+pub fn branch_at(path: Str) -> Branch {
+  disk = volume.open_to_read("v")
+  tree.find(disk, disk.ring.roots[0].top, tree.parse_path(path))
+}
+
+// Returns each file of the newest tree as PATH=CONTENTS. Fails if anything in it is damaged.
+pub fn newest_files() -> List<Text> {
+  disk = volume.open_to_read("v")
+  contents = tree.contents(disk, disk.ring.roots[0].top)
+  if contents.damaged_folders.first() is some((_, damage)) { fail damage }
+  contents.files.map(((path, file)) => {
+    var bytes = List<u8>()
+    leaves.read_file(disk, file, piece => bytes.extend(piece))
+    "{path}={bytes.utf8_lossy()}"
+  })
 }
