@@ -26,7 +26,7 @@ pub fn sample(size: Size, seed: u8 = 0) -> List<u8> {
 // Commits one generation, in which each path gets these contents, or is removed if they're none.
 pub fn commit(changes: [(Str, Str?)]) {
   var disk = volume.open_to_write("v")
-  var draft = Draft(disk, disk.ring.roots[0])
+  var draft = Draft(disk, disk.newest_root())
   for (path, contents) in changes {
     if contents is some(text) {
       draft.write_bytes(edit disk, tree.parse_path(path), copy text.bytes)
@@ -45,13 +45,13 @@ pub fn remove(path: Str) { commit([(path, none)]) }
 // Finds a file in the newest tree.
 pub fn branch_at(path: Str) -> Branch {
   disk = volume.open_to_read("v")
-  tree.find(disk, disk.ring.roots[0].top, tree.parse_path(path))
+  tree.find(disk, disk.newest_root().top, tree.parse_path(path))
 }
 
 // Returns each file of the newest tree as PATH=CONTENTS. Fails if anything in it is damaged.
 pub fn newest_files() -> List<Text> {
   disk = volume.open_to_read("v")
-  contents = tree.contents(disk, disk.ring.roots[0].top)
+  contents = tree.contents(disk, disk.newest_root().top)
   if contents.damaged_folders.first() is some((_, damage)) { fail damage }
   contents.files.map(((path, file)) => {
     var bytes = List<u8>()

@@ -9,7 +9,7 @@ fn write(edit disk: Volume, old_version: Branch, bytes: [u8]) -> Branch {
   for piece in bytes.chunks(5000) { writer.add(edit disk, piece) }
   branch = writer.finish(edit disk)
 
-  base = disk.ring.roots[0]
+  base = disk.newest_root()
   disk.commit(Root { ..base, generation: disk.next_generation(base) })
   branch
 }

@@ -1,8 +1,9 @@
 // A volume is a file of blocks. This is the only module that reads or writes one. Apart from the
 // ring, a block is never written twice: changes go in fresh blocks at the end.
 import io
+import system { Disk }
 import ./layout { Address, Branch, Node, block_size }
-import ./ring { Generation, Ring, Root, ring_size }
+import ./ring { Generation, Ring, Root, Slot, ring_size }
 
 const write_batch_size = 1 << 20
 
@@ -19,10 +20,13 @@ pub Damage is Shown {
   fn text(self) -> Text { "block {@block} {@flaw.description}" }
 }
 
+pub data NoRoots {}
+
 pub type Volume {
   file: io.File,
   pub readonly ring: Ring,
   pub readonly block_count: Address,
+  committed_size: Size,    // The file's size before this change began.
   pending: List<u8> = [],  // Whole blocks, which will follow the file's last.
 }
 
@@ -49,10 +53,13 @@ fn load(take file: io.File) -> Volume {
   // past the end.
   var bytes = List.filled(ring_size, u8(0))
   _ = file.read_at(0, edit bytes)
-  size = max(file.size(), ring_size)
-  block_count = Address.of(size.ceil_div(block_size)) else fail file.error(:too_large)
-  Volume { file, ring: ring.decode(bytes), block_count }
+  size = file.size()
+  block_count =
+    Address.of(max(size, ring_size).ceil_div(block_size)) else fail file.error(:too_large)
+  Volume { file, ring: ring.decode(bytes), block_count, committed_size: size }
 }
+
+pub fn Volume.newest_root(self) -> Root { @ring.roots.first() else fail NoRoots {} }
 
 // Reads consecutive blocks without verifying them. A last block that was cut short ends in zeros.
 pub fn Volume.read_blocks(self, first: Address, edit into: [u8]) {
@@ -98,27 +105,54 @@ pub fn Volume.append(edit self, block: [u8]) -> Address {
 
 fn Volume.flush(edit self) {
   end = @next_block()
-  @file.write_at(@block_count * block_size, @pending)
+  @file.write_at(@block_count * block_size, @pending) catch e {
+    @cut_back_and_reopen()
+    fail e
+  }
+
   @block_count = end
   @pending.clear()
 }
 
 // Returns the generation for a new root that builds on `base`.
 pub fn Volume.next_generation(self, base: Root) -> Generation {
-  newest = @ring.roots.first() else panic("base came from the ring")
-  ring.next_generation(newest.generation, base.generation) else fail @file.error(:full)
+  ring.next_generation(@newest_root().generation, base.generation) else fail @file.error(:full)
 }
 
 // Adds the newest root to the ring, once all of its blocks are on the disk.
 pub fn Volume.commit(edit self, root: Root) {
   @flush()
-  @file.sync()
+  @file.sync() catch e {
+    @cut_back_and_reopen()
+    fail e
+  }
 
+  @committed_size = @file.size()
   slot = ring.slot_of(root.generation)
-  @file.write_at(slot * block_size, root.encode())
-  @file.sync()
+  record = root.encode()
+  var old_record = List.filled(record.size, u8(0))
+  @read_blocks(slot, edit old_record)
+  @write_slot(slot, record) catch e {
+    @cut_back_and_reopen()
+    @write_slot(slot, old_record) catch _ {}
+    fail e
+  }
 
   @ring.roots.retain(other => ring.slot_of(other.generation) != slot)
   @ring.roots.insert(0, root)
   @ring.unreadable_slots.retain(other => other != slot)
+}
+
+fn Volume.write_slot(self, slot: Slot, record: [u8]) {
+  @file.write_at(slot * block_size, record)
+  @file.sync()
+}
+
+// Bytes whose sync has failed still read back, though they'll never reach the disk. So they're
+// taken back, or the next run would trust them. The caller reports its own failure, whether or not
+// this works.
+fn Volume.cut_back_and_reopen(edit self) {
+  if Disk.truncate_and_reopen(@file.handle, @committed_size) is :ok(handle) {
+    @file = io.File.of(handle, @file.name)
+  }
 }

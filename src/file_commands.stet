@@ -1,0 +1,41 @@
+// The simulated file system's own commands. Like a mounted file system, they use the newest root,
+// and notice only the damage that's in their way.
+import io
+import printf
+import ./draft { Draft }
+import ./leaves
+import ./tree { FilePath }
+import ./volume
+
+pub fn put(volume_path: Path, path: FilePath) {
+  var disk = volume.open_to_write(volume_path)
+  var draft = Draft(disk, disk.newest_root())
+  draft.write(edit disk, path, () => io.read_stdin_chunk())
+  draft.commit(edit disk, Clock.now())
+}
+
+pub fn remove(volume_path: Path, path: FilePath) {
+  var disk = volume.open_to_write(volume_path)
+  var draft = Draft(disk, disk.newest_root())
+  draft.remove(disk, path)
+  draft.commit(edit disk, Clock.now())
+}
+
+pub fn get(volume_path: Path, path: FilePath) {
+  disk = volume.open_to_read(volume_path)
+  file = tree.find(disk, disk.newest_root().top, path)
+  io.with_stdout(add => leaves.read_file(disk, file, add))
+}
+
+// Prints the files that can be reached, and then fails if a damaged folder hides others.
+pub fn list(volume_path: Path) {
+  disk = volume.open_to_read(volume_path)
+  contents = tree.contents(disk, disk.newest_root().top)
+  io.with_stdout(add => {
+    for (path, file) in contents.files {
+      add("{"{file.size}".pad_start(12)}  {printf.replace_control_chars(path)}\n")
+    }
+  })
+
+  if contents.damaged_folders.first() is some((_, damage)) { fail damage }
+}
