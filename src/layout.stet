@@ -55,6 +55,13 @@ pub fn Branch.is_leaf(self) -> Bool { 0 < @size <= block_size }
 // Whether its block is a file's bytes, which point to nothing.
 pub fn Branch.is_data(self) -> Bool { @kind == :file and @is_leaf() }
 
+pub fn Node.children(self) -> List<Branch> {
+  match self {
+    :index(children) => children
+    :page(entries) => entries.map(entry => entry.branch)
+  }
+}
+
 // Reads a pointer, which has to lead to a tree's block that's lower than `below`.
 pub fn decode_pointer(bytes: [u8], at: Size, kind: Kind, size: Length, below: Int) -> Branch? {
   block = try Address.of(try Int.of(try bytes.le64(at)))

@@ -1,0 +1,100 @@
+// Reads every block that some roots lead to, once, however many of them share it.
+//
+// It goes down all the trees together, a level at a time, and only marks the data blocks that it
+// meets. Those are nearly all of a volume, so they're read last: in disk order, in long runs, and
+// on every core.
+import bitset { BitSet }
+import cores
+import ./layout { Address, Branch, Node, block_size }
+import ./volume { Damage, Flaw, Volume }
+
+const nodes_per_job = 64
+const blocks_per_job = 4096
+const blocks_per_read = 32  // So that they're still in the core's cache when they're hashed.
+
+pub type Reading = intact(Node) | flawed(Flaw)
+
+pub type Scan {
+  pub readonly nodes: Map<Branch, Reading>,
+  pub readonly blocks_read: Int,
+
+  // What each marked data block hashes to, with a list for each job. Keeping the hash and not a
+  // verdict lets two pointers disagree about one block.
+  checksums: List<List<u64>>,
+}
+
+pub fn Scan.new(volume: Volume, tops: [Branch]) -> Scan {
+  var nodes = Map<Branch, Reading>(), data_blocks = BitSet.new()
+  var level = Set.of(tops.filter(top => not top.is_empty()))
+  while not level.is_empty() {
+    var branches = level.keys().filter(branch => not nodes.has(branch))
+    branches.sort_by_int(branch => branch.block)
+    level.clear()
+
+    for i, reading in take read_nodes(volume, branches) {
+      if reading is :intact(node) {
+        for child in node.children() {
+          if child.is_data() {
+            data_blocks.add(child.block)
+          } else if not child.is_empty() {
+            level.add(child)
+          }
+        }
+      }
+
+      nodes[branches[i]] = reading
+    }
+  }
+
+  starts = List.filled_by(volume.block_count.ceil_div(blocks_per_job), job => job * blocks_per_job)
+  Scan {
+    blocks_read: nodes.size + data_blocks.count(),
+    nodes,
+    checksums: cores.map(starts, start => hash_marked(volume, data_blocks, start)),
+  }
+}
+
+fn read_nodes(volume: Volume, branches: [Branch]) -> List<Reading> {
+  starts = List.filled_by(branches.size.ceil_div(nodes_per_job), job => job * nodes_per_job)
+  jobs = cores.map(starts, start => {
+    branches[start..].first_items(nodes_per_job).map(branch => read_node(volume, branch))
+  })
+
+  var readings = List<Reading>()
+  for job in take jobs { readings.append(job) }
+  readings
+}
+
+fn read_node(volume: Volume, branch: Branch) -> Reading {
+  :intact(volume.read_node(branch) catch Damage(damage) { return :flawed(damage.flaw) })
+}
+
+// Hashes the marked blocks among one job's. Returns an empty list if there are none.
+fn hash_marked(volume: Volume, marked: BitSet, start: Address) -> List<u64> {
+  end = start + blocks_per_job
+  if marked.count_in(start, end) == 0 { return [] }
+
+  var checksums = List.filled(blocks_per_job, u64(0))
+  var buffer = List.filled(blocks_per_read * block_size, u8(0))
+  var first = start
+  while first < end {
+    var count = 0
+    while count < blocks_per_read and first + count < end and marked.has(first + count) {
+      count += 1
+    }
+
+    if count > 0 { volume.read_blocks(first, edit buffer[..count * block_size]) }
+    for i in 0..count {
+      checksums[first - start + i] = layout.checksum(buffer[i * block_size..(i + 1) * block_size])
+    }
+
+    first += max(count, 1)
+  }
+
+  checksums
+}
+
+// Returns what a data block hashes to. An intact node has to point to it.
+pub fn Scan.checksum_at(self, block: Address) -> u64? {
+  try (try @checksums.get(block / blocks_per_job)).get(block % blocks_per_job)
+}
