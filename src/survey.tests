@@ -1,4 +1,3 @@
-import io
 import system { FakeDisk }
 import ./helpers { branch_at, commit, lose_block, new_volume, put }
 import ./layout { block_size }

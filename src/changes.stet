@@ -1,0 +1,125 @@
+// Finds the files that differ between a sound root and the newer ones, from what the scan read.
+// It goes down the trees together, and passes over each page or folder that's the same as the
+// sound root's, so its work follows the size of the changes and not of the volume.
+import ./layout { Branch, Entry, Name }
+import ./ring { Generation, Root }
+import ./survey { Survey }
+
+pub type State = intact(Branch) | damaged | deleted
+
+// What a newer tree has at a path, in place of what the sound root has.
+pub data Version { generation: Generation, state: State }
+pub type Versions = List<Version> where it.size > 0
+
+// A folder with names that can't be read. Its path ends with a slash, or is empty for the top one.
+pub data UnreadableFolder { path: Text, generation: Generation }
+
+pub data Changes {
+  files: Map<Text, Versions> = Map(),
+  unreadable_folders: List<UnreadableFolder> = [],
+}
+
+// One folder in the sound tree, and its other versions, each with the newest generation to have it.
+// A tree that has no such folder has an empty one here.
+type Comparison { path: Text, base: Branch, newer: Map<Branch, Generation> = Map() }
+
+// The readable pages of a folder.
+type Pages { found: Set<Branch> = Set(), is_complete: Bool = true }
+
+// `roots` are the ring's, with the newest first.
+pub fn since(survey: Survey, base: Root, roots: [Root]) -> Changes {
+  var top = Comparison { path: "", base: base.top }
+  for root in roots {
+    if root.generation > base.generation { top.add(root.top, root.generation) }
+  }
+
+  var changes = Changes {}, to_visit: List<Comparison> = [top]
+  while to_visit.pop() is some(folder) { to_visit.append(changes.compare(survey, folder)) }
+  changes
+}
+
+fn Comparison.add(edit self, version: Branch, generation: Generation) {
+  if version != @base and not @newer.has(version) { @newer[version] = generation }
+}
+
+// Records the files that differ in one folder, and returns the subfolders that differ.
+fn Changes.compare(edit self, survey: Survey, folder: Comparison) -> List<Comparison> {
+  base_pages = pages_of(survey, folder.base)
+  var subfolders = Map<Text, Comparison>()
+  for version, generation in folder.newer {
+    pages = pages_of(survey, version)
+    if not pages.is_complete {
+      @unreadable_folders.push(UnreadableFolder { path: folder.path, generation })
+    }
+
+    each_difference(survey, base_pages, pages, (name, before, after) => {
+      if of_kind(after, :file) is some(file) {
+        state: State = if survey.damage_in(file) is none { :intact(file) } else { :damaged }
+        @add("{folder.path}{name}", Version { generation, state })
+      } else if of_kind(before, :file) is not none {
+        @add("{folder.path}{name}", Version { generation, state: :deleted })
+      }
+
+      base = of_kind(before, :folder) else Branch.empty(:folder)
+      newer = of_kind(after, :folder) else Branch.empty(:folder)
+      if newer != base {
+        subfolders
+          .get_or_insert_by(name, () => Comparison { path: "{folder.path}{name}/", base })
+          .add(newer, generation)
+      }
+    })
+  }
+
+  subfolders.values()
+}
+
+fn Changes.add(edit self, take path: Text, version: Version) {
+  if edit @files.get(path) is some(versions) {
+    versions.push(version)
+  } else {
+    @files[path] = [version]
+  }
+}
+
+fn of_kind(branch: Branch?, kind: layout.Kind) -> Branch? {
+  if branch?.kind == kind { branch } else { none }
+}
+
+// Calls `visit` with each name whose entry differs, and its branch before and after.
+fn each_difference(survey: Survey, base: Pages, newer: Pages, visit: fn(Str, Branch?, Branch?)) {
+  var replaced = Map<Str, Branch>()
+  for page in base.found.difference(newer.found) {
+    for entry in entries_on(survey, page) { replaced[entry.name] = entry.branch }
+  }
+
+  for page in newer.found.difference(base.found) {
+    for entry in entries_on(survey, page) {
+      before = replaced.swap_remove(entry.name)
+      if before != entry.branch { visit(entry.name, before, entry.branch) }
+    }
+  }
+
+  // Otherwise these names may only be on the pages that can't be read.
+  if newer.is_complete {
+    for name, before in replaced { visit(name, before, none) }
+  }
+}
+
+fn pages_of(survey: Survey, folder: Branch) -> Pages {
+  var pages = Pages {}
+  if not folder.is_empty() { pages.add(survey, folder) }
+  pages
+}
+
+fn Pages.add(edit self, survey: Survey, branch: Branch) {
+  match survey.scan.nodes.get(branch) else panic("the branch was scanned") {
+    :intact(:index(children)) => for child in children { @add(survey, child) }
+    :intact(:page(_)) => @found.add(branch)
+    :flawed(_) => @is_complete = false
+  }
+}
+
+fn entries_on(survey: Survey, page: Branch) -> [Entry] {
+  some(:intact(:page(entries))) = survey.scan.nodes.get(page) else panic("the page was readable")
+  entries
+}
