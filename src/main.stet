@@ -2,16 +2,18 @@ import cli
 import io
 import system
 import ./file_commands
+import ./recovery { NoSoundRoot }
 import ./tree { PathProblem }
 import ./volume { Damage, NoRoots }
 
 // Rewinds a damaged copy-on-write volume to its newest sound root, and salvages later files.
 type Command =
-  | create(volume: cli.File)              // make an empty volume
-  | put(volume: cli.File, path: Text)     // save standard input as a file
+  | preview(volume: cli.File)  // test the roots, and list what a rewind would salvage and lose
+  | create(volume: cli.File)  // make an empty volume
+  | put(volume: cli.File, path: Text)  // save standard input as a file
   | remove(volume: cli.File, path: Text)  // delete a file
-  | get(volume: cli.File, path: Text)     // print a file
-  | list(volume: cli.File)                // print each file's size and path
+  | get(volume: cli.File, path: Text)  // print a file
+  | list(volume: cli.File)  // print each file's size and path
 
 Command is cli.Cli
 
@@ -20,6 +22,7 @@ const error_exit_code = 2
 
 fn run(command: Command) {
   match command {
+    :preview(file) => recovery.preview(file.path())
     :create(file) => volume.create(file.path(), Clock.now())
     :put(file, path) => file_commands.put(file.path(), tree.parse_path(path))
     :remove(file, path) => file_commands.remove(file.path(), tree.parse_path(path))
@@ -38,6 +41,8 @@ fn main() -> u8 {
     return match e {
       Damage(damage) => report(damaged_exit_code, "the volume is damaged: {damage}")
       NoRoots(_) => report(damaged_exit_code, "no root is readable, or this isn't a volume")
+      NoSoundRoot(_) =>
+        report(damaged_exit_code, "no root's whole tree verifies; nothing was changed")
       PathProblem(problem) => report(error_exit_code, problem.description)
       io.Error(error) => report(error_exit_code, "{error}")
     }

@@ -1,4 +1,5 @@
 // These tests run the real main on a simulated machine.
+import time
 import server/scenarios {
   CommandResult, check_all_or_nothing, check_concurrent, read_file_bytes, run_command, write_file,
 }
@@ -78,5 +79,98 @@ test "two commands at once act as if one ran after the other" with scenarios {
   with_volume(() => {
     _ = put("c", "3")
     check_concurrent(first, second, reads: ["list v"], first_input: "1", second_input: "22")
+  })
+}
+
+// The times are left out of a report, since they depend on how long the simulated disk takes.
+fn run_without_times(arguments: Str) -> CommandResult {
+  outcome = run_command(arguments)
+  lines = outcome.stdout.split('\n').map(line => {
+    line.split_text("  ").filter(part => time.parse(part) is none).join("  ")
+  })
+
+  CommandResult { ..outcome, stdout: lines.join("\n") }
+}
+
+// Leaves generation 4 as the newest sound root, with every kind of change after it.
+fn suffer_lost_writes() {
+  _ = put("flow/mon", "12")
+  _ = put("flow/tue", "7")
+  _ = put("scratch", "x")
+  lose_block(put("alarms", "high chlorine"))
+  _ = put("flow/tue", "7 8")
+  _ = put("flow/wed", "9")
+  lose_block(put("flow/tue", "7 8 9"))
+  expect run_command("remove v scratch") == CommandResult {}
+  lose_block(put("ph/mon", "7.2") + 1)
+}
+
+const findings = """
+  Checked 10 roots by reading 22 blocks.
+    generation 10  damaged: block 24 doesn't match its checksum
+    generation 9  damaged: block 24 doesn't match its checksum
+    generation 8  damaged: block 24 doesn't match its checksum
+    generation 7  damaged: block 24 doesn't match its checksum
+    generation 6  damaged: block 24 doesn't match its checksum
+    generation 5  damaged: block 24 doesn't match its checksum
+    generation 4  sound, and chosen
+    generation 3  sound
+    generation 2  sound
+    generation 1  sound
+  Rewinding to generation 4 affects these files:
+    lost        alarms  (damaged in generation 10)
+    salvaged    flow/tue  (from generation 7; a later version, in 10, is damaged)
+    salvaged    flow/wed  (from generation 10)
+    lost        scratch  (only its deletion in generation 10: it comes back)
+    unreadable  ph/  (generation 10 may have other changes here)
+  2 salvaged, 2 lost, 1 unreadable.
+
+  """
+
+test "a preview lists every kind of change, and writes nothing" with scenarios {
+  with_volume(() => {
+    suffer_lost_writes()
+    before = image()
+    expect run_without_times("preview v")
+      == CommandResult { stdout: "{findings}This was a preview, and nothing was written.\n" }
+    expect image() == before
+  })
+}
+
+test "a sound newest root needs no rewind, but a garbled slot is pointed out" with scenarios {
+  with_volume(() => {
+    _ = put("a", "1")
+    var bytes = image()
+    bytes[2 * block_size + 20] ^= 1
+    write_file("v", bytes)
+    expect run_without_times("preview v") == CommandResult {
+      stdout: """
+        Checked 1 root by reading 0 blocks.
+          generation 1  sound, and chosen
+          slot 2 of the ring is unreadable, and may have held a newer root
+        The newest root is sound, so there's nothing to rewind.
+
+        """,
+    }
+
+    expect image() == bytes
+  })
+}
+
+test "it says so if no root is sound" with scenarios {
+  with_volume(() => {
+    lose_block(put("a", "1"))
+    lose_block(1)
+    before = image()
+    expect run_without_times("preview v") == CommandResult {
+      ..failure(1, "no root's whole tree verifies; nothing was changed"),
+      stdout: """
+        Checked 1 root by reading 2 blocks.
+          generation 2  damaged: block 16 doesn't match its checksum
+
+        """,
+    }
+
+    expect image() == before
   })
 }
