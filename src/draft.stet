@@ -73,6 +73,16 @@ pub fn Draft.write_bytes(edit self, edit volume: Volume, path: FilePath, take by
   @write(edit volume, path, () => unwritten.take())
 }
 
+// Gives a file that's already on the volume another name. None of its blocks are copied.
+pub fn Draft.attach(edit self, volume: Volume, path: FilePath, file: Branch) {
+  parent = @open_parent(volume, path)
+  name = path[path.size - 1]
+  if @folders[parent].file(name) is not none { fail PathProblem.exists }
+  @folders[parent].entries[name] = file
+}
+
+pub fn Draft.has_top_entry(self, name: Str) -> Bool { @folders[0].entries.has(name) }
+
 pub fn Draft.remove(edit self, volume: Volume, path: FilePath) {
   parent = @open_parent(volume, path)
   name = path[path.size - 1]

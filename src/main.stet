@@ -9,6 +9,7 @@ import ./volume { Damage, NoRoots }
 // Rewinds a damaged copy-on-write volume to its newest sound root, and salvages later files.
 type Command =
   | preview(volume: cli.File)  // test the roots, and list what a rewind would salvage and lose
+  | restore(volume: cli.File)  // rewind, and attach the salvaged files in a recovery folder
   | create(volume: cli.File)  // make an empty volume
   | put(volume: cli.File, path: Text)  // save standard input as a file
   | remove(volume: cli.File, path: Text)  // delete a file
@@ -23,6 +24,7 @@ const error_exit_code = 2
 fn run(command: Command) {
   match command {
     :preview(file) => recovery.preview(file.path())
+    :restore(file) => recovery.restore(file.path())
     :create(file) => volume.create(file.path(), Clock.now())
     :put(file, path) => file_commands.put(file.path(), tree.parse_path(path))
     :remove(file, path) => file_commands.remove(file.path(), tree.parse_path(path))

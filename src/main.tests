@@ -143,7 +143,7 @@ test "a sound newest root needs no rewind, but a garbled slot is pointed out" wi
     var bytes = image()
     bytes[2 * block_size + 20] ^= 1
     write_file("v", bytes)
-    expect run_without_times("preview v") == CommandResult {
+    expect run_without_times(each("preview v", "restore v")) == CommandResult {
       stdout: """
         Checked 1 root by reading 0 blocks.
           generation 1  sound, and chosen
@@ -162,7 +162,7 @@ test "it says so if no root is sound" with scenarios {
     lose_block(put("a", "1"))
     lose_block(1)
     before = image()
-    expect run_without_times("preview v") == CommandResult {
+    expect run_without_times(each("preview v", "restore v")) == CommandResult {
       ..failure(1, "no root's whole tree verifies; nothing was changed"),
       stdout: """
         Checked 1 root by reading 2 blocks.
@@ -172,5 +172,95 @@ test "it says so if no root is sound" with scenarios {
     }
 
     expect image() == before
+  })
+}
+
+fn listed_paths() -> List<Text> {
+  listing = run_command("list v")
+  expect listing.exit_code == 0
+  listing.stdout.lines().map(line => "{line[14..]}")
+}
+
+test "a restore brings back the chosen tree, and attaches what it salvaged" with scenarios {
+  with_volume(() => {
+    suffer_lost_writes()
+    expect run_without_times("restore v") == CommandResult {
+      stdout: "{findings}Restored generation 4 as generation 11."
+        + " The salvaged files and this list are in recovered-11/.\n",
+    }
+
+    expect listed_paths().map(path => "{path}={run_command("get v {path}").stdout}") == [
+      "flow/mon=12",
+      "flow/tue=7",
+      "recovered-11/generation-10/flow/wed=9",
+      "recovered-11/generation-7/flow/tue=7 8",
+      "recovered-11/report.txt=Rewinding{findings.cut_text("Rewinding").1 else ""}",
+      "scratch=x",
+    ]
+
+    restored = image()
+    expect run_command("restore v").stdout.ends_with("there's nothing to rewind.\n")
+    expect image() == restored
+  })
+}
+
+test "the recovery folder never takes a name that's in use" with scenarios {
+  with_volume(() => {
+    _ = put("recovered-5", "a file")
+    _ = put("recovered-5-2/report.txt", "a folder")
+    lose_block(put("a", "1"))
+    expect run_command("restore v").exit_code == 0
+    expect listed_paths() == ["recovered-5", "recovered-5-2/report.txt", "recovered-5-3/report.txt"]
+  })
+}
+
+// Fills the ring with damaged roots, so that the next slot has the only sound one, generation 2.
+fn damage_all_but_the_oldest() {
+  _ = put("a", "kept")
+  lose_block(put("b", "lost"))
+  for n in 4..=17 { _ = put("c", "{n}") }
+}
+
+test "the only sound root isn't replaced, so a disk that lies again does no harm" with scenarios {
+  with_volume(() => {
+    damage_all_but_the_oldest()
+    expect run_command("restore v").stdout.contains("Restored generation 2 as generation 19.")
+
+    lose_block(image().size / block_size - 1)
+    expect run_command("restore v").stdout.contains("Restored generation 2 as generation 20.")
+    expect run_command("get v recovered-20/generation-17/c") == CommandResult { stdout: "17" }
+  })
+}
+
+test "a volume that was cut short is restored" with scenarios {
+  with_volume(() => {
+    _ = put("a", "kept")
+    end = put("b", "cut off") * block_size + each(0, 100, block_size + 10)
+    write_file("v", image()[..end])
+    expect run_command("restore v").stdout.contains("  unreadable  ./  (generation 3 ")
+    expect listed_paths() == ["a", "recovered-4/report.txt"]
+  })
+}
+
+test "a restore happens completely or not at all" with scenarios {
+  set_time_limit(120s)
+  with_volume(() => {
+    if each(true, false) { suffer_lost_writes() } else { damage_all_but_the_oldest() }
+    check_all_or_nothing("restore v", reads: ["list v", "get v recovered-11/report.txt"])
+  })
+}
+
+test "a restore takes turns with other writers" with scenarios {
+  (first, second) = each(
+    ("restore v", "restore v"),
+    ("restore v", "put v c"),
+    ("put v c", "restore v"),
+    ("list v", "restore v"),
+  )
+
+  with_volume(() => {
+    lose_block(put("a", "1"))
+    _ = put("b", "2")
+    check_concurrent(first, second, reads: ["list v"])
   })
 }

@@ -1,9 +1,11 @@
 // The recovery commands.
 import io
+import ./draft { Draft }
 import ./plan { Plan }
 import ./report
 import ./scan { Scan }
 import ./survey { Survey }
+import ./tree
 import ./volume { Volume }
 
 pub data NoSoundRoot {}
@@ -30,4 +32,38 @@ pub fn preview(volume_path: Path) {
   if examine(volume.open_to_read(volume_path)) is not none {
     io.write_stdout("This was a preview, and nothing was written.\n")
   }
+}
+
+// The findings are printed before anything is written, since a second run wouldn't repeat them.
+pub fn restore(volume_path: Path) {
+  var disk = volume.open_to_write(volume_path)
+  rewind = examine(disk) else return disk.sync()
+  folder = apply(edit disk, rewind, Clock.now())
+  io.write_stdout(
+    "Restored generation {rewind.chosen.generation} as generation {disk.newest_root().generation}."
+      + " The salvaged files and this list are in {folder}/.\n"
+  )
+}
+
+// Commits a new root that has the chosen tree and a recovery folder, and returns the folder's name.
+// Each generation's files get a subfolder, since a file in one may be a folder in another.
+fn apply(edit disk: Volume, rewind: Plan, now: Moment) -> Text {
+  var draft = Draft(disk, rewind.chosen)
+  var folder = "recovered-{draft.generation}", attempt = 1
+  while draft.has_top_entry(folder) {
+    attempt += 1
+    folder = "recovered-{draft.generation}-{attempt}"
+  }
+
+  for path, fate in rewind.fates {
+    if fate is :salvaged(salvage) {
+      new_path = tree.parse_path("{folder}/generation-{salvage.generation}/{path}")
+      draft.attach(disk, new_path, salvage.file)
+    }
+  }
+
+  list = report.losses(rewind).into_bytes()
+  draft.write_bytes(edit disk, tree.parse_path("{folder}/report.txt"), list)
+  draft.commit(edit disk, now)
+  folder
 }

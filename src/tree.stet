@@ -9,6 +9,7 @@ pub type FilePath = List<Name> where it.size > 0
 pub table PathProblem | description: Str {
   invalid             | "a path is names of 1 to 255 bytes joined by /, with no ., .. or control characters"
   missing             | "no such file"
+  exists              | "that file exists already"
   is_folder           | "that's a folder"
   below_file          | "a part of that path is a file"
 }

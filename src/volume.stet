@@ -143,6 +143,9 @@ pub fn Volume.commit(edit self, root: Root) {
   @ring.unreadable_slots.retain(other => other != slot)
 }
 
+// Makes sure of a root that an earlier run wrote, but was killed before it could sync.
+pub fn Volume.sync(self) { @file.sync() }
+
 fn Volume.write_slot(self, slot: Slot, record: [u8]) {
   @file.write_at(slot * block_size, record)
   @file.sync()
