@@ -3,6 +3,7 @@ import io
 import system
 import ./file_commands
 import ./recovery { NoSoundRoot }
+import ./simulator
 import ./tree { PathProblem }
 import ./volume { Damage, NoRoots }
 
@@ -10,6 +11,7 @@ import ./volume { Damage, NoRoots }
 type Command =
   | preview(volume: cli.File)  // test the roots, and list what a rewind would salvage and lose
   | restore(volume: cli.File)  // rewind, and attach the salvaged files in a recovery folder
+  | simulate(volume: cli.File, simulator.Options)  // make a damaged volume to practice on
   | create(volume: cli.File)  // make an empty volume
   | put(volume: cli.File, path: Text)  // save standard input as a file
   | remove(volume: cli.File, path: Text)  // delete a file
@@ -25,6 +27,7 @@ fn run(command: Command) {
   match command {
     :preview(file) => recovery.preview(file.path())
     :restore(file) => recovery.restore(file.path())
+    :simulate(file, options) => simulator.run(file.path(), options)
     :create(file) => volume.create(file.path(), Clock.now())
     :put(file, path) => file_commands.put(file.path(), tree.parse_path(path))
     :remove(file, path) => file_commands.remove(file.path(), tree.parse_path(path))

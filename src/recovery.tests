@@ -3,7 +3,6 @@ import random
 import system { FakeDisk }
 import ./helpers { commit, lose_block, new_volume }
 import ./model { ModelFile, ModelTree }
-import ./tree { PathProblem }
 import ./volume { Damage, NoRoots }
 
 with Fs, Disk, FileInfo, FileControl = FakeDisk.new()
