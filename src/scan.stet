@@ -96,5 +96,5 @@ fn hash_marked(volume: Volume, marked: BitSet, start: Address) -> List<u64> {
 
 // Returns what a data block hashes to. An intact node has to point to it.
 pub fn Scan.checksum_at(self, block: Address) -> u64? {
-  try (try @checksums.get(block / blocks_per_job)).get(block % blocks_per_job)
+  (try @checksums.get(block / blocks_per_job)).get(block % blocks_per_job)
 }
