@@ -3,13 +3,11 @@
 // sound root's, so its work follows the size of the changes and not of the volume.
 import ./layout { Branch, Entry, Name }
 import ./ring { Generation, Root }
-import ./survey { Survey }
+import ./scan { Scan }
 
-pub type State = intact(Branch) | damaged | deleted
-
-// What a newer tree has at a path, in place of what the sound root has.
-pub data Version { generation: Generation, state: State }
-pub type Versions = List<Version> where it.size > 0
+// What a newer tree has at a path, in place of what the sound root has. It's none for a deletion.
+pub data Version { generation: Generation, file: Branch? }
+pub type Versions = List<Version> where it.size > 0  // The newest is first.
 
 // A folder with names that can't be read. Its path ends with a slash, or is empty for the top one.
 pub data UnreadableFolder { path: Text, generation: Generation }
@@ -27,14 +25,14 @@ type Comparison { path: Text, base: Branch, newer: Map<Branch, Generation> = Map
 type Pages { found: Set<Branch> = Set(), is_complete: Bool = true }
 
 // `roots` are the ring's, with the newest first.
-pub fn since(survey: Survey, base: Root, roots: [Root]) -> Changes {
+pub fn since(scan: Scan, base: Root, roots: [Root]) -> Changes {
   var top = Comparison { path: "", base: base.top }
   for root in roots {
     if root.generation > base.generation { top.add(root.top, root.generation) }
   }
 
   var changes = Changes {}, to_visit: List<Comparison> = [top]
-  while to_visit.pop() is some(folder) { to_visit.append(changes.compare(survey, folder)) }
+  while to_visit.pop() is some(folder) { to_visit.append(changes.compare(scan, folder)) }
   changes
 }
 
@@ -43,21 +41,19 @@ fn Comparison.add(edit self, version: Branch, generation: Generation) {
 }
 
 // Records the files that differ in one folder, and returns the subfolders that differ.
-fn Changes.compare(edit self, survey: Survey, folder: Comparison) -> List<Comparison> {
-  base_pages = pages_of(survey, folder.base)
+fn Changes.compare(edit self, scan: Scan, folder: Comparison) -> List<Comparison> {
+  base_pages = pages_of(scan, folder.base)
   var subfolders = Map<Text, Comparison>()
   for version, generation in folder.newer {
-    pages = pages_of(survey, version)
+    pages = pages_of(scan, version)
     if not pages.is_complete {
       @unreadable_folders.push(UnreadableFolder { path: folder.path, generation })
     }
 
-    each_difference(survey, base_pages, pages, (name, before, after) => {
-      if of_kind(after, :file) is some(file) {
-        state: State = if survey.damage_in(file) is none { :intact(file) } else { :damaged }
-        @add("{folder.path}{name}", Version { generation, state })
-      } else if of_kind(before, :file) is not none {
-        @add("{folder.path}{name}", Version { generation, state: :deleted })
+    each_difference(scan, base_pages, pages, (name, before, after) => {
+      file = of_kind(after, :file)
+      if file != of_kind(before, :file) {
+        @add("{folder.path}{name}", Version { generation, file })
       }
 
       base = of_kind(before, :folder) else Branch.empty(:folder)
@@ -86,14 +82,14 @@ fn of_kind(branch: Branch?, kind: layout.Kind) -> Branch? {
 }
 
 // Calls `visit` with each name whose entry differs, and its branch before and after.
-fn each_difference(survey: Survey, base: Pages, newer: Pages, visit: fn(Str, Branch?, Branch?)) {
+fn each_difference(scan: Scan, base: Pages, newer: Pages, visit: fn(Str, Branch?, Branch?)) {
   var replaced = Map<Str, Branch>()
   for page in base.found.difference(newer.found) {
-    for entry in entries_on(survey, page) { replaced[entry.name] = entry.branch }
+    for entry in entries_on(scan, page) { replaced[entry.name] = entry.branch }
   }
 
   for page in newer.found.difference(base.found) {
-    for entry in entries_on(survey, page) {
+    for entry in entries_on(scan, page) {
       before = replaced.swap_remove(entry.name)
       if before != entry.branch { visit(entry.name, before, entry.branch) }
     }
@@ -105,21 +101,21 @@ fn each_difference(survey: Survey, base: Pages, newer: Pages, visit: fn(Str, Bra
   }
 }
 
-fn pages_of(survey: Survey, folder: Branch) -> Pages {
+fn pages_of(scan: Scan, folder: Branch) -> Pages {
   var pages = Pages {}
-  if not folder.is_empty() { pages.add(survey, folder) }
+  if not folder.is_empty() { pages.add(scan, folder) }
   pages
 }
 
-fn Pages.add(edit self, survey: Survey, branch: Branch) {
-  match survey.scan.nodes.get(branch) else panic("the branch was scanned") {
-    :intact(:index(children)) => for child in children { @add(survey, child) }
+fn Pages.add(edit self, scan: Scan, branch: Branch) {
+  match scan.nodes.get(branch) else panic("the branch was scanned") {
+    :intact(:index(children)) => for child in children { @add(scan, child) }
     :intact(:page(_)) => @found.add(branch)
     :flawed(_) => @is_complete = false
   }
 }
 
-fn entries_on(survey: Survey, page: Branch) -> [Entry] {
-  some(:intact(:page(entries))) = survey.scan.nodes.get(page) else panic("the page was readable")
+fn entries_on(scan: Scan, page: Branch) -> [Entry] {
+  some(:intact(:page(entries))) = scan.nodes.get(page) else panic("the page was readable")
   entries
 }

@@ -1,6 +1,6 @@
 import system { FakeDisk }
 import ./helpers { branch_at, commit, lose_block, new_volume, put, remove }
-import ./scan { Scan }
+import ./survey { Survey }
 import ./volume
 
 with Fs, Disk, FileInfo, FileControl = FakeDisk.new()
@@ -10,13 +10,14 @@ fn changes_since(generation: Generation) -> List<Text> {
   disk = volume.open_to_read("v")
   roots = disk.ring.roots
   base = roots.first_where(root => root.generation == generation) else panic("it's in the ring")
-  changes = since(Survey(Scan(disk, roots.map(root => root.top))), base, roots)
+  survey = Survey(Scan(disk, roots.map(root => root.top)))
+  changes = since(survey.scan, base, roots)
 
   files = changes.files.map((path, versions) => {
-    described = versions.map(version => match version.state {
-      :intact(_) => "intact {version.generation}"
-      :damaged => "damaged {version.generation}"
-      :deleted => "deleted {version.generation}"
+    described = versions.map(version => match version.file {
+      some(file) if survey.damage_in(file) is none => "intact {version.generation}"
+      some(_) => "damaged {version.generation}"
+      none => "deleted {version.generation}"
     })
 
     "{path}: {described.join(", ")}"

@@ -1,8 +1,9 @@
 // Decides what a rewind does with each file that it would otherwise drop.
-import ./changes { UnreadableFolder, Versions }
+import ./changes { UnreadableFolder, Version, Versions }
 import ./layout { Branch }
 import ./ring { Generation, Root }
-import ./survey { Survey }
+import ./scan { Scan }
+import ./survey { Survey, verifies }
 
 pub data Salvage {
   file: Branch,
@@ -20,33 +21,72 @@ pub data Plan {
   unreadable_folders: List<UnreadableFolder>,
 }
 
-// Returns none if no root is sound.
-pub fn make(survey: Survey, roots: [Root]) -> Plan? {
-  chosen = try survey.choose(roots)
-  found = changes.since(survey, chosen, roots)
-  Plan { chosen, fates: fates_of(found.files), unreadable_folders: found.unreadable_folders }
+// A file is salvaged from its newest version that verifies, and is lost only if none does.
+spec fn is_right(scan: Scan, versions: [Version], fate: Fate) -> Bool {
+  match fate {
+    :salvaged(salvage) => verifies(scan, salvage.file)
+      and (any it in versions {
+        it.generation == salvage.generation and it.file == salvage.file
+      })
+      and every it in versions {
+        if it.file is some(file) and verifies(scan, file) { it.generation <= salvage.generation }
+      }
+    :lost(_) => every it in versions {
+      if it.file is some(file) { not verifies(scan, file) }
+    }
+  }
 }
 
-fn fates_of(files: Map<Text, Versions>) -> Map<Text, Fate> {
+// Returns none if no root is sound.
+pub fn make(survey: Survey, roots: [Root]) -> Plan? {
+  claim result?.chosen == survey.choose(roots)
+
+  // Nothing that's damaged gets into the restored tree.
+  claim if result is some(plan) {
+    verifies(survey.scan, plan.chosen.top) and every _, fate in plan.fates {
+      if fate is :salvaged(salvage) { verifies(survey.scan, salvage.file) }
+    }
+  }
+
+  chosen = try survey.choose(roots)
+  found = changes.since(survey.scan, chosen, roots)
+  Plan {
+    chosen,
+    fates: fates_of(survey, found.files),
+    unreadable_folders: found.unreadable_folders,
+  }
+}
+
+fn fates_of(survey: Survey, files: Map<Text, Versions>) -> Map<Text, Fate> {
+  claim every path, _ in files { result.has(path) }
+  claim every path, fate in result {
+    files.get(path) is some(versions) and is_right(survey.scan, versions, fate)
+  }
+
   var fates = Map<Text, Fate>()
-  for path, versions in files { fates[path] = fate_of(versions) }
+  for path, versions in files { fates[path] = fate_of(survey, versions) }
   fates
 }
 
-fn fate_of(versions: Versions) -> Fate {
-  intact = versions.filter(version => version.state is :intact(_)).max_by(it => it.generation)
-  damaged = versions.filter(version => version.state is :damaged).max_by(it => it.generation)
-  if intact is some(version) and version.state is :intact(file) {
-    later_damage = if damaged is some(other) and other.generation > version.generation {
-      other.generation
-    } else {
-      none
-    }
+fn fate_of(survey: Survey, versions: Versions) -> Fate {
+  claim is_right(survey.scan, versions, result)
 
-    :salvaged(Salvage { file, generation: version.generation, later_damage })
+  intact = newest(versions, it => it.file is some(file) and survey.damage_in(file) is none)
+  damaged = newest(versions, it => it.file is some(file) and survey.damage_in(file) is not none)
+  if intact is some(Version { generation, file: some(file) }) {
+    is_outdated = damaged is some(other) and other.generation > generation
+    :salvaged(Salvage {
+      file,
+      generation,
+      later_damage: if is_outdated { damaged?.generation } else { none },
+    })
   } else if damaged is some(version) {
     :lost(:damaged(version.generation))
   } else {
     :lost(:deleted(versions[0].generation))
   }
+}
+
+fn newest(versions: [Version], is_wanted: fn(Version) -> Bool) -> Version? {
+  versions.filter(is_wanted).max_by(version => version.generation)
 }
