@@ -29,6 +29,8 @@ fn examine(disk: Volume) -> Plan? {
 }
 
 pub fn preview(volume_path: Path) {
+  claim never uses files except [files.read]
+
   if examine(volume.open_to_read(volume_path)) is not none {
     io.write_stdout("This was a preview, and nothing was written.\n")
   }
@@ -36,6 +38,9 @@ pub fn preview(volume_path: Path) {
 
 // The findings are printed before anything is written, since a second run wouldn't repeat them.
 pub fn restore(volume_path: Path) {
+  // Nothing is written unless there's a sound root to rewind to.
+  claim before io.File.write_at(_, _, _) { examine returned some(_) }
+
   var disk = volume.open_to_write(volume_path)
   rewind = examine(disk) else return disk.sync()
   folder = apply(edit disk, rewind, Clock.now())
@@ -48,6 +53,9 @@ pub fn restore(volume_path: Path) {
 // Commits a new root that has the chosen tree and a recovery folder, and returns the folder's name.
 // Each generation's files get a subfolder, since a file in one may be a folder in another.
 fn apply(edit disk: Volume, rewind: Plan, now: Moment) -> Text {
+  // The new root never takes the chosen one's place in the ring.
+  claim before Volume.write_slot(_, slot, _) { slot != rewind.chosen.generation % 16 }
+
   var draft = Draft(disk, rewind.chosen)
   var folder = "recovered-{draft.generation}", attempt = 1
   while draft.has_top_entry(folder) {

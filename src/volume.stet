@@ -121,6 +121,10 @@ pub fn Volume.next_generation(self, base: Root) -> Generation {
 
 // Adds the newest root to the ring, once all of its blocks are on the disk.
 pub fn Volume.commit(edit self, root: Root) {
+  claim before Volume.write_slot(_, slot, _) { slot == root.generation % 16 }
+  claim before Volume.write_slot(_, _, _) { Volume.flush returned _ and io.File.sync returned _ }
+  claim before Volume.flush(_) { io.File.sync never called }
+
   @flush()
   @file.sync() catch e {
     @cut_back_and_reopen()
