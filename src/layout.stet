@@ -6,7 +6,7 @@
 //   pointer       block number (8), xxHash64 of that whole block (8)
 //   index         up to 256 pointers
 //   file leaf     the file's bytes
-//   folder leaf   a page of whole entries: kind (1), name's size (1), name, size (8), pointer
+//   folder leaf   whole entries, sorted by name: kind (1), name's size (1), name, size (8), pointer
 //
 // Blocks are written in ascending order, children first. A pointer that doesn't lead to a lower
 // block is refused, so even a forged tree has no cycle.
@@ -126,6 +126,7 @@ fn decode_page(parent: Branch, block: [u8]) -> List<Entry>? {
 
     name_end = at + 2 + Int(try block.get(at + 1))
     name = try Name.of(try (try block.slice(at + 2, name_end)).utf8())
+    if entries.last() is some(previous) and previous.name >= name { return none }
     entries.push(Entry { name, branch: try decode_branch(block, name_end, kind, parent.block) })
     at = name_end + 8 + pointer_size
   }
@@ -139,8 +140,8 @@ pub fn encode_index(children: [Branch]) -> List<u8> {
   out
 }
 
-// Packs a folder's entries into pages. No entry crosses from one page to the next, so losing a
-// page hides only the names that are on it.
+// Packs a folder's sorted entries into pages. No entry crosses from one page to the next, so losing
+// a page hides only the names that are on it.
 pub fn encode_pages(entries: [Entry]) -> List<u8> {
   var out = List<u8>()
   for entry in entries {

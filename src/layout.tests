@@ -13,9 +13,9 @@ test "a page, worked by hand" {
 }
 
 test "entries read back from their pages" (name_sizes: List<u8>) {
-  entries = name_sizes.flat_map(size => {
-    // Each is repeated so that most folders take several pages.
-    List.filled(9, Entry { name: "n".repeat(max(Int(size), 1)), branch: file_at(20 + Int(size)) })
+  // Each size is repeated so that most folders take several pages.
+  entries = List.filled_by(name_sizes.size * 9, i => {
+    Entry { name: i.zero_pad(5).pad_end(name_sizes[i / 9], 'n'), branch: file_at(20 + i % 900) }
   })
 
   var found = List<Entry>()
@@ -27,7 +27,7 @@ test "entries read back from their pages" (name_sizes: List<u8>) {
 }
 
 test "entries may fill a page exactly" {
-  entries = List.filled(128, Entry { name: "sixsix", branch: file_at(20) })
+  entries = List.filled_by(128, i => Entry { name: i.zero_pad(6), branch: file_at(20) })
   expect encode_pages(entries).size == block_size
   expect decode_page(a_page, encode_pages(entries)) == entries
 }
@@ -45,6 +45,12 @@ test "a pointer into the ring, to its own block or above it is refused" {
   child = file_at(each(0, ring_slots - 1, 1000, 1001))
   expect decode_node(a_page, encode_pages([Entry { name: "a", branch: child }])) is none
   expect decode_node(file_at(1000, 2 * block_size), encode_index([file_at(20), child])) is none
+}
+
+test "names that repeat or are out of order are refused" {
+  names: List<Name> = ["b", each("a", "b")]
+  page = encode_pages(names.map(name => Entry { name, branch: file_at(20) }))
+  expect decode_node(a_page, page) is none
 }
 
 test "a blank page, an unknown kind or an impossible name is refused" {

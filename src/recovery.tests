@@ -2,6 +2,9 @@
 import random
 import system { FakeDisk }
 import ./helpers { commit, lose_block, new_volume }
+import ./layout { Branch }
+import ./leaves
+import ./ring { Root }
 import ./model { ModelFile, ModelTree }
 import ./volume { Damage, NoRoots }
 
@@ -64,9 +67,13 @@ fn may_be_hidden(tree: ModelTree, path: Str) -> Bool {
   false
 }
 
+fn plan_for(disk: Volume) -> Plan? {
+  plan.make(Survey(Scan(disk, disk.ring.roots.map(root => root.top))), disk.ring.roots)
+}
+
 fn check_a_restore() {
   var disk = volume.open_to_write("v")
-  found = plan.make(Survey(Scan(disk, disk.ring.roots.map(root => root.top))), disk.ring.roots)
+  found = plan_for(disk)
   trees = model.trees(io.read("v"))
   position = trees.find_where(tree => tree.is_sound()) else {
     expect found is none
@@ -120,5 +127,29 @@ test "restores agree with the plain model" {
     }
 
     check_a_restore()
+  }
+}
+
+// A checksum hides a random change from the decoders, so here the checksum is forged to match.
+test "a forged top folder is restored or passed over, without a panic" (edits: List<(u8, u8)>) {
+  _ = new_volume()
+  commit([("a", "1"), ("b/c", "2")])
+  commit([("a", "3"), ("d", "long".repeat(2000))])
+
+  {
+    var disk = volume.open_to_write("v")
+    base = disk.newest_root()
+    var page = disk.read_verified(base.top)
+    for (at, byte) in edits { page[Int(at) % 90] = byte }
+    top = Branch { ..base.top, block: disk.append(page), checksum: layout.checksum(page) }
+    disk.commit(Root { ..base, generation: 4, top })
+  }
+
+  var disk = volume.open_to_write("v")
+  _ = apply(edit disk, plan_for(disk) else panic("generation 3 is sound"), Moment.epoch())
+  contents = tree.contents(disk, disk.newest_root().top)
+  expect contents.damaged_folders == []
+  for (_, file) in contents.files {
+    leaves.read_file(disk, file, _ => {})
   }
 }
