@@ -12,3 +12,16 @@
 4. After a restore I have every file of the chosen root, and every salvaged file, byte for byte. I'm never given damaged bytes as if they were good.
 5. A restore that's cut short leaves the volume no worse, and can be run again.
 6. A branch that several trees share is checked once.
+
+## Other rules
+- A file differs if it leads to other blocks. So one that was deleted and written again with the same bytes is listed, but one that was just overwritten with them isn't.
+- Only a file's newest intact version is salvaged, and only whole. It's salvaged even if a still newer tree deleted it.
+- If the newest readable root is sound, a restore changes nothing. A garbled slot in the ring is pointed out, but a root whose write was lost leaves no trace.
+- A restore adds a root, in place of one of the oldest. It skips a generation number if that would replace the chosen root.
+- The recovery folder is `recovered-N`, for the new generation N, with `-2`, `-3` and so on if that name is taken.
+- A restore prints its findings before it writes, and changes nothing if they can't be printed.
+- A read error stops the command with exit code 2. It isn't taken for damage, since it may pass.
+- A name is 1 to 255 bytes of UTF-8, other than `.` and `..`, with no slash or ASCII control character. A folder exists only while it has a file below it.
+- `put` and `remove` refuse to change a folder that's damaged. Writers wait for each other, and readers never wait.
+- Blocks are never reused, so a volume only grows.
+- Checksums detect accidents, not forgery. A forged tree can name more paths than could ever be listed.
