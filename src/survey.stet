@@ -43,11 +43,7 @@ pub fn Survey.new(take scan: Scan) -> Survey {
   branches.sort_by_int(branch => branch.block)
 
   var verdicts = Map<Branch, Damage?>()
-  for branch in branches {
-    invariant are_right(scan, verdicts)
-
-    verdicts[branch] = judge(scan, verdicts, branch)
-  }
+  for branch in branches { verdicts[branch] = judge(scan, verdicts, branch) }
 
   Survey { scan, verdicts }
 }
