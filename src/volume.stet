@@ -124,6 +124,7 @@ pub fn Volume.commit(edit self, root: Root) {
   claim before Volume.write_slot(_, slot, _) { slot == root.generation % 16 }
   claim before Volume.write_slot(_, _, _) { Volume.flush returned _ and io.File.sync returned _ }
   claim before Volume.flush(_) { io.File.sync never called }
+  claim never uses io.File.write_at except [Volume.flush, Volume.write_slot]
 
   @flush()
   @file.sync() catch e {
@@ -151,6 +152,8 @@ pub fn Volume.commit(edit self, root: Root) {
 pub fn Volume.sync(self) { @file.sync() }
 
 fn Volume.write_slot(self, slot: Slot, record: [u8]) {
+  claim before io.File.write_at(_, at, _) { at == slot * 4096 }
+
   @file.write_at(slot * block_size, record)
   @file.sync()
 }
