@@ -35,7 +35,7 @@ pub fn commit(changes: [(Str, Str?)]) {
     }
   }
 
-  draft.commit(edit disk, Moment.epoch())
+  draft.commit(edit disk, Moment.from_seconds(draft.generation))
 }
 
 pub fn put(path: Str, contents: Str) { commit([(path, contents)]) }

@@ -1,77 +1,227 @@
-// A slow, plain reading of a volume's image, written from the format's description. It remembers
-// nothing, reads every tree in full, and calls none of the program's code.
+// A slow, plain reading of a volume's image, and of what a rewind should do with it. It's written
+// from the format's description and NOTES.md, reads every tree in full, and calls none of the
+// program's code.
 import xxh
 
+type Pointer = (Int, Int, u64)  // A size, an address and a checksum.
+
 // `bytes` is none if the file doesn't verify.
-pub data ModelFile { pointer: (Int, Int, u64), bytes: List<u8>? }
+pub data ModelFile { pointer: Pointer, bytes: List<u8>? }
 
 pub data ModelTree {
   generation: Int,
+  saved_at: Moment,
   files: Map<Text, ModelFile> = Map(),
-  unreadable_folders: List<Text> = [],
+  unreadable_folders: Map<Text, Pointer> = Map(),
+  first_damage: Text? = none,
+  blocks: Set<Int> = Set(),  // All that it leads to, whether or not they verify.
 }
 
-pub fn ModelTree.is_sound(self) -> Bool {
-  @unreadable_folders.is_empty() and @files.all((_, file) => file.bytes is not none)
+pub data ModelVolume {
+  trees: List<ModelTree> = [],  // Those of the readable roots, with the newest first.
+  garbled_slots: List<Int> = [],
 }
 
-// Returns the trees of the readable roots, with the newest first.
-pub fn trees(image: [u8]) -> List<ModelTree> {
-  var found = List<ModelTree>()
+pub data ModelRewind { base: ModelTree, newer: List<ModelTree> }
+
+pub fn read(image: [u8]) -> ModelVolume {
+  var volume = ModelVolume {}
   for slot in 0..16 {
-    root = image[slot * 4096..]
-    if root.load_le64(48) != xxh.xxh64(root[..48]) { continue }
-    var tree = ModelTree { generation: Int(root.load_le64(8)) }
-    tree.read_folder(image, "", sized_pointer(root[24..]))
-    found.push(tree)
+    root = image[slot * 4096..(slot + 1) * 4096]
+    if root.load_le64(48) == xxh.xxh64(root[..48]) {
+      var tree = ModelTree {
+        generation: Int(root.load_le64(8)),
+        saved_at: Moment.from_ms(Int(root.load_le64(16))),
+      }
+
+      top = sized_pointer(root[24..])
+      tree.read_folder(image, "", top, top)
+      volume.trees.push(tree)
+    } else if root != List.filled(4096, u8(0)) {
+      volume.garbled_slots.push(slot)
+    }
   }
 
-  found.sorted_by(tree => -tree.generation)
+  volume.trees.sort_by(tree => -tree.generation)
+  volume
 }
 
-fn sized_pointer(bytes: [u8]) -> (Int, Int, u64) {
+fn sized_pointer(bytes: [u8]) -> Pointer {
   (Int(bytes.load_le64(0)), Int(bytes.load_le64(8)), bytes.load_le64(16))
 }
 
-// Returns the leaves in order, with a none for each block on the way that doesn't verify.
-fn leaves(image: [u8], pointer: (Int, Int, u64)) -> List<List<u8>?> {
-  (size, address, checksum) = pointer
-  if size == 0 { return [] }
-  block = image[address * 4096..(address + 1) * 4096]
-  if xxh.xxh64(block) != checksum { return [none] }
-  if size <= 4096 { return [copy block[..size]] }
-
-  var span = 4096, found = List<List<u8>?>()
+fn children(index: [u8], size: Int) -> List<Pointer> {
+  var span = 4096
   while span * 256 < size { span *= 256 }
-  for i in 0..size.ceil_div(span) {
-    child = (min(span, size - i * span), Int(block.load_le64(i * 16)), block.load_le64(i * 16 + 8))
-    found.append(leaves(image, child))
-  }
-
-  found
+  List.filled_by(size.ceil_div(span), i => {
+    (min(span, size - i * span), Int(index.load_le64(i * 16)), index.load_le64(i * 16 + 8))
+  })
 }
 
-fn ModelTree.read_folder(edit self, image: [u8], folder: Str, pointer: (Int, Int, u64)) {
-  for leaf in leaves(image, pointer) {
-    page = leaf else {
-      @unreadable_folders.push_unique(folder)
-      continue
+// Returns none if the block doesn't verify.
+fn ModelTree.read_block(edit self, image: [u8], pointer: Pointer) -> List<u8>? {
+  (_, address, checksum) = pointer
+  @blocks.add(address)
+  block = image[address * 4096..(address + 1) * 4096]
+  if xxh.xxh64(block) == checksum { return copy block }
+  @first_damage = @first_damage else "block {address} doesn't match its checksum"
+  none
+}
+
+fn ModelTree.read_file(edit self, image: [u8], pointer: Pointer) -> List<u8>? {
+  size = pointer.0
+  if size == 0 { return [] }
+  block = try @read_block(image, pointer)
+  if size <= 4096 { return copy block[..size] }
+
+  parts = children(block, size).map(child => @read_file(image, child))
+  var bytes = List<u8>()
+  for part in parts { bytes.extend(try part) }
+  bytes
+}
+
+// `part` is the whole folder, or one of its indexes or pages.
+fn ModelTree.read_folder(edit self, image: [u8], folder: Str, whole: Pointer, part: Pointer) {
+  if part.0 == 0 { return }
+  block = @read_block(image, part) else {
+    @unreadable_folders[folder] = whole
+    return
+  }
+
+  if part.0 > 4096 {
+    for child in children(block, part.0) { @read_folder(image, folder, whole, child) }
+    return
+  }
+
+  var at = 0
+  while at < 4096 and block[at] != 0 {
+    name_end = at + 2 + Int(block[at + 1])
+    path = "{folder}{block[at + 2..name_end].utf8_lossy()}"
+    child = sized_pointer(block[name_end..])
+    if block[at] == 2 {
+      @read_folder(image, "{path}/", child, child)
+    } else {
+      bytes = @read_file(image, child)
+      @files[path] = ModelFile { pointer: child, bytes }
     }
 
-    var at = 0
-    while at < 4096 and page[at] != 0 {
-      name_end = at + 2 + Int(page[at + 1])
-      path = "{folder}{page[at + 2..name_end].utf8_lossy()}"
-      child = sized_pointer(page[name_end..])
-      if page[at] == 2 {
-        @read_folder(image, "{path}/", child)
-      } else {
-        parts = leaves(image, child)
-        bytes = if parts.has(none) { none } else { parts.flat_map(part => part else []) }
-        @files[path] = ModelFile { pointer: child, bytes }
-      }
+    at = name_end + 24
+  }
+}
 
-      at = name_end + 24
+// Whether the first name on the path that the tree doesn't show would be in an unreadable folder.
+fn ModelTree.may_hide(self, path: Str) -> Bool {
+  var folder = ""
+  for name in path.split('/') {
+    below = "{folder}{name}/"
+    if @files.has("{folder}{name}") { return false }
+    is_shown = @files.any((other, _) => other.starts_with(below))
+      or @unreadable_folders.any((other, _) => other.starts_with(below))
+    if not is_shown { return @unreadable_folders.has(folder) }
+    folder = below
+  }
+
+  false
+}
+
+// Returns none if no tree is sound.
+pub fn ModelVolume.rewind(self) -> ModelRewind? {
+  position = try @trees.find_where(tree => tree.first_damage is none)
+  ModelRewind { base: @trees[position], newer: copy @trees[..position] }
+}
+
+pub fn ModelVolume.blocks(self) -> List<Int> {
+  Set.of(@trees.flat_map(tree => tree.blocks.keys())).keys().sorted()
+}
+
+// Returns the first part of the report, which has the verdict on each root.
+pub fn ModelVolume.verdicts(self) -> Text {
+  var text = "Checked {@trees.size.with_noun("root", "roots")}"
+    + " by reading {@blocks().size.with_noun("block", "blocks")}.\n"
+  var sound = "sound, and chosen"
+  for tree in @trees {
+    text.add("  generation {tree.generation}  {tree.saved_at}  ")
+    if tree.first_damage is some(damage) {
+      text.add("damaged: {damage}\n")
+    } else {
+      text.add("{sound}\n")
+      sound = "sound"
     }
   }
+
+  for slot in @garbled_slots {
+    text.add("  slot {slot} of the ring is unreadable, and may have held a newer root\n")
+  }
+
+  text
+}
+
+// The newest generation in which each kind of change was seen at one path.
+data History { intact: (Int, ModelFile)? = none, damaged: Int? = none, deleted: Int? = none }
+
+fn ModelRewind.histories(self) -> Map<Text, History> {
+  var histories = Map<Text, History>()
+  for tree in reverse @newer {
+    for path, file in tree.files {
+      if @base.files.get(path) == file { continue }
+      edit history = histories.get_or_insert(path, History {})
+      if file.bytes is none {
+        history.damaged = tree.generation
+      } else {
+        history.intact = (tree.generation, file)
+      }
+    }
+
+    for path, _ in @base.files {
+      if not tree.files.has(path) and not tree.may_hide(path) {
+        histories.get_or_insert(path, History {}).deleted = tree.generation
+      }
+    }
+  }
+
+  histories
+}
+
+fn History.line(self, path: Str) -> Text {
+  match (@intact, @damaged, @deleted) {
+    (some((from, _)), some(later), _) if later > from =>
+      "salvaged    {path}  (from generation {from}; a later version, in {later}, is damaged)"
+    (some((from, _)), _, _) => "salvaged    {path}  (from generation {from})"
+    (none, some(damaged), _) => "lost        {path}  (damaged in generation {damaged})"
+    (none, none, deleted) =>
+      "lost        {path}  (only its deletion in generation {deleted else 0}: it comes back)"
+  }
+}
+
+// Returns the second part of the report, which is also saved in the recovery folder.
+pub fn ModelRewind.losses(self) -> Text {
+  var text = "Rewinding to generation {@base.generation} affects these files:\n"
+  histories = @histories()
+  for path in histories.keys().sorted() { text.add("  {histories[path].line(path)}\n") }
+
+  // Each version of a folder gets one line, with the newest generation to have it.
+  var unreadable = Map<(Text, Pointer), Int>()
+  for tree in reverse @newer {
+    for path, pointer in tree.unreadable_folders { unreadable[(path, pointer)] = tree.generation }
+  }
+
+  for (path, age) in unreadable.map(((path, _), generation) => (copy path, -generation)).sorted() {
+    shown = if path == "" { "./" } else { path }
+    text.add("  unreadable  {shown}  (generation {-age} may have other changes here)\n")
+  }
+
+  salvaged = histories.count((_, history) => history.intact is not none)
+  text + "{salvaged} salvaged, {histories.size - salvaged} lost, {unreadable.size} unreadable.\n"
+}
+
+// Returns the files that a restore should leave, apart from its report.
+pub fn ModelRewind.restored_files(self, folder: Str) -> Map<Text, ModelFile> {
+  var files = copy @base.files
+  for path, history in @histories() {
+    if history.intact is some((generation, file)) {
+      files["{folder}/generation-{generation}/{path}"] = file
+    }
+  }
+
+  files
 }

@@ -1,14 +1,14 @@
 // Random histories of changes, lost blocks and restores, compared with the plain model.
 import random
-import system { FakeDisk }
+import system { FakeDisk, FakeStdout }
 import ./helpers { commit, lose_block, new_volume }
 import ./layout { Branch }
 import ./leaves
 import ./ring { Root }
-import ./model { ModelFile, ModelTree }
+import ./model
 import ./volume { Damage, NoRoots }
 
-with Fs, Disk, FileInfo, FileControl = FakeDisk.new()
+with Fs, Disk, FileInfo, FileControl = FakeDisk.new(), Stdout, Console = FakeStdout.new()
 
 // Some of these are folders of others. The long ones take several pages of one folder.
 fn any_path(edit rng: random.Rng) -> Text {
@@ -30,85 +30,50 @@ fn change_a_few_files(edit rng: random.Rng, step: Int) {
   }
 }
 
-// Returns each path that differs in a newer tree, with its newest intact version if it has one.
-fn expected_fates(base: ModelTree, newer: [ModelTree]) -> Map<Text, (Int, ModelFile)?> {
-  var fates = Map<Text, (Int, ModelFile)?>()
-  for tree in reverse newer {
-    for path, file in tree.files {
-      if base.files.get(path) == file { continue }
-      if file.bytes is not none {
-        fates[path] = (tree.generation, file)
-      } else if not fates.has(path) {
-        fates[path] = none
-      }
-    }
+fn take_output() -> Text { replace(edit Stdout.out, []).utf8_lossy() }
 
-    for path, _ in base.files {
-      if tree.files.has(path) or fates.has(path) { continue }
-      if not may_be_hidden(tree, path) { fates[path] = none }
-    }
-  }
-
-  fates
-}
-
-// Whether the first name on the path that the tree doesn't show would be in an unreadable folder.
-fn may_be_hidden(tree: ModelTree, path: Str) -> Bool {
-  var folder = ""
-  for name in path.split('/') {
-    below = "{folder}{name}/"
-    if tree.files.has("{folder}{name}") { return false }
-    is_shown = tree.files.any((other, _) => other.starts_with(below))
-      or tree.unreadable_folders.any(other => other.starts_with(below))
-    if not is_shown { return tree.unreadable_folders.has(folder) }
-    folder = below
-  }
-
-  false
-}
-
-fn plan_for(disk: Volume) -> Plan? {
-  plan.make(Survey(Scan(disk, disk.ring.roots.map(root => root.top))), disk.ring.roots)
-}
-
+// Runs a preview and then a restore, and compares all that they print and save with the model.
 fn check_a_restore() {
-  var disk = volume.open_to_write("v")
-  found = plan_for(disk)
-  trees = model.trees(io.read("v"))
-  position = trees.find_where(tree => tree.is_sound()) else {
-    expect found is none
+  image = io.read("v")
+  before = model.read(image)
+  rewind = before.rewind() else {
+    expect preview("v") fails NoSoundRoot {}
+    expect restore("v") fails NoSoundRoot {}
+    expect take_output() == before.verdicts().repeat(2)
+    expect io.read("v") == image
     return
   }
 
-  rewind = found else panic("a sound root was missed")
-  base = trees[position]
-  newer = trees[..position]
-  expect rewind.chosen.generation == base.generation
-  expect Set.of(rewind.unreadable_folders.map(folder => folder.path))
-    == Set.of(newer.flat_map(tree => tree.unreadable_folders))
+  preview("v")
+  previewed = take_output()
+  expect io.read("v") == image
 
-  fates = expected_fates(base, newer)
-  listed = report.losses(rewind).lines().filter_map(line => {
-    [label, path, ..] = line.words().list() else return none
-    if label == "salvaged" or label == "lost" { "{label} {path}" } else { none }
-  })
-
-  expect listed.sorted()
-    == fates.map((path, fate) => "{if fate is none { "lost" } else { "salvaged" }} {path}").sorted()
-  if newer.is_empty() { return }
-
-  folder = apply(edit disk, rewind, Moment.epoch())
-  var expected = copy base.files
-  for path, fate in fates {
-    if fate is some((generation, file)) {
-      expected["{folder}/generation-{generation}/{path}"] = file
-    }
+  restore("v")
+  restored = take_output()
+  if rewind.newer.is_empty() {
+    expect previewed
+      == before.verdicts() + "The newest root is sound, so there's nothing to rewind.\n"
+    expect restored == previewed
+    expect io.read("v") == image
+    return
   }
 
-  var restored = model.trees(io.read("v")).remove(0)
-  expect restored.is_sound()
-  expect restored.files.swap_remove("{folder}/report.txt") is not none
-  expect restored.files == expected
+  findings = before.verdicts() + rewind.losses()
+  expect previewed == findings + "This was a preview, and nothing was written.\n"
+
+  base = rewind.base.generation
+  next = before.trees[0].generation + 1
+  generation = if next % 16 == base % 16 { next + 1 } else { next }
+  folder = "recovered-{generation}"
+  expect restored
+    == findings
+      + "Restored generation {base} as generation {generation}."
+      + " The salvaged files and this list are in {folder}/.\n"
+
+  var after = copy model.read(io.read("v")).trees[0]
+  expect after.generation == generation and after.first_damage is none
+  expect after.files.swap_remove("{folder}/report.txt")?.bytes == rewind.losses().into_bytes()
+  expect after.files == rewind.restored_files(folder)
 }
 
 test "restores agree with the plain model" {
@@ -146,7 +111,8 @@ test "a forged top folder is restored or passed over, without a panic" (edits: L
   }
 
   var disk = volume.open_to_write("v")
-  _ = apply(edit disk, plan_for(disk) else panic("generation 3 is sound"), Moment.epoch())
+  rewind = plan.make(Survey(Scan(disk, disk.ring.roots.map(root => root.top))), disk.ring.roots)
+  _ = apply(edit disk, rewind else panic("generation 3 is sound"), Moment.epoch())
   contents = tree.contents(disk, disk.newest_root().top)
   expect contents.damaged_folders == []
   for (_, file) in contents.files {
