@@ -1,7 +1,8 @@
 // Helpers for the tests that keep a volume, named v, on a fake disk.
 import io
+import system { Disk }
 import ./draft { Draft }
-import ./layout { Branch, block_size }
+import ./layout { Branch, block_size, ring_slots }
 import ./leaves
 import ./tree
 import ./volume { Volume }
@@ -14,6 +15,29 @@ pub fn new_volume() -> Volume {
 // Makes it as if the disk had never saved this block.
 pub fn lose_block(block: Int) {
   io.open_to_write("v").write_at(block * block_size, [0; block_size])
+}
+
+pub fn flip_bit(block: Int, bit: Int) {
+  file = io.open_to_write("v")
+  at = block * block_size + bit / 8
+  if file.read_exact(at, 1) is some([byte]) { file.write_at(at, [byte ^ (u8(1) << (bit % 8))]) }
+}
+
+// Leaves unused blocks at the end of the volume, so that the next fresh one is this.
+pub fn skip_to_block(block: Int) { io.open_to_write("v").resize(block * block_size) }
+
+// Returns the blocks outside the ring that `work` reads, in order of address, with any repeats.
+pub fn blocks_read_by<E>(work: fn() fails E) -> List<Int> {
+  earlier_reads = Disk.read_at_yielding.calls.size
+  work()
+
+  var blocks = List<Int>()
+  for call in Disk.read_at_yielding.calls[earlier_reads..] {
+    :ok(size) = call.result else panic("the disk works")
+    for at in 0..size by block_size { blocks.push((call.args.at + at) / block_size) }
+  }
+
+  blocks.filter(block => block >= ring_slots).sorted()
 }
 
 // Returns bytes in which no two blocks are alike, and none is blank.

@@ -14,7 +14,11 @@ pub data ModelTree {
   files: Map<Text, ModelFile> = Map(),
   unreadable_folders: Map<Text, Pointer> = Map(),
   first_damage: Text? = none,
-  blocks: Set<Int> = Set(),  // All that it leads to, whether or not they verify.
+
+  // What it leads to, whether or not that verifies: the address of each block of a file's bytes,
+  // and the pointer to each other block, with whether it's a folder's.
+  data_blocks: Set<Int> = Set(),
+  nodes: Set<(Pointer, Bool)> = Set(),
 }
 
 pub data ModelVolume {
@@ -27,8 +31,8 @@ pub data ModelRewind { base: ModelTree, newer: List<ModelTree> }
 pub fn read(image: [u8]) -> ModelVolume {
   var volume = ModelVolume {}
   for slot in 0..16 {
-    root = image[slot * 4096..(slot + 1) * 4096]
-    if root.load_le64(48) == xxh.xxh64(root[..48]) {
+    root = block_at(image, slot)
+    if root.load_le64(48) == xxh.xxh64(root[..48]) and root.load_le64(8) % 16 == slot {
       var tree = ModelTree {
         generation: Int(root.load_le64(8)),
         saved_at: Moment.from_ms(Int(root.load_le64(16))),
@@ -46,6 +50,13 @@ pub fn read(image: [u8]) -> ModelVolume {
   volume
 }
 
+// The image may have been cut short.
+fn block_at(image: [u8], address: Int) -> List<u8> {
+  var block = copy image[min(address * 4096, image.size)..].first_items(4096)
+  block.grow_to(4096, 0)
+  block
+}
+
 fn sized_pointer(bytes: [u8]) -> Pointer {
   (Int(bytes.load_le64(0)), Int(bytes.load_le64(8)), bytes.load_le64(16))
 }
@@ -61,16 +72,19 @@ fn children(index: [u8], size: Int) -> List<Pointer> {
 // Returns none if the block doesn't verify.
 fn ModelTree.read_block(edit self, image: [u8], pointer: Pointer) -> List<u8>? {
   (_, address, checksum) = pointer
-  @blocks.add(address)
-  block = image[address * 4096..(address + 1) * 4096]
-  if xxh.xxh64(block) == checksum { return copy block }
-  @first_damage = @first_damage else "block {address} doesn't match its checksum"
+  is_missing = address * 4096 >= image.size
+  block = block_at(image, address)
+  if not is_missing and xxh.xxh64(block) == checksum { return block }
+
+  flaw = if is_missing { "is past the end of the volume" } else { "doesn't match its checksum" }
+  @first_damage = @first_damage else "block {address} {flaw}"
   none
 }
 
 fn ModelTree.read_file(edit self, image: [u8], pointer: Pointer) -> List<u8>? {
   size = pointer.0
   if size == 0 { return [] }
+  if size <= 4096 { @data_blocks.add(pointer.1) } else { @nodes.add((pointer, false)) }
   block = try @read_block(image, pointer)
   if size <= 4096 { return copy block[..size] }
 
@@ -83,6 +97,7 @@ fn ModelTree.read_file(edit self, image: [u8], pointer: Pointer) -> List<u8>? {
 // `part` is the whole folder, or one of its indexes or pages.
 fn ModelTree.read_folder(edit self, image: [u8], folder: Str, whole: Pointer, part: Pointer) {
   if part.0 == 0 { return }
+  @nodes.add((part, true))
   block = @read_block(image, part) else {
     @unreadable_folders[folder] = whole
     return
@@ -130,8 +145,12 @@ pub fn ModelVolume.rewind(self) -> ModelRewind? {
   ModelRewind { base: @trees[position], newer: copy @trees[..position] }
 }
 
+// Returns the address of each branch that has to be checked. One repeats only if the volume was
+// cut short and then grew again, so that two different pointers lead there.
 pub fn ModelVolume.blocks(self) -> List<Int> {
-  Set.of(@trees.flat_map(tree => tree.blocks.keys())).keys().sorted()
+  data_blocks = Set.of(@trees.flat_map(tree => tree.data_blocks.keys()))
+  nodes = Set.of(@trees.flat_map(tree => tree.nodes.keys()))
+  (data_blocks.keys() + nodes.map(((pointer, _)) => pointer.1)).sorted()
 }
 
 // Returns the first part of the report, which has the verdict on each root.

@@ -1,11 +1,12 @@
-// Random histories of changes, lost blocks and restores, compared with the plain model.
+// Random histories of changes, damage and restores, compared with the plain model.
 import random
 import system { FakeDisk, FakeStdout }
-import ./helpers { commit, lose_block, new_volume }
-import ./layout { Branch }
+import ./helpers { blocks_read_by, commit, flip_bit, lose_block, new_volume, put, skip_to_block }
+import ./layout { Branch, block_size, fanout, ring_slots }
 import ./leaves
 import ./ring { Root }
 import ./model
+import ./scan { blocks_per_job }
 import ./volume { Damage, NoRoots }
 
 with Fs, Disk, FileInfo, FileControl = FakeDisk.new(), Stdout, Console = FakeStdout.new()
@@ -30,12 +31,56 @@ fn change_a_few_files(edit rng: random.Rng, step: Int) {
   }
 }
 
+fn add_wide_folder() {
+  commit(List.filled_by(30, n => wide_path(n)).map(path => (path[..], some(""))))
+}
+
+// Most damage is recent, but some is anywhere, even in the ring.
+fn any_block(edit rng: random.Rng) -> Int {
+  end = io.open("v").size().ceil_div(block_size)
+  if rng.below(6) == 0 { rng.below(end) } else { end - 1 - rng.below(min(end, 30)) }
+}
+
+// Zeroes a block, flips one of its bits, or puts the bytes of a nearby block in its place.
+fn damage_block(edit rng: random.Rng, block: Int) {
+  match rng.below(4) {
+    0 => lose_block(block)
+    1 => flip_bit(block, rng.below(8 * block_size))
+    2 => flip_bit(block, rng.below(8 * 56))  // A root, or a short file, ends before the rest.
+    else => {
+      file = io.open_to_write("v")
+      if file.read_exact(max(block + rng.below(7) - 3, 0) * block_size, block_size) is some(other) {
+        file.write_at(block * block_size, other)
+      }
+    }
+  }
+}
+
+// `old_ring` has the ring's bytes from some commits ago.
+fn damage_volume(edit rng: random.Rng, old_ring: [u8]) {
+  file = io.open_to_write("v")
+  slot = rng.below(ring_slots)
+  match rng.below(10) {
+    0 => file.resize(max(file.size() - rng.below(8 * block_size), ring.ring_size))
+    1 => file.write_at(slot * block_size, old_ring[slot * block_size..][..block_size])
+    2 => damage_block(edit rng, slot)
+    else => damage_block(edit rng, any_block(edit rng))
+  }
+}
+
 fn take_output() -> Text { replace(edit Stdout.out, []).utf8_lossy() }
 
 // Runs a preview and then a restore, and compares all that they print and save with the model.
 fn check_a_restore() {
   image = io.read("v")
   before = model.read(image)
+  if before.trees.is_empty() {
+    expect preview("v") fails NoRoots {}
+    expect restore("v") fails NoRoots {}
+    expect io.read("v") == image
+    return
+  }
+
   rewind = before.rewind() else {
     expect preview("v") fails NoSoundRoot {}
     expect restore("v") fails NoSoundRoot {}
@@ -44,7 +89,8 @@ fn check_a_restore() {
     return
   }
 
-  preview("v")
+  expect blocks_read_by(() => preview("v"))
+    == before.blocks().filter(block => block * block_size < image.size)
   previewed = take_output()
   expect io.read("v") == image
 
@@ -80,19 +126,55 @@ test "restores agree with the plain model" {
   set_time_limit(120s)
   var rng = random.new(each(0..60))
   _ = new_volume()
-  commit(List.filled_by(30, n => wide_path(n)).map(path => (path[..], some(""))))
+  add_wide_folder()
 
   for _ in 0..3 {
     for step in 0..rng.below(20) { change_a_few_files(edit rng, step) }
-
-    // Most losses are recent, but some are anywhere, even in the ring.
-    end = volume.open_to_read("v").block_count
-    for _ in 0..1 + rng.below(6) {
-      lose_block(if rng.below(6) == 0 { rng.below(end) } else { end - 1 - rng.below(min(end, 30)) })
-    }
-
+    for _ in 0..1 + rng.below(6) { lose_block(any_block(edit rng)) }
     check_a_restore()
   }
+}
+
+test "they agree after flipped bits, misplaced blocks, lost roots and a volume that's cut short" {
+  set_time_limit(120s)
+  var rng = random.new(each(100..200))
+  _ = new_volume()
+  add_wide_folder()
+
+  for _ in 0..3 {
+    old_ring = io.open("v").read_exact(0, ring.ring_size) else panic("the ring is never cut")
+    for step in 0..rng.below(20) { change_a_few_files(edit rng, step) }
+    for _ in 0..1 + rng.below(6) { damage_volume(edit rng, old_ring) }
+    check_a_restore()
+  }
+}
+
+test "they agree on files with two levels of index, that cross from one of the scan's jobs to the next" {
+  set_time_limit(120s)
+  var rng = random.new(each(0..16))
+  _ = new_volume()
+  start = blocks_per_job - 1 - rng.below(fanout)
+  skip_to_block(start)
+
+  // A log grows past one full index, and its versions share their earlier leaves.
+  var log = "", indexes = List<Int>()
+  for step, leaves in [fanout - rng.below(2), 1 + rng.below(3), 1 + rng.below(40)] {
+    for _ in 0..leaves { log.add("{log.size}".pad_end(block_size, '.')) }
+    put("log", log)
+    indexes.push(helpers.branch_at("log").block - rng.below(3))
+    change_a_few_files(edit rng, step)
+  }
+
+  for _ in 0..1 + rng.below(2) {
+    damage_block(edit rng, match rng.below(4) {
+      0 => blocks_per_job - rng.below(2)
+      1 => indexes[rng.below(indexes.size)]
+      2 => start + rng.below(log.size / block_size)
+      else => any_block(edit rng)
+    })
+  }
+
+  check_a_restore()
 }
 
 // A checksum hides a random change from the decoders, so here the checksum is forged to match.

@@ -9,7 +9,7 @@ import ./layout { Address, Branch, Node, block_size }
 import ./volume { Damage, Flaw, Volume }
 
 const nodes_per_job = 64
-const blocks_per_job = 4096
+pub const blocks_per_job = 4096
 const blocks_per_read = 32  // So that they're still in the core's cache when they're hashed.
 
 pub type Reading = intact(Node) | flawed(Flaw)

@@ -1,7 +1,6 @@
 import system { FakeDisk }
-import ./helpers { branch_at, commit, lose_block, new_volume, put }
+import ./helpers { blocks_read_by, branch_at, commit, lose_block, new_volume, put }
 import ./layout { block_size }
-import ./ring { ring_size }
 
 with Fs, Disk, FileInfo, FileControl = FakeDisk.new()
 
@@ -49,17 +48,13 @@ test "sixteen trees that share their branches cost one read of each block" {
   commit([("old/big", "x".repeat(300 * block_size)), ("old/small", "y")])
   for n in 1..=14 { put("new/log", "z".repeat(n * 3000)) }
   disk = volume.open_to_read("v")
-  earlier_reads = Disk.read_at_yielding.calls.size
+  var counted = 0
+  blocks = blocks_read_by(() => {
+    counted = Scan(disk, disk.ring.roots.map(root => root.top)).blocks_read
+  })
 
-  scan = Scan(disk, disk.ring.roots.map(root => root.top))
-  var blocks = List<Int>()
-  for call in Disk.read_at_yielding.calls[earlier_reads..] {
-    :ok(size) = call.result else panic("the disk works")
-    for at in 0..size by block_size { blocks.push((call.args.at + at) / block_size) }
-  }
-
-  expect blocks.sorted() == List.filled_by(disk.block_count - 16, i => 16 + i)
-  expect scan.blocks_read == blocks.size
+  expect blocks == List.filled_by(disk.block_count - 16, i => 16 + i)
+  expect counted == blocks.size
 }
 
 test "two pointers may disagree about one block" {
