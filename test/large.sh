@@ -4,11 +4,20 @@ set -eu
 
 readings() { seq 32000000; }  # 277 MB
 
+# Flips a bit in the last byte of a block.
+flip_bit() {
+  at=$(($1 * 4096 + 4095))
+  byte=$(od -An -tu1 -j "$at" -N 1 v)
+  printf "\\$(printf %o $((byte ^ 1)))" | dd of=v bs=1 seek="$at" conv=notrunc 2> /dev/null
+}
+
 "$PROGRAM" create v
 echo first | "$PROGRAM" put v alarms
 lost_block=$(($(wc -c < v) / 4096))
 echo second | "$PROGRAM" put v alarms
+first_leaf=$(($(wc -c < v) / 4096))
 readings | "$PROGRAM" put v flow/readings
+top_index=$(($(wc -c < v) / 4096 - 3))
 dd if=/dev/zero of=v bs=4096 seek="$lost_block" count=1 conv=notrunc 2> /dev/null
 
 before=$(cksum < v)
@@ -16,15 +25,31 @@ before=$(cksum < v)
 grep -qx '1 salvaged, 1 lost, 0 unreadable.' out
 [ "$(cksum < v)" = "$before" ]
 
+# One wrong bit loses the file, whether it's in a leaf, at the edge of a job or in any index. The
+# leaves are followed by the lowest indexes, then the two above those, and then the top one.
+size=$(readings | wc -c)
+last_leaf=$((first_leaf + (size - 1) / 4096))
+for block in $first_leaf 4095 4096 65535 65536 $((first_leaf + 65535)) $((first_leaf + 65536)) \
+  $last_leaf $((last_leaf + 1)) $((top_index - 3)) $((top_index - 2)) $((top_index - 1)) $top_index
+do
+  flip_bit "$block"
+  "$PROGRAM" preview v > out
+  grep -qx '  lost        flow/readings  (damaged in generation 4)' out
+  if "$PROGRAM" get v flow/readings > /dev/null 2> err; then exit 1; fi
+  grep -qx "rewind: the volume is damaged: block $block doesn't match its checksum" err
+  flip_bit "$block"
+done
+
 "$PROGRAM" restore v > out
 [ "$("$PROGRAM" get v alarms)" = first ]
 [ "$("$PROGRAM" get v recovered-5/generation-4/flow/readings | cksum)" = "$(readings | cksum)" ]
 rm v
 
-"$PROGRAM" simulate v --stations 3000 --hours 8 --lying-hours 6 --loss 1 > out
+"$PROGRAM" simulate v --stations 12000 --hours 8 --lying-hours 6 --loss 1 > out
 "$PROGRAM" restore v > out
 salvaged=$(grep -c '^  salvaged ' out)
 lost=$(grep -c '^  lost ' out)
-[ $((salvaged + lost)) = 3000 ]
+[ $((salvaged + lost)) = 12000 ]
+grep -qx "$salvaged salvaged, $lost lost, $(grep -c '^  unreadable ' out) unreadable." out
 [ "$("$PROGRAM" list v | grep -c '/generation-')" = "$salvaged" ]
 "$PROGRAM" preview v | grep -q 'nothing to rewind'
