@@ -21,19 +21,48 @@ pub data Plan {
   unreadable_folders: List<UnreadableFolder>,
 }
 
-// A file is salvaged from its newest version that verifies, and is lost only if none does.
+spec fn is_intact(scan: Scan, version: Version) -> Bool {
+  version.file is some(file) and verifies(scan, file)
+}
+
+spec fn is_damaged(scan: Scan, version: Version) -> Bool {
+  version.file is some(file) and not verifies(scan, file)
+}
+
+spec fn is_newest_damage(scan: Scan, versions: [Version], generation: Int) -> Bool {
+  (any it in versions { is_damaged(scan, it) and it.generation == generation })
+    and every it in versions { not is_damaged(scan, it) or it.generation <= generation }
+}
+
+// A file is salvaged from its newest version that verifies, and is lost only if none does. Each
+// generation that a fate names had such a version.
 spec fn is_right(scan: Scan, versions: [Version], fate: Fate) -> Bool {
   match fate {
     :salvaged(salvage) => verifies(scan, salvage.file)
       and (any it in versions {
         it.generation == salvage.generation and it.file == salvage.file
       })
-      and every it in versions {
-        if it.file is some(file) and verifies(scan, file) { it.generation <= salvage.generation }
+      and (every it in versions {
+        not is_intact(scan, it) or it.generation <= salvage.generation
+      })
+      and if salvage.later_damage is some(later) {
+        later > salvage.generation and is_newest_damage(scan, versions, later)
+      } else {
+        every it in versions {
+          not is_damaged(scan, it) or it.generation <= salvage.generation
+        }
       }
-    :lost(_) => every it in versions {
-      if it.file is some(file) { not verifies(scan, file) }
-    }
+    :lost(:damaged(generation)) => is_newest_damage(scan, versions, generation)
+      and every it in versions { not is_intact(scan, it) }
+    :lost(:deleted(generation)) => (any it in versions { it.generation == generation })
+      and every it in versions { it.file is none }
+  }
+}
+
+// Each of the files has its right fate, and nothing else has one.
+spec fn are_right(scan: Scan, files: Map<Text, Versions>, fates: Map<Text, Fate>) -> Bool {
+  (every path, _ in files { fates.has(path) }) and every path, fate in fates {
+    files.get(path) is some(versions) and is_right(scan, versions, fate)
   }
 }
 
@@ -48,6 +77,13 @@ pub fn make(survey: Survey, roots: [Root]) -> Plan? {
     }
   }
 
+  // The plan leaves out nothing that was found.
+  claim if result is some(plan) {
+    found = changes.since(survey.scan, plan.chosen, roots)
+    are_right(survey.scan, found.files, plan.fates)
+      and plan.unreadable_folders == found.unreadable_folders
+  }
+
   chosen = try survey.choose(roots)
   found = changes.since(survey.scan, chosen, roots)
   Plan {
@@ -58,10 +94,7 @@ pub fn make(survey: Survey, roots: [Root]) -> Plan? {
 }
 
 fn fates_of(survey: Survey, files: Map<Text, Versions>) -> Map<Text, Fate> {
-  claim every path, _ in files { result.has(path) }
-  claim every path, fate in result {
-    files.get(path) is some(versions) and is_right(survey.scan, versions, fate)
-  }
+  claim are_right(survey.scan, files, result)
 
   var fates = Map<Text, Fate>()
   for path, versions in files { fates[path] = fate_of(survey, versions) }
