@@ -1,7 +1,8 @@
 // Finds the files that differ between a sound root and the newer ones, from what the scan read.
 // It goes down the trees together, and passes over each page or folder that's the same as the
 // sound root's, so its work follows the size of the changes and not of the volume.
-import ./layout { Branch, Entry, Name }
+import ./folders { Difference, Folder }
+import ./layout { Branch }
 import ./ring { Generation, Root }
 import ./scan { Scan }
 
@@ -21,9 +22,6 @@ pub data Changes {
 // A tree that has no such folder has an empty one here.
 type Comparison { path: Text, base: Branch, newer: Map<Branch, Generation> = Map() }
 
-// The readable pages of a folder.
-type Pages { found: Set<Branch> = Set(), is_complete: Bool = true }
-
 // `roots` are the ring's, with the newest first.
 pub fn since(scan: Scan, base: Root, roots: [Root]) -> Changes {
   var top = Comparison { path: "", base: base.top }
@@ -42,15 +40,15 @@ fn Comparison.add(edit self, version: Branch, generation: Generation) {
 
 // Records the files that differ in one folder, and returns the subfolders that differ.
 fn Changes.compare(edit self, scan: Scan, folder: Comparison) -> List<Comparison> {
-  base_pages = pages_of(scan, folder.base)
+  old_version = Folder(scan, folder.base)
   var subfolders = Map<Text, Comparison>()
   for version, generation in folder.newer {
-    pages = pages_of(scan, version)
-    if not pages.is_complete {
+    new_version = Folder(scan, version)
+    if not new_version.is_complete() {
       @unreadable_folders.push(UnreadableFolder { path: folder.path, generation })
     }
 
-    each_difference(scan, base_pages, pages, (name, before, after) => {
+    for Difference { name, before, after } in folders.differences(scan, old_version, new_version) {
       file = of_kind(after, :file)
       if file != of_kind(before, :file) {
         @add("{folder.path}{name}", Version { generation, file })
@@ -63,7 +61,7 @@ fn Changes.compare(edit self, scan: Scan, folder: Comparison) -> List<Comparison
           .get_or_insert_by(name, () => Comparison { path: "{folder.path}{name}/", base })
           .add(newer, generation)
       }
-    })
+    }
   }
 
   subfolders.values()
@@ -79,43 +77,4 @@ fn Changes.add(edit self, take path: Text, version: Version) {
 
 fn of_kind(branch: Branch?, kind: layout.Kind) -> Branch? {
   if branch?.kind == kind { branch } else { none }
-}
-
-// Calls `visit` with each name whose entry differs, and its branch before and after.
-fn each_difference(scan: Scan, base: Pages, newer: Pages, visit: fn(Str, Branch?, Branch?)) {
-  var replaced = Map<Str, Branch>()
-  for page in base.found.difference(newer.found) {
-    for entry in entries_on(scan, page) { replaced[entry.name] = entry.branch }
-  }
-
-  for page in newer.found.difference(base.found) {
-    for entry in entries_on(scan, page) {
-      before = replaced.swap_remove(entry.name)
-      if before != entry.branch { visit(entry.name, before, entry.branch) }
-    }
-  }
-
-  // Otherwise these names may only be on the pages that can't be read.
-  if newer.is_complete {
-    for name, before in replaced { visit(name, before, none) }
-  }
-}
-
-fn pages_of(scan: Scan, folder: Branch) -> Pages {
-  var pages = Pages {}
-  if not folder.is_empty() { pages.add(scan, folder) }
-  pages
-}
-
-fn Pages.add(edit self, scan: Scan, branch: Branch) {
-  match scan.nodes.get(branch) else panic("the branch was scanned") {
-    :intact(:index(children)) => for child in children { @add(scan, child) }
-    :intact(:page(_)) => @found.add(branch)
-    :flawed(_) => @is_complete = false
-  }
-}
-
-fn entries_on(scan: Scan, page: Branch) -> [Entry] {
-  some(:intact(:page(entries))) = scan.nodes.get(page) else panic("the page was readable")
-  entries
 }

@@ -1,0 +1,83 @@
+part of folders
+
+// Whether `entries` are those on the pages that `folder` doesn't share with `other`.
+spec fn are_unshared(scan: Scan, folder: Branch, other: Branch, entries: Map<Str, Branch>) -> Bool {
+  opaque
+
+  (every page: Branch {
+    if has_page(scan, folder, page) and not has_page(scan, other, page) {
+      every entry in page_entries(scan, page) { entries.has(entry.name) }
+    }
+  })
+    and every name, branch in entries {
+      any page: Branch {
+        has_page(scan, folder, page)
+          and not has_page(scan, other, page)
+          and any entry in page_entries(scan, page) {
+            entry.name == name and entry.branch == branch
+          }
+      }
+    }
+}
+
+proof fn finds_each_entry(scan: Scan, folder: Branch, page: Branch) {
+  require names_differ(scan, folder), has_page(scan, folder, page)
+  claim every entry in page_entries(scan, page) {
+    entry_in(scan, folder, entry.name.bytes) == entry.branch
+  }
+}
+
+// Comparing only the unshared pages gives the right answer for each name on them.
+proof fn unshared_entries_are_right(
+  scan: Scan,
+  a: Branch,
+  b: Branch,
+  in_a: Map<Str, Branch>,
+  in_b: Map<Str, Branch>,
+) {
+  require names_differ(scan, a), names_differ(scan, b)
+  require are_unshared(scan, a, b, in_a), are_unshared(scan, b, a, in_b)
+  claim every name, branch in in_a {
+    entry_in(scan, a, name.bytes) == branch and entry_in(scan, b, name.bytes) == in_b.get(name)
+  }
+
+  prove every page: Branch {
+    if has_page(scan, a, page) {
+      every entry in page_entries(scan, page) {
+        entry_in(scan, a, entry.name.bytes) == entry.branch
+      }
+    }
+  } by {
+    finds_each_entry(scan, a, page)
+  }
+
+  prove every page: Branch {
+    if has_page(scan, b, page) {
+      every entry in page_entries(scan, page) {
+        entry_in(scan, b, entry.name.bytes) == entry.branch
+      }
+    }
+  } by {
+    finds_each_entry(scan, b, page)
+  }
+}
+
+// No name whose entry differs can be on a shared page.
+proof fn changed_entries_are_unshared(scan: Scan, a: Branch, b: Branch, in_a: Map<Str, Branch>) {
+  require names_differ(scan, b), are_unshared(scan, a, b, in_a)
+  claim every name: List<u8> {
+    if entry_in(scan, a, name) is some(branch) and entry_in(scan, b, name) != branch {
+      any key, _ in in_a { key.bytes == name }
+    }
+  }
+
+  prove every page: Branch {
+    if has_page(scan, b, page) {
+      every entry in page_entries(scan, page) {
+        entry_in(scan, b, entry.name.bytes) == entry.branch
+      }
+    }
+  } by {
+    finds_each_entry(scan, b, page)
+  }
+}
