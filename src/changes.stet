@@ -1,7 +1,11 @@
 // Finds the files that differ between a sound root and the newer ones, from what the scan read.
 // It goes down the trees together, and passes over each page or folder that's the same as the
 // sound root's, so its work follows the size of the changes and not of the volume.
-import ./folders { Difference, Folder }
+part proofs/changes
+
+import ./folders {
+  Difference, Folder, are_differences, differs, entry_in, has_unique_names, is_readable,
+}
 import ./layout { Branch }
 import ./ring { Generation, Root }
 import ./scan { Scan }
@@ -18,56 +22,200 @@ pub data Changes {
   unreadable_folders: List<UnreadableFolder> = [],
 }
 
+// What a tree has at a path. It's hidden if a name on the way may be on a page that can't be read.
+pub type Sight = known(file: Branch?) | hidden
+
+pub data Sighting { path: Text, generation: Generation, sight: Sight }
+
+// This is the plain lookup, which reads one tree and skips nothing.
+pub spec fn look(scan: Scan, folder: Branch, path: [u8]) -> Sight {
+  opaque
+
+  decreases path.size
+
+  (name, rest) = path.cut('/')
+  branch = entry_in(scan, folder, name) else {
+    return if is_readable(scan, folder) { :known(none) } else { :hidden }
+  }
+
+  match (branch.kind, rest) {
+    (:file, none) => :known(branch)
+    (:folder, some(below)) => look(scan, branch, below)
+    else => :known(none)
+  }
+}
+
+// Whether a root that's newer than `base` has this at the path, and `base` doesn't.
+pub spec fn is_change(scan: Scan, base: Root, roots: [Root], seen: Sighting) -> Bool {
+  seen.generation > base.generation
+    and look(scan, base.top, seen.path.bytes) != seen.sight
+    and any root in roots {
+      root.generation == seen.generation and look(scan, root.top, seen.path.bytes) == seen.sight
+    }
+}
+
+// If several trees share a folder, only the newest of them is named.
+pub spec fn Changes.tells_of(self, seen: Sighting) -> Bool {
+  match seen.sight {
+    :known(file) => @files.get(seen.path) is some(versions)
+      and any it in versions { it.file == file and it.generation >= seen.generation }
+    :hidden => any it in @unreadable_folders {
+      it.path.bytes.is_prefix_of(seen.path.bytes) and it.generation >= seen.generation
+    }
+  }
+}
+
 // One folder in the sound tree, and its other versions, each with the newest generation to have it.
 // A tree that has no such folder has an empty one here.
 type Comparison { path: Text, base: Branch, newer: Map<Branch, Generation> = Map() }
 
 // `roots` are the ring's, with the newest first.
 pub fn since(scan: Scan, base: Root, roots: [Root]) -> Changes {
+  // No change is missed.
+  claim if has_unique_names(scan) {
+    every seen: Sighting {
+      if is_change(scan, base, roots, seen) and look(scan, base.top, seen.path.bytes) != :hidden {
+        result.tells_of(seen)
+      }
+    }
+  }
+
   var top = Comparison { path: "", base: base.top }
-  for root in roots {
+  for at, root in roots {
+    invariant top.path == "" and top.base == base.top
+    invariant every it in roots[..at] {
+      it.generation <= base.generation or it.top == base.top or top.has(it.top, it.generation)
+    }
+
     if root.generation > base.generation { top.add(root.top, root.generation) }
   }
 
+  prove every seen: Sighting {
+    if is_change(scan, base, roots, seen) and look(scan, base.top, seen.path.bytes) != :hidden {
+      top.owes(scan, seen)
+    }
+  }
+
+  walk(scan, top)
+}
+
+fn walk(scan: Scan, top: Comparison) -> Changes {
+  claim if has_unique_names(scan) {
+    every seen: Sighting { not top.owes(scan, seen) or result.tells_of(seen) }
+  }
+
   var changes = Changes {}, to_visit: List<Comparison> = [top]
-  while to_visit.pop() is some(folder) { to_visit.append(changes.compare(scan, folder)) }
+  while to_visit.pop() is some(folder) {
+    invariant if has_unique_names(scan) {
+      every seen: Sighting {
+        if top.owes(scan, seen) {
+          changes.tells_of(seen) or any it in to_visit { it.owes(scan, seen) }
+        }
+      }
+    }
+
+    to_visit.append(changes.compare(scan, folder))
+  }
+
   changes
 }
 
 fn Comparison.add(edit self, version: Branch, generation: Generation) {
-  if version != @base and not @newer.has(version) { @newer[version] = generation }
+  if version != @base and generation > (@newer.get(version) else 0) { @newer[version] = generation }
 }
 
 // Records the files that differ in one folder, and returns the subfolders that differ.
 fn Changes.compare(edit self, scan: Scan, folder: Comparison) -> List<Comparison> {
-  old_version = Folder(scan, folder.base)
-  var subfolders = Map<Text, Comparison>()
-  for version, generation in folder.newer {
-    new_version = Folder(scan, version)
-    if not new_version.is_complete() {
-      @unreadable_folders.push(UnreadableFolder { path: folder.path, generation })
-    }
-
-    for Difference { name, before, after } in folders.differences(scan, old_version, new_version) {
-      file = of_kind(after, :file)
-      if file != of_kind(before, :file) {
-        @add("{folder.path}{name}", Version { generation, file })
-      }
-
-      base = of_kind(before, :folder) else Branch.empty(:folder)
-      newer = of_kind(after, :folder) else Branch.empty(:folder)
-      if newer != base {
-        subfolders
-          .get_or_insert_by(name, () => Comparison { path: "{folder.path}{name}/", base })
-          .add(newer, generation)
+  claim if has_unique_names(scan) {
+    every seen: Sighting {
+      if (old self).tells_of(seen) or folder.owes(scan, seen) {
+        @tells_of(seen) or any it in result { it.owes(scan, seen) }
       }
     }
   }
 
+  base = Folder(scan, folder.base)
+  var subfolders = Map<Text, Comparison>()
+  for version, generation in folder.newer {
+    invariant if has_unique_names(scan) { are_subfolders(scan, folder, subfolders) }
+    invariant every seen: Sighting { not (old self).tells_of(seen) or @tells_of(seen) }
+    invariant if has_unique_names(scan) {
+      every done, its_generation in folder.newer {
+        _rest.has(done) or is_compared(scan, folder, done, its_generation, self, subfolders)
+      }
+    }
+
+    spec earlier = subfolders
+    newer = Folder(scan, version)
+    if not newer.is_complete() { @add_unreadable(folder.path, generation) }
+
+    differences = folders.differences(scan, base, newer)
+    @add_files(folder.path, differences, generation)
+    add_subfolders(edit subfolders, folder.path, differences, generation)
+    proof if has_unique_names(scan) {
+      keeps_what_it_owes(scan, earlier, subfolders, folder.path, differences, generation)
+      prove are_subfolders(scan, folder, subfolders)
+      prove every seen: Sighting {
+        if seen.generation <= generation and folder.shows(scan, version, seen) {
+          @tells_of(seen) or any _, it in subfolders { it.owes(scan, seen) }
+        }
+      } by {
+        finds_the_change(scan, folder, version, differences, subfolders, seen)
+      }
+    }
+  }
+
+  proof if has_unique_names(scan) { passes_on_what_it_owes(scan, folder, self, subfolders) }
   subfolders.values()
 }
 
+fn Changes.add_unreadable(edit self, folder: Str, generation: Generation) {
+  claim every seen: Sighting { not (old self).tells_of(seen) or @tells_of(seen) }
+  claim every seen: Sighting {
+    if seen.sight == :hidden
+        and folder.bytes.is_prefix_of(seen.path.bytes)
+        and seen.generation <= generation {
+      @tells_of(seen)
+    }
+  }
+
+  @unreadable_folders.push(UnreadableFolder { path: folder, generation })
+}
+
+fn Changes.add_files(edit self, folder: Str, differences: [Difference], generation: Generation) {
+  claim every seen: Sighting { not (old self).tells_of(seen) or @tells_of(seen) }
+  claim every seen: Sighting {
+    if seen.generation <= generation and any it in differences { changes_file(folder, it, seen) } {
+      @tells_of(seen)
+    }
+  }
+
+  for at, difference in differences {
+    invariant every seen: Sighting { not (old self).tells_of(seen) or @tells_of(seen) }
+    invariant every seen: Sighting {
+      if seen.generation <= generation
+          and any it in differences[..at] { changes_file(folder, it, seen) } {
+        @tells_of(seen)
+      }
+    }
+
+    file = file_of(difference.after)
+    if file != file_of(difference.before) {
+      @add("{folder}{difference.name}", Version { generation, file })
+    }
+  }
+}
+
 fn Changes.add(edit self, take path: Text, version: Version) {
+  claim every seen: Sighting { not (old self).tells_of(seen) or @tells_of(seen) }
+  claim every seen: Sighting {
+    if seen.path == old path
+        and seen.sight == :known(version.file)
+        and seen.generation <= version.generation {
+      @tells_of(seen)
+    }
+  }
+
   if edit @files.get(path) is some(versions) {
     versions.push(version)
   } else {
@@ -75,6 +223,34 @@ fn Changes.add(edit self, take path: Text, version: Version) {
   }
 }
 
-fn of_kind(branch: Branch?, kind: layout.Kind) -> Branch? {
-  if branch?.kind == kind { branch } else { none }
+fn add_subfolders(
+  edit subfolders: Map<Text, Comparison>,
+  folder: Str,
+  differences: [Difference],
+  generation: Generation,
+) {
+  claim grew_by(old subfolders, subfolders, folder, differences, generation)
+
+  for at, difference in differences {
+    invariant grew_by(old subfolders, subfolders, folder, differences[..at], generation)
+
+    base = folder_of(difference.before)
+    newer = folder_of(difference.after)
+    if newer != base {
+      subfolders
+        .get_or_insert_by(difference.name, () => Comparison {
+          path: "{folder}{difference.name}/",
+          base,
+        })
+        .add(newer, generation)
+    }
+  }
+}
+
+fn file_of(entry: Branch?) -> Branch? {
+  if entry?.kind == :file { entry } else { none }
+}
+
+fn folder_of(entry: Branch?) -> Branch {
+  if entry is some(branch) and branch.kind == :folder { branch } else { Branch.empty(:folder) }
 }

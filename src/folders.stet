@@ -161,23 +161,23 @@ pub spec fn differs(scan: Scan, base: Branch, newer: Branch, name: [u8]) -> Bool
     and (entry_in(scan, newer, name) is not none or is_readable(scan, newer))
 }
 
-pub fn differences(scan: Scan, base: Folder, newer: Folder) -> List<Difference> {
-  proved require base.is_from(scan), newer.is_from(scan)
-  claim if has_unique_names(scan) {
-    every it in result {
-      differs(scan, base.branch, newer.branch, it.name.bytes)
-        and it.before == entry_in(scan, base.branch, it.name.bytes)
-        and it.after == entry_in(scan, newer.branch, it.name.bytes)
-    }
-  }
-
-  claim if has_unique_names(scan) {
-    every name: List<u8> {
-      if differs(scan, base.branch, newer.branch, name) {
-        any it in result { it.name.bytes == name }
+// The list has each name that differs, with what it leads to in both versions, and no other.
+pub spec fn are_differences(scan: Scan, base: Branch, newer: Branch, found: [Difference]) -> Bool {
+  (every it in found {
+    differs(scan, base, newer, it.name.bytes)
+      and it.before == entry_in(scan, base, it.name.bytes)
+      and it.after == entry_in(scan, newer, it.name.bytes)
+  })
+    and every name: List<u8> {
+      if differs(scan, base, newer, name) {
+        any it in found { it.name.bytes == name }
       }
     }
-  }
+}
+
+pub fn differences(scan: Scan, base: Folder, newer: Folder) -> List<Difference> {
+  proved require base.is_from(scan), newer.is_from(scan)
+  claim if has_unique_names(scan) { are_differences(scan, base.branch, newer.branch, result) }
 
   before = base.unshared_entries(scan, newer)
   after = newer.unshared_entries(scan, base)

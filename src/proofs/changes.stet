@@ -1,0 +1,180 @@
+part of changes
+
+spec fn Comparison.has(self, version: Branch, generation: Int) -> Bool {
+  @newer.get(version) is some(newest) and newest >= generation
+}
+
+// Whether this version of the folder has what was seen, and its base doesn't.
+spec fn Comparison.shows(self, scan: Scan, version: Branch, seen: Sighting) -> Bool {
+  @path.bytes.is_prefix_of(seen.path.bytes)
+    and look(scan, version, seen.path.bytes[@path.size..]) == seen.sight
+    and look(scan, @base, seen.path.bytes[@path.size..]) != seen.sight
+    and look(scan, @base, seen.path.bytes[@path.size..]) != :hidden
+}
+
+// Whether it's up to this comparison to find a change.
+spec fn Comparison.owes(self, scan: Scan, seen: Sighting) -> Bool {
+  opaque
+
+  any version, generation in @newer {
+    generation >= seen.generation and @shows(scan, version, seen)
+  }
+}
+
+spec fn changes_file(folder: Str, difference: Difference, seen: Sighting) -> Bool {
+  file_of(difference.after) != file_of(difference.before)
+    and seen.path.bytes == folder.bytes + difference.name.bytes
+    and seen.sight == :known(file_of(difference.after))
+}
+
+spec fn is_queued(
+  subfolders: Map<Text, Comparison>,
+  name: Str,
+  version: Branch,
+  generation: Int,
+) -> Bool {
+  subfolders.get(name) is some(it) and (version == it.base or it.has(version, generation))
+}
+
+spec fn grew_by(
+  before: Map<Text, Comparison>,
+  after: Map<Text, Comparison>,
+  folder: Str,
+  differences: [Difference],
+  generation: Int,
+) -> Bool {
+  (every name, it in before {
+    after.get(name) is some(now)
+      and now.path == it.path
+      and now.base == it.base
+      and every version, newest in it.newer { now.has(version, newest) }
+  })
+    and (every name, it in after {
+      before.has(name)
+        or (it.path.bytes == folder.bytes + name.bytes + ['/'] and any difference in differences {
+          difference.name == name and it.base == folder_of(difference.before)
+        })
+    })
+    and every it in differences {
+      folder_of(it.after) == folder_of(it.before)
+        or is_queued(after, it.name, folder_of(it.after), generation)
+    }
+}
+
+spec fn are_subfolders(scan: Scan, folder: Comparison, subfolders: Map<Text, Comparison>) -> Bool {
+  every name, it in subfolders {
+    it.path.bytes == folder.path.bytes + name.bytes + ['/']
+      and it.base == folder_of(entry_in(scan, folder.base, name.bytes))
+  }
+}
+
+// Each change in one version of a folder has been recorded, or left to a subfolder.
+spec fn is_compared(
+  scan: Scan,
+  folder: Comparison,
+  version: Branch,
+  generation: Int,
+  changes: Changes,
+  subfolders: Map<Text, Comparison>,
+) -> Bool {
+  opaque
+
+  every seen: Sighting {
+    if seen.generation <= generation and folder.shows(scan, version, seen) {
+      changes.tells_of(seen) or any _, it in subfolders { it.owes(scan, seen) }
+    }
+  }
+}
+
+proof fn passes_on_what_it_owes(
+  scan: Scan,
+  folder: Comparison,
+  changes: Changes,
+  subfolders: Map<Text, Comparison>,
+) {
+  require every version, generation in folder.newer {
+    is_compared(scan, folder, version, generation, changes, subfolders)
+  }
+
+  claim every seen: Sighting {
+    if folder.owes(scan, seen) {
+      changes.tells_of(seen) or any _, it in subfolders { it.owes(scan, seen) }
+    }
+  }
+}
+
+// A lookup takes one name at a time, and an entry that's missing acts as an empty folder.
+proof fn look_one_name(scan: Scan, folder: Branch, path: [u8]) {
+  claim look(scan, folder, path)
+    == if entry_in(scan, folder, path.cut('/').0) is none and not is_readable(scan, folder) {
+      :hidden
+    } else if path.cut('/').1 is some(below) {
+      look(scan, folder_of(entry_in(scan, folder, path.cut('/').0)), below)
+    } else {
+      :known(file_of(entry_in(scan, folder, path.cut('/').0)))
+    }
+
+  prove every name: List<u8> { entry_in(scan, Branch.empty(:folder), name) is none }
+  prove every below: List<u8> { look(scan, Branch.empty(:folder), below) == :known(none) }
+}
+
+proof fn finds_the_change(
+  scan: Scan,
+  folder: Comparison,
+  version: Branch,
+  differences: [Difference],
+  subfolders: Map<Text, Comparison>,
+  seen: Sighting,
+) {
+  require are_differences(scan, folder.base, version, differences),
+    are_subfolders(scan, folder, subfolders)
+  require every it in differences {
+    folder_of(it.after) == folder_of(it.before)
+      or is_queued(subfolders, it.name, folder_of(it.after), seen.generation)
+  }
+
+  require folder.shows(scan, version, seen)
+  claim (seen.sight == :hidden and not is_readable(scan, version))
+    or (any it in differences { changes_file(folder.path, it, seen) })
+    or any _, it in subfolders { it.owes(scan, seen) }
+
+  rest = seen.path.bytes[folder.path.size..]
+  look_one_name(scan, version, rest)
+  look_one_name(scan, folder.base, rest)
+  cut_is(rest, '/')
+  prove seen.path.bytes == folder.path.bytes + rest
+  name = rest.cut('/').0
+  if seen.sight != :hidden or is_readable(scan, version) {
+    prove differs(scan, folder.base, version, name)
+    prove any it in differences { it.name.bytes == name }
+    if differences.first_where(it => it.name.bytes == name) is some(difference) {
+      if rest.cut('/').1 is some(below) {
+        prove folder_of(difference.after) != folder_of(difference.before)
+        if subfolders.get(difference.name) is some(subfolder) {
+          prove seen.path.bytes == subfolder.path.bytes + below
+          prove seen.path.bytes[subfolder.path.size..] == below
+          prove subfolder.shows(scan, folder_of(difference.after), seen)
+          prove subfolder.owes(scan, seen)
+        }
+      } else {
+        prove changes_file(folder.path, difference, seen)
+      }
+    }
+  }
+}
+
+proof fn keeps_what_it_owes(
+  scan: Scan,
+  before: Map<Text, Comparison>,
+  after: Map<Text, Comparison>,
+  folder: Str,
+  differences: [Difference],
+  generation: Int,
+) {
+  require grew_by(before, after, folder, differences, generation)
+  claim every seen: Sighting {
+    if any _, it in before { it.owes(scan, seen) } {
+      any _, it in after { it.owes(scan, seen) }
+    }
+  }
+}
