@@ -45,10 +45,10 @@ pub spec fn look(scan: Scan, folder: Branch, path: [u8]) -> Sight {
   }
 }
 
-// Whether a root that's newer than `base` has this at the path, and `base` doesn't.
+// Whether a root that's newer than `base` hides the path, or has something else there.
 pub spec fn is_change(scan: Scan, base: Root, roots: [Root], seen: Sighting) -> Bool {
   seen.generation > base.generation
-    and look(scan, base.top, seen.path.bytes) != seen.sight
+    and (seen.sight == :hidden or look(scan, base.top, seen.path.bytes) != seen.sight)
     and any root in roots {
       root.generation == seen.generation and look(scan, root.top, seen.path.bytes) == seen.sight
     }
@@ -61,6 +61,16 @@ pub spec fn Changes.tells_of(self, seen: Sighting) -> Bool {
       and any it in versions { it.file == file and it.generation >= seen.generation }
     :hidden => any it in @unreadable_folders {
       it.path.bytes.is_prefix_of(seen.path.bytes) and it.generation >= seen.generation
+    }
+  }
+}
+
+pub spec fn Changes.lists(self, seen: Sighting) -> Bool {
+  match seen.sight {
+    :known(file) => @files.get(seen.path) is some(versions)
+      and any it in versions { it.file == file and it.generation == seen.generation }
+    :hidden => any it in @unreadable_folders {
+      it.path == seen.path and it.generation == seen.generation
     }
   }
 }
@@ -80,11 +90,21 @@ pub fn since(scan: Scan, base: Root, roots: [Root]) -> Changes {
     }
   }
 
+  // None is made up.
+  claim if has_unique_names(scan) {
+    every seen: Sighting { not result.lists(seen) or is_change(scan, base, roots, seen) }
+  }
+
   var top = Comparison { path: "", base: base.top }
   for at, root in roots {
     invariant top.path == "" and top.base == base.top
     invariant every it in roots[..at] {
       it.generation <= base.generation or it.top == base.top or top.has(it.top, it.generation)
+    }
+
+    invariant every version, generation in top.newer {
+      generation > base.generation
+        and any it in roots { it.top == version and it.generation == generation }
     }
 
     if root.generation > base.generation { top.add(root.top, root.generation) }
@@ -96,6 +116,10 @@ pub fn since(scan: Scan, base: Root, roots: [Root]) -> Changes {
     }
   }
 
+  prove every seen: Sighting {
+    not top.offers(scan, seen) or is_change(scan, base, roots, seen)
+  }
+
   walk(scan, top)
 }
 
@@ -104,12 +128,24 @@ fn walk(scan: Scan, top: Comparison) -> Changes {
     every seen: Sighting { not top.owes(scan, seen) or result.tells_of(seen) }
   }
 
+  claim if has_unique_names(scan) {
+    every seen: Sighting { not result.lists(seen) or top.offers(scan, seen) }
+  }
+
   var changes = Changes {}, to_visit: List<Comparison> = [top]
   while to_visit.pop() is some(folder) {
     invariant if has_unique_names(scan) {
       every seen: Sighting {
         if top.owes(scan, seen) {
           changes.tells_of(seen) or any it in to_visit { it.owes(scan, seen) }
+        }
+      }
+    }
+
+    invariant if has_unique_names(scan) {
+      every seen: Sighting {
+        if changes.lists(seen) or any it in to_visit { it.offers(scan, seen) } {
+          top.offers(scan, seen)
         }
       }
     }
@@ -134,6 +170,14 @@ fn Changes.compare(edit self, scan: Scan, folder: Comparison) -> List<Comparison
     }
   }
 
+  claim if has_unique_names(scan) {
+    every seen: Sighting {
+      if @lists(seen) or any it in result { it.offers(scan, seen) } {
+        (old self).lists(seen) or folder.offers(scan, seen)
+      }
+    }
+  }
+
   base = Folder(scan, folder.base)
   var subfolders = Map<Text, Comparison>()
   for version, generation in folder.newer {
@@ -144,6 +188,14 @@ fn Changes.compare(edit self, scan: Scan, folder: Comparison) -> List<Comparison
         _rest.has(done) or is_compared(scan, folder, done, its_generation, self, subfolders)
       }
     }
+
+    invariant if has_unique_names(scan) {
+      every seen: Sighting {
+        not @lists(seen) or (old self).lists(seen) or folder.offers(scan, seen)
+      }
+    }
+
+    invariant if has_unique_names(scan) { offer_no_more(scan, folder, subfolders) }
 
     spec earlier = subfolders
     newer = Folder(scan, version)
@@ -156,12 +208,15 @@ fn Changes.compare(edit self, scan: Scan, folder: Comparison) -> List<Comparison
       keeps_what_it_owes(scan, earlier, subfolders, folder.path, differences, generation)
       prove are_subfolders(scan, folder, subfolders)
       prove every seen: Sighting {
-        if seen.generation <= generation and folder.shows(scan, version, seen) {
+        if seen.generation <= generation and folder.must_find(scan, version, seen) {
           @tells_of(seen) or any _, it in subfolders { it.owes(scan, seen) }
         }
       } by {
         finds_the_change(scan, folder, version, differences, subfolders, seen)
       }
+
+      lists_real_changes(scan, folder, version, generation, differences)
+      queues_real_changes(scan, folder, version, generation, differences, earlier, subfolders)
     }
   }
 
@@ -179,6 +234,13 @@ fn Changes.add_unreadable(edit self, folder: Str, generation: Generation) {
     }
   }
 
+  claim every seen: Sighting {
+    if @lists(seen) {
+      (old self).lists(seen)
+        or (seen.sight == :hidden and seen.path == folder and seen.generation == generation)
+    }
+  }
+
   @unreadable_folders.push(UnreadableFolder { path: folder, generation })
 }
 
@@ -190,7 +252,23 @@ fn Changes.add_files(edit self, folder: Str, differences: [Difference], generati
     }
   }
 
+  claim every seen: Sighting {
+    if @lists(seen) {
+      (old self).lists(seen)
+        or (seen.generation == generation
+          and any it in differences { changes_file(folder, it, seen) })
+    }
+  }
+
   for at, difference in differences {
+    invariant every seen: Sighting {
+      if @lists(seen) {
+        (old self).lists(seen)
+          or (seen.generation == generation
+            and any it in differences { changes_file(folder, it, seen) })
+      }
+    }
+
     invariant every seen: Sighting { not (old self).tells_of(seen) or @tells_of(seen) }
     invariant every seen: Sighting {
       if seen.generation <= generation
@@ -216,6 +294,15 @@ fn Changes.add(edit self, take path: Text, version: Version) {
     }
   }
 
+  claim every seen: Sighting {
+    if @lists(seen) {
+      (old self).lists(seen)
+        or (seen.path == old path
+          and seen.sight == :known(version.file)
+          and seen.generation == version.generation)
+    }
+  }
+
   if edit @files.get(path) is some(versions) {
     versions.push(version)
   } else {
@@ -230,9 +317,11 @@ fn add_subfolders(
   generation: Generation,
 ) {
   claim grew_by(old subfolders, subfolders, folder, differences, generation)
+  claim grew_only_by(old subfolders, subfolders, differences, generation)
 
   for at, difference in differences {
     invariant grew_by(old subfolders, subfolders, folder, differences[..at], generation)
+    invariant grew_only_by(old subfolders, subfolders, differences, generation)
 
     base = folder_of(difference.before)
     newer = folder_of(difference.after)

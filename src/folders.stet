@@ -45,6 +45,7 @@ spec fn entry_on(scan: Scan, page: Branch, name: [u8]) -> Branch? {
 pub spec fn entry_in(scan: Scan, folder: Branch, name: [u8]) -> Branch? {
   opaque
 
+  claim if result is not none { name.size > 0 and not name.has('/') }
   claim if result is some(branch) {
     any page: Branch {
       has_page(scan, folder, page) and entry_on(scan, page, name) == branch

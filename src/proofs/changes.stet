@@ -4,12 +4,15 @@ spec fn Comparison.has(self, version: Branch, generation: Int) -> Bool {
   @newer.get(version) is some(newest) and newest >= generation
 }
 
-// Whether this version of the folder has what was seen, and its base doesn't.
+// Whether this version of the folder has what was seen, and that's a change from its base.
 spec fn Comparison.shows(self, scan: Scan, version: Branch, seen: Sighting) -> Bool {
   @path.bytes.is_prefix_of(seen.path.bytes)
     and look(scan, version, seen.path.bytes[@path.size..]) == seen.sight
-    and look(scan, @base, seen.path.bytes[@path.size..]) != seen.sight
-    and look(scan, @base, seen.path.bytes[@path.size..]) != :hidden
+    and (seen.sight == :hidden or look(scan, @base, seen.path.bytes[@path.size..]) != seen.sight)
+}
+
+spec fn Comparison.must_find(self, scan: Scan, version: Branch, seen: Sighting) -> Bool {
+  @shows(scan, version, seen) and look(scan, @base, seen.path.bytes[@path.size..]) != :hidden
 }
 
 // Whether it's up to this comparison to find a change.
@@ -17,7 +20,16 @@ spec fn Comparison.owes(self, scan: Scan, seen: Sighting) -> Bool {
   opaque
 
   any version, generation in @newer {
-    generation >= seen.generation and @shows(scan, version, seen)
+    generation >= seen.generation and @must_find(scan, version, seen)
+  }
+}
+
+// Whether this comparison could rightly report a change.
+spec fn Comparison.offers(self, scan: Scan, seen: Sighting) -> Bool {
+  opaque
+
+  any version, generation in @newer {
+    generation == seen.generation and @shows(scan, version, seen)
   }
 }
 
@@ -80,7 +92,7 @@ spec fn is_compared(
   opaque
 
   every seen: Sighting {
-    if seen.generation <= generation and folder.shows(scan, version, seen) {
+    if seen.generation <= generation and folder.must_find(scan, version, seen) {
       changes.tells_of(seen) or any _, it in subfolders { it.owes(scan, seen) }
     }
   }
@@ -133,7 +145,7 @@ proof fn finds_the_change(
       or is_queued(subfolders, it.name, folder_of(it.after), seen.generation)
   }
 
-  require folder.shows(scan, version, seen)
+  require folder.must_find(scan, version, seen)
   claim (seen.sight == :hidden and not is_readable(scan, version))
     or (any it in differences { changes_file(folder.path, it, seen) })
     or any _, it in subfolders { it.owes(scan, seen) }
@@ -153,7 +165,7 @@ proof fn finds_the_change(
         if subfolders.get(difference.name) is some(subfolder) {
           prove seen.path.bytes == subfolder.path.bytes + below
           prove seen.path.bytes[subfolder.path.size..] == below
-          prove subfolder.shows(scan, folder_of(difference.after), seen)
+          prove subfolder.must_find(scan, folder_of(difference.after), seen)
           prove subfolder.owes(scan, seen)
         }
       } else {
@@ -176,5 +188,113 @@ proof fn keeps_what_it_owes(
     if any _, it in before { it.owes(scan, seen) } {
       any _, it in after { it.owes(scan, seen) }
     }
+  }
+}
+
+spec fn grew_only_by(
+  before: Map<Text, Comparison>,
+  after: Map<Text, Comparison>,
+  differences: [Difference],
+  generation: Int,
+) -> Bool {
+  every name, subfolder in after {
+    every version, newest in subfolder.newer {
+      (before.get(name) is some(was) and was.newer.get(version) == newest)
+        or (newest == generation
+          and any it in differences { it.name == name and folder_of(it.after) == version })
+    }
+  }
+}
+
+spec fn offer_no_more(scan: Scan, folder: Comparison, subfolders: Map<Text, Comparison>) -> Bool {
+  every _, it in subfolders {
+    every seen: Sighting { not it.offers(scan, seen) or folder.offers(scan, seen) }
+  }
+}
+
+proof fn lists_real_changes(
+  scan: Scan,
+  folder: Comparison,
+  version: Branch,
+  generation: Generation,
+  differences: [Difference],
+) {
+  require are_differences(scan, folder.base, version, differences),
+    folder.newer.get(version) == generation
+  claim every seen: Sighting {
+    if seen.generation == generation
+        and seen.path == folder.path
+        and seen.sight == :hidden
+        and not is_readable(scan, version) {
+      folder.offers(scan, seen)
+    }
+  }
+
+  claim every it in differences {
+    every seen: Sighting {
+      if seen.generation == generation and changes_file(folder.path, it, seen) {
+        folder.offers(scan, seen)
+      }
+    }
+  }
+
+  look_one_name(scan, version, [])
+  prove every it in differences {
+    every seen: Sighting {
+      if changes_file(folder.path, it, seen) { folder.shows(scan, version, seen) }
+    }
+  } by {
+    cut_join(it.name.bytes, '/', [])
+    look_one_name(scan, version, it.name.bytes)
+    look_one_name(scan, folder.base, it.name.bytes)
+  }
+}
+
+proof fn shows_what_a_subfolder_does(
+  scan: Scan,
+  folder: Comparison,
+  version: Branch,
+  name: [u8],
+  subfolder: Comparison,
+  seen: Sighting,
+) {
+  require differs(scan, folder.base, version, name)
+  require subfolder.path.bytes == folder.path.bytes + name + ['/']
+  require subfolder.base == folder_of(entry_in(scan, folder.base, name))
+  require subfolder.shows(scan, folder_of(entry_in(scan, version, name)), seen)
+  claim folder.shows(scan, version, seen)
+
+  below = seen.path.bytes[subfolder.path.size..]
+  prove seen.path.bytes == folder.path.bytes + name + ['/'] + below
+  prove seen.path.bytes[folder.path.size..] == name + ['/'] + below
+  cut_join(name, '/', below)
+  look_one_name(scan, version, name + ['/'] + below)
+  look_one_name(scan, folder.base, name + ['/'] + below)
+}
+
+proof fn queues_real_changes(
+  scan: Scan,
+  folder: Comparison,
+  version: Branch,
+  generation: Generation,
+  differences: [Difference],
+  before: Map<Text, Comparison>,
+  after: Map<Text, Comparison>,
+) {
+  require are_differences(scan, folder.base, version, differences),
+    folder.newer.get(version) == generation
+  require are_subfolders(scan, folder, before), are_subfolders(scan, folder, after)
+  require grew_only_by(before, after, differences, generation), offer_no_more(scan, folder, before)
+  claim offer_no_more(scan, folder, after)
+
+  prove every name, it in after {
+    every seen: Sighting {
+      if differs(scan, folder.base, version, name.bytes)
+          and it.shows(scan, folder_of(entry_in(scan, version, name.bytes)), seen) {
+        folder.shows(scan, version, seen)
+      }
+    }
+  } by {
+    shows_what_a_subfolder_does(scan, folder, version, name.bytes, it, seen)
   }
 }
