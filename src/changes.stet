@@ -9,6 +9,7 @@ import ./folders {
 import ./layout { Branch }
 import ./ring { Generation, Root }
 import ./scan { Scan }
+import ./survey { verifies }
 
 // What a newer tree has at a path, in place of what the sound root has. It's none for a deletion.
 pub data Version { generation: Generation, file: Branch? }
@@ -82,11 +83,9 @@ type Comparison { path: Text, base: Branch, newer: Map<Branch, Generation> = Map
 // `roots` are the ring's, with the newest first.
 pub fn since(scan: Scan, base: Root, roots: [Root]) -> Changes {
   // No change is missed.
-  claim if has_unique_names(scan) {
+  claim if has_unique_names(scan) and verifies(scan, base.top) {
     every seen: Sighting {
-      if is_change(scan, base, roots, seen) and look(scan, base.top, seen.path.bytes) != :hidden {
-        result.tells_of(seen)
-      }
+      not is_change(scan, base, roots, seen) or result.tells_of(seen)
     }
   }
 
@@ -111,9 +110,9 @@ pub fn since(scan: Scan, base: Root, roots: [Root]) -> Changes {
   }
 
   prove every seen: Sighting {
-    if is_change(scan, base, roots, seen) and look(scan, base.top, seen.path.bytes) != :hidden {
-      top.owes(scan, seen)
-    }
+    if verifies(scan, base.top) and is_change(scan, base, roots, seen) { top.owes(scan, seen) }
+  } by {
+    sound_tree_hides_nothing(scan, base.top, seen.path.bytes)
   }
 
   prove every seen: Sighting {

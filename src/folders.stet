@@ -4,6 +4,7 @@ part proofs/folders
 
 import ./layout { Branch, Entry }
 import ./scan { Scan }
+import ./survey { verifies }
 
 // Whether a page can be reached from the top of a folder, and is intact.
 spec fn has_page(scan: Scan, folder: Branch, page: Branch) -> Bool {

@@ -86,8 +86,19 @@ pub fn put_branch(edit out: List<u8>, branch: Branch) {
   put_pointer(edit out, branch)
 }
 
+// A file's index leads only to parts of a file, and a folder's to parts of a folder.
+pub spec fn Node.keeps_kind(self, kind: Kind) -> Bool {
+  if self is :index(children) {
+    every child in children { child.kind == kind }
+  } else {
+    true
+  }
+}
+
 // Reads the index or the page that a branch leads to. Returns none if it breaks the format.
 pub fn decode_node(branch: Branch, block: [u8]) -> Node? {
+  claim if result is some(node) { node.keeps_kind(branch.kind) }
+
   if branch.size > block_size {
     :index(try decode_index(branch, block))
   } else {

@@ -1,5 +1,6 @@
 // Decides what a rewind does with each file that it would otherwise drop.
-import ./changes { UnreadableFolder, Version, Versions }
+import ./changes { Sighting, UnreadableFolder, Version, Versions, is_change }
+import ./folders { has_unique_names }
 import ./layout { Branch }
 import ./ring { Generation, Root }
 import ./scan { Scan }
@@ -66,6 +67,31 @@ spec fn are_right(scan: Scan, files: Map<Text, Versions>, fates: Map<Text, Fate>
   }
 }
 
+// Whether the plan deals with something that a newer tree has at a path. An intact file is
+// salvaged, in that version or a newer one.
+spec fn Plan.covers(self, scan: Scan, seen: Sighting) -> Bool {
+  match seen.sight {
+    :known(some(file)) if verifies(scan, file) =>
+      @fates.get(seen.path) is some(:salvaged(salvage)) and salvage.generation >= seen.generation
+    :known(_) => @fates.has(seen.path)
+    :hidden => any folder in @unreadable_folders { folder.path.bytes.is_prefix_of(seen.path.bytes) }
+  }
+}
+
+// Whether the generation that a fate names has what the fate says at that path.
+spec fn is_founded(scan: Scan, chosen: Root, roots: [Root], path: Text, fate: Fate) -> Bool {
+  any seen: Sighting {
+    seen.path == path and is_change(scan, chosen, roots, seen) and match fate {
+      :salvaged(salvage) =>
+        seen.generation == salvage.generation and seen.sight == :known(salvage.file)
+      :lost(:damaged(generation)) => seen.generation == generation
+        and seen.sight is :known(some(file))
+        and not verifies(scan, file)
+      :lost(:deleted(generation)) => seen.generation == generation and seen.sight == :known(none)
+    }
+  }
+}
+
 // Returns none if no root is sound.
 pub fn make(survey: Survey, roots: [Root]) -> Plan? {
   claim result?.chosen == survey.choose(roots)
@@ -84,8 +110,26 @@ pub fn make(survey: Survey, roots: [Root]) -> Plan? {
       and plan.unreadable_folders == found.unreadable_folders
   }
 
+  // Every file that differs in a newer tree is salvaged or lost, and none that's intact is lost.
+  claim if result is some(plan) and has_unique_names(survey.scan) {
+    every seen: Sighting {
+      if is_change(survey.scan, plan.chosen, roots, seen) { plan.covers(survey.scan, seen) }
+    }
+  }
+
+  // No other file is listed, and none is salvaged under another's path.
+  claim if result is some(plan) and has_unique_names(survey.scan) {
+    every path, fate in plan.fates { is_founded(survey.scan, plan.chosen, roots, path, fate) }
+  }
+
   chosen = try survey.choose(roots)
   found = changes.since(survey.scan, chosen, roots)
+  prove every path, versions in found.files {
+    every it in versions {
+      found.lists(Sighting { path, generation: it.generation, sight: :known(it.file) })
+    }
+  }
+
   Plan {
     chosen,
     fates: fates_of(survey, found.files),

@@ -15,7 +15,7 @@ pub const ring_size = ring_slots * block_size
 pub type Generation = Int where it >= 1
 pub type Slot = Int where 0 <= it < ring_slots
 
-pub data Root { generation: Generation, saved_at: Moment, top: Branch }
+pub data Root { generation: Generation, saved_at: Moment, top: Branch } where top.kind == :folder
 
 pub data Ring {
   roots: List<Root>,             // The newest is first.

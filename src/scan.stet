@@ -14,6 +14,10 @@ const blocks_per_read = 32  // So that they're still in the core's cache when th
 
 pub type Reading = intact(Node) | flawed(Flaw)
 
+pub spec fn Reading.fits(self, branch: Branch) -> Bool {
+  if self is :intact(node) { node.keeps_kind(branch.kind) } else { true }
+}
+
 pub type Scan {
   pub readonly nodes: Map<Branch, Reading>,
   pub readonly blocks_read: Int,
@@ -22,6 +26,7 @@ pub type Scan {
   // verdict lets two pointers disagree about one block.
   checksums: List<List<u64>>,
 }
+  claim every branch, reading in @nodes { reading.fits(branch) }
 
 pub fn Scan.new(volume: Volume, tops: [Branch]) -> Scan {
   var nodes = Map<Branch, Reading>(), data_blocks = BitSet.new()
@@ -54,18 +59,38 @@ pub fn Scan.new(volume: Volume, tops: [Branch]) -> Scan {
   }
 }
 
+spec fn all_fit(readings: [Reading], branches: [Branch]) -> Bool {
+  readings.size == branches.size and every i, reading in readings { reading.fits(branches[i]) }
+}
+
 fn read_nodes(volume: Volume, branches: [Branch]) -> List<Reading> {
+  claim if succeeds { all_fit(result, branches) }
+
   starts = List.filled_by(branches.size.ceil_div(nodes_per_job), job => job * nodes_per_job)
-  jobs = cores.map(starts, start => {
-    branches[start..].first_items(nodes_per_job).map(branch => read_node(volume, branch))
-  })
+  jobs = cores.map(starts, start => read_job(volume, branches[start..].first_items(nodes_per_job)))
+  prove every at, job in jobs {
+    all_fit(job, branches[at * nodes_per_job..].first_items(nodes_per_job))
+  }
 
   var readings = List<Reading>()
-  for job in take jobs { readings.append(job) }
+  for at, job in take jobs {
+    invariant all_fit(readings, branches.first_items(at * nodes_per_job))
+
+    readings.append(job)
+  }
+
   readings
 }
 
+fn read_job(volume: Volume, branches: [Branch]) -> List<Reading> {
+  claim if succeeds { all_fit(result, branches) }
+
+  branches.map(branch => read_node(volume, branch))
+}
+
 fn read_node(volume: Volume, branch: Branch) -> Reading {
+  claim if succeeds { result.fits(branch) }
+
   :intact(volume.read_node(branch) catch Damage(damage) { return :flawed(damage.flaw) })
 }
 

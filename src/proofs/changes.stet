@@ -298,3 +298,16 @@ proof fn queues_real_changes(
     shows_what_a_subfolder_does(scan, folder, version, name.bytes, it, seen)
   }
 }
+
+proof fn sound_tree_hides_nothing(scan: Scan, folder: Branch, path: [u8]) {
+  require folder.kind == :folder, verifies(scan, folder)
+  decreases path.size
+  claim look(scan, folder, path) != :hidden
+
+  folders.sound_folder_is_readable(scan, folder)
+  look_one_name(scan, folder, path)
+  (name, rest) = path.cut('/')
+  if rest is some(below) {
+    sound_tree_hides_nothing(scan, folder_of(entry_in(scan, folder, name)), below)
+  }
+}

@@ -81,3 +81,26 @@ proof fn changed_entries_are_unshared(scan: Scan, a: Branch, b: Branch, in_a: Ma
     finds_each_entry(scan, b, page)
   }
 }
+
+pub proof fn sound_folder_is_readable(scan: Scan, folder: Branch) {
+  require folder.kind == :folder, verifies(scan, folder)
+  decreases folder.block
+  claim is_readable(scan, folder)
+  claim every page: Branch {
+    if has_page(scan, folder, page) {
+      every entry in page_entries(scan, page) { verifies(scan, entry.branch) }
+    }
+  }
+
+  if folder.size > 0 and scan.nodes.get(folder) is some(:intact(:index(children))) {
+    prove every child in children {
+      is_readable(scan, child) and every page: Branch {
+        if has_page(scan, child, page) {
+          every entry in page_entries(scan, page) { verifies(scan, entry.branch) }
+        }
+      }
+    } by {
+      sound_folder_is_readable(scan, child)
+    }
+  }
+}
