@@ -13,6 +13,19 @@ pub data NoSoundRoot {}
 // Prints the verdict on each root, and what a rewind would lose. Returns the plan, or none if the
 // newest root is sound.
 fn examine(disk: Volume) -> Plan? {
+  // The plan is the one that was made from all of the ring's roots, and it has been printed.
+  claim if succeeds and result is some(rewind) {
+    (any plan.make(_, roots) returned made { roots == disk.ring.roots and identical(made, result) })
+      and any io.write_stdout(text) returned _ { text == report.losses(rewind).bytes }
+  }
+
+  // There's nothing to do only if the newest root was chosen.
+  claim if succeeds and result is none {
+    any plan.make(_, roots) returned made {
+      roots == disk.ring.roots and made?.chosen == roots.first()
+    }
+  }
+
   newest = disk.newest_root()
   survey = Survey(Scan(disk, disk.ring.roots.map(root => root.top)))
   found = plan.make(survey, disk.ring.roots)

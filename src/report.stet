@@ -1,5 +1,6 @@
 // Words the results for the operator.
 import printf
+import ./changes { UnreadableFolder }
 import ./plan { Fate, Plan }
 import ./ring { Ring, Root }
 import ./survey { Survey }
@@ -27,23 +28,50 @@ pub fn roots(survey: Survey, ring: Ring, chosen: Root?) -> Text {
 }
 
 pub fn losses(plan: Plan) -> Text {
-  var text = "Rewinding to generation {plan.chosen.generation} affects these files:\n"
+  claim every path, fate in plan.fates { result.contains(file_line(path, fate)) }
+  claim every folder in plan.unreadable_folders { result.contains(folder_line(folder)) }
+
+  lines = loss_lines(plan)
+  var text = ""
+  for at, line in lines {
+    invariant every done in lines[..at] { text.contains(done) }
+
+    text.add(line)
+  }
+
+  text
+}
+
+fn loss_lines(plan: Plan) -> List<Text> {
+  // Between the heading and the totals, each file and each unreadable folder has one line.
+  claim result.size == 2 + plan.fates.size + plan.unreadable_folders.size
+  claim every path, fate in plan.fates { result.has(file_line(path, fate)) }
+  claim every folder in plan.unreadable_folders { result.has(folder_line(folder)) }
+
   var files = plan.fates.map((path, fate) => (path[..], fate))
   files.sort_by(((path, _)) => path)
-  for (path, fate) in files {
-    label = if fate is :salvaged(_) { "salvaged  " } else { "lost      " }
-    text.add("  {label}  {printf.replace_control_chars(path)}  ({explanation(fate)})\n")
-  }
-
-  for folder in plan.unreadable_folders.sorted_by(folder => folder.path[..]) {
-    path = if folder.path.is_empty() { "./" } else { printf.replace_control_chars(folder.path) }
-    text.add("  unreadable  {path}  (generation {folder.generation} may have other changes here)\n")
-  }
-
+  folders = plan.unreadable_folders.sorted_by(folder => folder.path[..])
   salvaged = files.count(((_, fate)) => fate is :salvaged(_))
-  text.add("{salvaged} salvaged, {files.size - salvaged} lost, ")
-  text.add("{plan.unreadable_folders.size} unreadable.\n")
-  text
+
+  var lines: List<Text> = [
+    "Rewinding to generation {plan.chosen.generation} affects these files:\n",
+  ]
+  lines.append(files.map(((path, fate)) => file_line(path, fate)))
+  lines.append(folders.map(folder => folder_line(folder)))
+  lines.push("{salvaged} salvaged, {files.size - salvaged} lost, {folders.size} unreadable.\n")
+  lines
+}
+
+fn file_line(path: Str, fate: Fate) -> Text {
+  claim result.starts_with(if fate is :lost(_) { "  lost " } else { "  salvaged " })
+
+  label = if fate is :salvaged(_) { "salvaged  " } else { "lost      " }
+  "  {label}  {printf.replace_control_chars(path)}  ({explanation(fate)})\n"
+}
+
+fn folder_line(folder: UnreadableFolder) -> Text {
+  path = if folder.path.is_empty() { "./" } else { printf.replace_control_chars(folder.path) }
+  "  unreadable  {path}  (generation {folder.generation} may have other changes here)\n"
 }
 
 fn explanation(fate: Fate) -> Text {
