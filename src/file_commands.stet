@@ -5,7 +5,7 @@ import printf
 import ./draft { Draft }
 import ./leaves
 import ./tree { FilePath }
-import ./volume
+import ./volume { Volume }
 
 pub fn put(volume_path: Path, path: FilePath) {
   var disk = volume.open_to_write(volume_path)
@@ -22,6 +22,9 @@ pub fn remove(volume_path: Path, path: FilePath) {
 }
 
 pub fn get(volume_path: Path, path: FilePath) {
+  // It reads no block without checking it.
+  claim never uses Volume.read_blocks except [Volume.read_verified]
+
   disk = volume.open_to_read(volume_path)
   file = tree.find(disk, disk.newest_root().top, path)
   io.with_stdout(add => leaves.read_file(disk, file, add))

@@ -54,6 +54,15 @@ pub fn restore(volume_path: Path) {
   // Nothing is written unless there's a sound root to rewind to.
   claim before io.File.write_at(_, _, _) { examine returned some(_) }
 
+  // What's restored is what was printed.
+  claim before apply(_, rewind, _) {
+    last examine returned found and identical(found, some(rewind))
+  }
+
+  claim if succeeds {
+    after examine(_) returned some(_) { apply returned _ }
+  }
+
   var disk = volume.open_to_write(volume_path)
   rewind = examine(disk) else return disk.sync()
   folder = apply(edit disk, rewind, Clock.now())
@@ -68,6 +77,28 @@ pub fn restore(volume_path: Path) {
 fn apply(edit disk: Volume, rewind: Plan, now: Moment) -> Text {
   // The new root never takes the chosen one's place in the ring.
   claim before Volume.write_slot(_, slot, _) { slot != rewind.chosen.generation % 16 }
+
+  // Apart from that root, which fits in a sector, it writes only past the blocks that were there.
+  claim before io.File.write_at(_, at, bytes) {
+    at >= old disk.block_count * 4096 or (at < 16 * 4096 and at % 4096 == 0 and bytes.size <= 512)
+  }
+
+  // It starts from the chosen tree, and attaches each salvaged file and no other.
+  claim before Draft.new(_, base) { base == rewind.chosen }
+  claim Draft.remove never called
+  claim before Draft.attach(_, _, _, file) {
+    any _, fate in rewind.fates { fate is :salvaged(salvage) and salvage.file == file }
+  }
+
+  claim before Draft.commit(_, _, _) {
+    every _, fate in rewind.fates {
+      if fate is :salvaged(salvage) {
+        any Draft.attach(_, _, _, file) returned _ { file == salvage.file }
+      }
+    }
+  }
+
+  claim if succeeds { Draft.commit returned _ }
 
   var draft = Draft(disk, rewind.chosen)
   var folder = "recovered-{draft.generation}", attempt = 1

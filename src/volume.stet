@@ -49,6 +49,13 @@ pub fn open_to_write(path: Path) -> Volume {
 }
 
 fn load(take file: io.File) -> Volume {
+  // Fresh blocks will go after the ring, and after all that the file has.
+  claim if succeeds {
+    result.block_count >= 16
+      and last io.File.size returned size
+      and result.block_count * 4096 >= size
+  }
+
   // The ring is read before the size, so that a root that's just been added doesn't seem to lead
   // past the end.
   var bytes = List.filled(ring_size, u8(0))
@@ -123,6 +130,7 @@ pub fn Volume.next_generation(self, base: Root) -> Generation {
 pub fn Volume.commit(edit self, root: Root) {
   claim before Volume.write_slot(_, slot, _) { slot == root.generation % 16 }
   claim before Volume.write_slot(_, _, _) { Volume.flush returned _ and io.File.sync returned _ }
+  claim before Volume.write_slot(_, _, record) { record.size <= 512 }
   claim before Volume.flush(_) { io.File.sync never called }
   claim never uses io.File.write_at except [Volume.flush, Volume.write_slot]
 
@@ -152,7 +160,7 @@ pub fn Volume.commit(edit self, root: Root) {
 pub fn Volume.sync(self) { @file.sync() }
 
 fn Volume.write_slot(self, slot: Slot, record: [u8]) {
-  claim before io.File.write_at(_, at, _) { at == slot * 4096 }
+  claim before io.File.write_at(_, at, bytes) { at == slot * 4096 and bytes == record }
 
   @file.write_at(slot * block_size, record)
   @file.sync()
