@@ -14,6 +14,7 @@ pub data ModelTree {
   files: Map<Text, ModelFile> = Map(),
   unreadable_folders: Map<Text, Pointer> = Map(),
   first_damage: Text? = none,
+  paths: Set<Text> = Set(),  // Of both files and folders.
 
   // What it leads to, whether or not that verifies: the address of each block of a file's bytes,
   // and the pointer to each other block, with whether it's a folder's.
@@ -112,6 +113,11 @@ fn ModelTree.read_folder(edit self, image: [u8], folder: Str, whole: Pointer, pa
   while at < 4096 and block[at] != 0 {
     name_end = at + 2 + Int(block[at + 1])
     path = "{folder}{block[at + 2..name_end].utf8_lossy()}"
+
+    // The proofs about changes are only for folders that have no name twice.
+    expect not @paths.has(path)
+    @paths.add(path)
+
     child = sized_pointer(block[name_end..])
     if block[at] == 2 {
       @read_folder(image, "{path}/", child, child)

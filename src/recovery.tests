@@ -5,7 +5,7 @@ import ./helpers { blocks_read_by, commit, flip_bit, lose_block, new_volume, put
 import ./layout { Branch, block_size, fanout, ring_slots }
 import ./leaves
 import ./ring { Root }
-import ./model
+import ./model { ModelRewind }
 import ./scan { blocks_per_job }
 import ./volume { Damage, NoRoots }
 
@@ -116,6 +116,11 @@ fn check_a_restore() {
       + "Restored generation {base} as generation {generation}."
       + " The salvaged files and this list are in {folder}/.\n"
 
+  check_restored_tree(rewind, generation)
+}
+
+fn check_restored_tree(rewind: ModelRewind, generation: Int) {
+  folder = "recovered-{generation}"
   var after = copy model.read(io.read("v")).trees[0]
   expect after.generation == generation and after.first_damage is none
   expect after.files.swap_remove("{folder}/report.txt")?.bytes == rewind.losses().into_bytes()
@@ -175,6 +180,85 @@ test "they agree on files with two levels of index, that cross from one of the s
   }
 
   check_a_restore()
+}
+
+// Leaves a full ring whose only sound root is the oldest, generation 2. Each later one has the only
+// intact version of a file, so the one that a restore replaces matters too.
+fn damage_a_full_ring() -> ModelRewind {
+  _ = new_volume()
+  put("kept", "from the start")
+  for n in 3..=17 {
+    commit([("d/{n}", "intact"), ("d/{n - 1}", "damaged")])
+    lose_block(helpers.branch_at("d/{n - 1}").block)
+  }
+
+  io.sync("v")
+  model.read(io.read("v")).rewind() else panic("generation 2 is sound")
+}
+
+test "a restore that's cut short has finished, or else leaves all that it could have salvaged" {
+  rewind = damage_a_full_ring()
+  changes_before_fault = each(0..5)
+  if each(true, false) {
+    Disk.power_loss_after = changes_before_fault
+  } else {
+    Fs.failing_changes = [changes_before_fault]
+  }
+
+  is_finished = {
+    restore("v")
+    true
+  } catch io.Error(_) {
+    false
+  }
+
+  expect is_finished == (changes_before_fault == 4)
+  Fs.failing_changes = []
+  Disk.restart(each(0..10))
+  _ = take_output()
+
+  now = model.read(io.read("v"))
+  if not is_finished and now.trees[0].generation == 17 {
+    expect now.rewind()?.losses() == rewind.losses()
+    check_a_restore()
+  }
+
+  check_restored_tree(rewind, 19)
+}
+
+test "a read error is never taken for damage" {
+  set_time_limit(120s)
+  _ = new_volume()
+  commit([("a/b", "1"), ("c", "long".repeat(2000))])
+  put("a/d", "2")
+  lose_block(helpers.branch_at("a/d").block)
+  image = io.read("v")
+  before = model.read(image)
+  findings = before.verdicts() + (before.rewind()?.losses() else "")
+
+  // Each of a restore's calls fails in turn, until it gets as far as printing.
+  for calls_before_fault in 0..100 {
+    Fs.failing_calls = [calls_before_fault]
+    expect restore("v") fails io.Error { .. }
+    expect io.read("v") == image
+
+    printed = take_output()
+    if printed != "" {
+      expect printed == findings and calls_before_fault >= before.blocks().size
+      return
+    }
+  }
+
+  panic("it never printed")
+}
+
+test "a restore changes nothing if its findings can't be printed" {
+  _ = damage_a_full_ring()
+  image = io.read("v")
+  for _ in 0..each(0, 1) { Stdout.write_unbuffered.answer_next(:done) }
+  Stdout.write_unbuffered.answer_next(:failed(:full))
+  expect restore("v") fails io.Error { reason: :full, .. }
+  expect io.read("v") == image
 }
 
 // A checksum hides a random change from the decoders, so here the checksum is forged to match.
