@@ -27,8 +27,12 @@ fn open_folder(volume: Volume, folder: Branch) -> OpenFolder {
   }
 }
 
-pub fn Draft.new(volume: Volume, base: Root) -> Draft {
-  Draft { generation: volume.next_generation(base), folders: [open_folder(volume, base.top)] }
+// `sources` are the generations whose files will be attached.
+pub fn Draft.new(volume: Volume, base: Root, sources: [Generation] = []) -> Draft {
+  Draft {
+    generation: volume.next_generation(base, sources),
+    folders: [open_folder(volume, base.top)],
+  }
 }
 
 // Opens the folders on the way to a file, and returns the position of the last.

@@ -137,6 +137,19 @@ pub fn make(survey: Survey, roots: [Root]) -> Plan? {
   }
 }
 
+// Returns the generation that each salvaged file comes from.
+pub fn Plan.sources(self) -> List<Generation> {
+  claim every _, fate in @fates {
+    if fate is :salvaged(salvage) { result.has(salvage.generation) }
+  }
+
+  claim every source in result {
+    any _, fate in @fates { fate is :salvaged(salvage) and salvage.generation == source }
+  }
+
+  @fates.filter_map((_, fate) => if fate is :salvaged(salvage) { salvage.generation } else { none })
+}
+
 fn fates_of(survey: Survey, files: Map<Text, Versions>) -> Map<Text, Fate> {
   claim are_right(survey.scan, files, result)
 

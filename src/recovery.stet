@@ -72,11 +72,27 @@ pub fn restore(volume_path: Path) {
   )
 }
 
+spec fn salvages_from(rewind: Plan, slot: Int) -> Bool {
+  any _, fate in rewind.fates {
+    fate is :salvaged(salvage) and salvage.generation % 16 == slot
+  }
+}
+
 // Commits a new root that has the chosen tree and a recovery folder, and returns the folder's name.
 // Each generation's files get a subfolder, since a file in one may be a folder in another.
 fn apply(edit disk: Volume, rewind: Plan, now: Moment) -> Text {
   // The new root never takes the chosen one's place in the ring.
   claim before Volume.write_slot(_, slot, _) { slot != rewind.chosen.generation % 16 }
+
+  // Nor that of a root that a file is salvaged from, if the ring has any other.
+  claim before Volume.write_slot(_, slot, _) {
+    if salvages_from(rewind, slot)
+        and (old disk.ring.roots).all(root => root.generation <= Int.max_value() - 16) {
+      every other in 0..16 {
+        other == rewind.chosen.generation % 16 or salvages_from(rewind, other)
+      }
+    }
+  }
 
   // Apart from that root, which fits in a sector, it writes only past the blocks that were there.
   claim before io.File.write_at(_, at, bytes) {
@@ -84,7 +100,7 @@ fn apply(edit disk: Volume, rewind: Plan, now: Moment) -> Text {
   }
 
   // It starts from the chosen tree, and attaches each salvaged file and no other.
-  claim before Draft.new(_, base) { base == rewind.chosen }
+  claim before Draft.new(_, base, _) { base == rewind.chosen }
   claim Draft.remove never called
   claim before Draft.attach(_, _, _, file) {
     any _, fate in rewind.fates { fate is :salvaged(salvage) and salvage.file == file }
@@ -100,7 +116,7 @@ fn apply(edit disk: Volume, rewind: Plan, now: Moment) -> Text {
 
   claim if succeeds { Draft.commit returned _ }
 
-  var draft = Draft(disk, rewind.chosen)
+  var draft = Draft(disk, rewind.chosen, rewind.sources())
   var folder = "recovered-{draft.generation}", attempt = 1
   while draft.has_top_entry(folder) {
     attempt += 1

@@ -108,8 +108,7 @@ fn check_a_restore() {
   expect previewed == findings + "This was a preview, and nothing was written.\n"
 
   base = rewind.base.generation
-  next = before.trees[0].generation + 1
-  generation = if next % 16 == base % 16 { next + 1 } else { next }
+  generation = rewind.new_generation()
   folder = "recovered-{generation}"
   expect restored
     == findings
@@ -182,13 +181,14 @@ test "they agree on files with two levels of index, that cross from one of the s
   check_a_restore()
 }
 
-// Leaves a full ring whose only sound root is the oldest, generation 2. Each later one has the only
-// intact version of a file, so the one that a restore replaces matters too.
-fn damage_a_full_ring() -> ModelRewind {
+// Leaves a full ring whose only sound root is the oldest, generation 2. Each later one, apart from
+// `spare`, has the only intact version of a file, so it matters which one a restore replaces.
+fn damage_a_full_ring(spare: Int? = none) -> ModelRewind {
   _ = new_volume()
   put("kept", "from the start")
   for n in 3..=17 {
     commit([("d/{n}", "intact"), ("d/{n - 1}", "damaged")])
+    if n == spare { lose_block(helpers.branch_at("d/{n}").block) }
     lose_block(helpers.branch_at("d/{n - 1}").block)
   }
 
@@ -224,6 +224,19 @@ test "a restore that's cut short has finished, or else leaves all that it could 
   }
 
   check_restored_tree(rewind, 19)
+}
+
+test "a restore spares the roots that it salvages from, in case its own write goes wrong" {
+  spare = each(3, 9, 16)
+  rewind = damage_a_full_ring(spare)
+  restore("v")
+  check_restored_tree(rewind, spare + 16)
+
+  // Either a power cut garbles the new root, or the disk lies again and loses its top folder.
+  _ = take_output()
+  flip_bit(each(spare % 16, volume.open_to_read("v").newest_root().top.block), 0)
+  expect model.read(io.read("v")).rewind()?.restored_files("new") == rewind.restored_files("new")
+  check_a_restore()
 }
 
 test "a read error is never taken for damage" {

@@ -62,12 +62,30 @@ pub fn decode(bytes: [u8]) -> Ring {
   Ring { roots, unreadable_slots }
 }
 
+spec fn is_spare(slot: Int, sources: [Generation]) -> Bool {
+  every source in sources { source % 16 != slot }
+}
+
 // Returns the generation for a root that builds on `base`, or none if the numbers have run out. It
 // skips a number if that would take base's slot, where a torn write could destroy the only sound
-// root.
-pub fn next_generation(newest: Generation, base: Generation) -> Generation? {
+// root. It skips the slots of `sources` too, unless that leaves none.
+pub fn next_generation(
+  newest: Generation,
+  base: Generation,
+  sources: [Generation] = [],
+) -> Generation? {
   claim if result is some(next) { next > newest and next % ring_slots != base % ring_slots }
   claim if newest <= Int.max_value() - 2 { result is not none }
+  claim if newest <= Int.max_value() - 16
+      and any slot in 0..16 { slot != base % 16 and is_spare(slot, sources) } {
+    result is some(next) and is_spare(next % 16, sources)
+  }
+
+  for step in 1..=ring_slots {
+    candidate = newest.checked_add(step) else break
+    slot = slot_of(candidate)
+    if slot != slot_of(base) and sources.all(source => slot_of(source) != slot) { return candidate }
+  }
 
   next = try newest.checked_add(1)
   if slot_of(next) == slot_of(base) { next.checked_add(1) } else { next }

@@ -121,9 +121,10 @@ fn Volume.flush(edit self) {
   @pending.clear()
 }
 
-// Returns the generation for a new root that builds on `base`.
-pub fn Volume.next_generation(self, base: Root) -> Generation {
-  ring.next_generation(@newest_root().generation, base.generation) else fail @file.error(:full)
+// Returns the generation for a new root that builds on `base`, and takes files from `sources`.
+pub fn Volume.next_generation(self, base: Root, sources: [Generation] = []) -> Generation {
+  ring.next_generation(@newest_root().generation, base.generation, sources)
+    else fail @file.error(:full)
 }
 
 // Adds the newest root to the ring, once all of its blocks are on the disk.
