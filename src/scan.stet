@@ -18,6 +18,20 @@ pub spec fn Reading.fits(self, branch: Branch) -> Bool {
   if self is :intact(node) { node.keeps_kind(branch.kind) } else { true }
 }
 
+spec fn Reading.points_to_data(self, block: Int) -> Bool {
+  match self {
+    :intact(:index(children)) => any it in children { it.is_data() and it.block == block }
+    :intact(:page(entries)) => any it in entries {
+      it.branch.is_data() and it.branch.block == block
+    }
+    :flawed(_) => false
+  }
+}
+
+spec fn is_marked(reading: Reading, marked: BitSet) -> Bool {
+  every block: Address { not reading.points_to_data(block) or marked.has(block) }
+}
+
 pub type Scan {
   pub readonly nodes: Map<Branch, Reading>,
   pub readonly blocks_read: Int,
@@ -29,16 +43,40 @@ pub type Scan {
   claim every branch, reading in @nodes { reading.fits(branch) }
 
 pub fn Scan.new(volume: Volume, tops: [Branch]) -> Scan {
+  claim never uses files except [files.read]
+
+  // Each data block that an intact node points to has been hashed, wherever it lies in a job.
+  claim every image: List<u8> {
+    if succeeds and volume.holds(image) {
+      every _, reading in result.nodes {
+        every block: Address {
+          if reading.points_to_data(block) and block < volume.block_count {
+            is_checksum(image, block, result.checksum_at(block))
+          }
+        }
+      }
+    }
+  }
+
   var nodes = Map<Branch, Reading>(), data_blocks = BitSet.new()
   var level = Set.of(tops.filter(top => not top.is_empty()))
   while not level.is_empty() {
+    invariant every _, known in nodes { is_marked(known, data_blocks) }
+
     var branches = level.keys().filter(branch => not nodes.has(branch))
     branches.sort_by_int(branch => branch.block)
     level.clear()
 
     for i, reading in take read_nodes(volume, branches) {
+      invariant every _, known in nodes { is_marked(known, data_blocks) }
+
       if reading is :intact(node) {
-        for child in node.children() {
+        for at, child in node.children() {
+          invariant every _, known in nodes { is_marked(known, data_blocks) }
+          invariant every done in node.children()[..at] {
+            not done.is_data() or data_blocks.has(done.block)
+          }
+
           if child.is_data() {
             data_blocks.add(child.block)
           } else if not child.is_empty() {
@@ -51,11 +89,10 @@ pub fn Scan.new(volume: Volume, tops: [Branch]) -> Scan {
     }
   }
 
-  starts = List.filled_by(volume.block_count.ceil_div(blocks_per_job), job => job * blocks_per_job)
   Scan {
     blocks_read: nodes.size + data_blocks.count(),
     nodes,
-    checksums: cores.map(starts, start => hash_marked(volume, data_blocks, start)),
+    checksums: hash_all(volume, data_blocks),
   }
 }
 
@@ -94,22 +131,90 @@ fn read_node(volume: Volume, branch: Branch) -> Reading {
   :intact(volume.read_node(branch) catch Damage(damage) { return :flawed(damage.flaw) })
 }
 
+// Whether this is what a block hashes to, if the image has all of that block.
+spec fn is_checksum(image: [u8], block: Int, checksum: u64?) -> Bool {
+  not (0 <= block and (block + 1) * 4096 <= image.size)
+    or checksum == layout.checksum(image[block * 4096..(block + 1) * 4096])
+}
+
+fn hash_all(volume: Volume, marked: BitSet) -> List<List<u64>> {
+  claim every image: List<u8> {
+    if succeeds and volume.holds(image) {
+      every block in 0..volume.block_count {
+        not marked.has(block)
+          or (result.get(block / blocks_per_job) is some(job)
+            and is_checksum(image, block, job.get(block % blocks_per_job)))
+      }
+    }
+  }
+
+  starts = List.filled_by(volume.block_count.ceil_div(blocks_per_job), job => job * blocks_per_job)
+  jobs = cores.map(starts, start => hash_marked(volume, marked, start))
+  prove every at in 0..starts.size { starts[at] == at * 4096 }
+  prove every image: List<u8> {
+    if volume.holds(image) {
+      every at, job in jobs {
+        every block in starts[at]..starts[at] + blocks_per_job {
+          not marked.has(block) or is_checksum(image, block, job.get(block - starts[at]))
+        }
+      }
+    }
+  }
+
+  jobs
+}
+
 // Hashes the marked blocks among one job's. Returns an empty list if there are none.
 fn hash_marked(volume: Volume, marked: BitSet, start: Address) -> List<u64> {
+  claim every image: List<u8> {
+    if succeeds and volume.holds(image) {
+      every block in start..start + blocks_per_job {
+        not marked.has(block) or is_checksum(image, block, result.get(block - start))
+      }
+    }
+  }
+
   end = start + blocks_per_job
-  if marked.count_in(start, end) == 0 { return [] }
+  var first = start
+  while first < end and not marked.has(first) { first += 1 }
+  if first == end { return [] }
 
   var checksums = List.filled(blocks_per_job, u64(0))
   var buffer = List.filled(blocks_per_read * block_size, u8(0))
-  var first = start
   while first < end {
+    invariant every image: List<u8> {
+      if volume.holds(image) {
+        every block in start..first {
+          not marked.has(block) or is_checksum(image, block, checksums.get(block - start))
+        }
+      }
+    }
+
     var count = 0
     while count < blocks_per_read and first + count < end and marked.has(first + count) {
       count += 1
     }
 
     if count > 0 { volume.read_blocks(first, edit buffer[..count * block_size]) }
+    prove every image: List<u8> {
+      if volume.holds(image) {
+        every i in 0..count {
+          if (first + i + 1) * 4096 <= image.size {
+            buffer[i * 4096..(i + 1) * 4096] == image[(first + i) * 4096..(first + i + 1) * 4096]
+          }
+        }
+      }
+    }
+
     for i in 0..count {
+      invariant every image: List<u8> {
+        if volume.holds(image) {
+          every block in start..first + i {
+            not marked.has(block) or is_checksum(image, block, checksums.get(block - start))
+          }
+        }
+      }
+
       checksums[first - start + i] = layout.checksum(buffer[i * block_size..(i + 1) * block_size])
     }
 

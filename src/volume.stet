@@ -68,8 +68,17 @@ fn load(take file: io.File) -> Volume {
 
 pub fn Volume.newest_root(self) -> Root { @ring.roots.first() else fail NoRoots {} }
 
+// Whether each read so far has agreed with this image.
+pub spec fn Volume.holds(self, image: [u8]) -> Bool { io.holds(@file.name, image) }
+
 // Reads consecutive blocks without verifying them. A last block that was cut short ends in zeros.
 pub fn Volume.read_blocks(self, first: Address, edit into: [u8]) {
+  claim every image: List<u8> {
+    if succeeds and @holds(image) {
+      every i in 0..into.size { into[i] == (image.get(first * 4096 + i) else 0) }
+    }
+  }
+
   count = @file.read_at(first * block_size, edit into)
   into[count..].fill(0)
 }
