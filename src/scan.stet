@@ -18,6 +18,24 @@ pub spec fn Reading.fits(self, branch: Branch) -> Bool {
   if self is :intact(node) { node.keeps_kind(branch.kind) } else { true }
 }
 
+// A node is intact just if its block matches its checksum and decodes. This leaves out a block that
+// the volume doesn't have all of.
+spec fn Reading.is_of(self, volume: Volume, image: [u8], branch: Branch) -> Bool {
+  if branch.block >= volume.block_count or (branch.block + 1) * 4096 > image.size { return true }
+  block = image[branch.block * 4096..(branch.block + 1) * 4096]
+  match self {
+    :intact(node) =>
+      layout.checksum(block) == branch.checksum and layout.decode_node(branch, block) == node
+    :flawed(_) =>
+      layout.checksum(block) != branch.checksum or layout.decode_node(branch, block) is none
+  }
+}
+
+spec fn are_of(readings: [Reading], volume: Volume, image: [u8], branches: [Branch]) -> Bool {
+  readings.size == branches.size
+    and every i, reading in readings { reading.is_of(volume, image, branches[i]) }
+}
+
 spec fn Reading.points_to_data(self, block: Int) -> Bool {
   match self {
     :intact(:index(children)) => any it in children { it.is_data() and it.block == block }
@@ -45,6 +63,13 @@ pub type Scan {
 pub fn Scan.new(volume: Volume, tops: [Branch]) -> Scan {
   claim never uses files except [files.read]
 
+  // Each node's reading is that of its own block.
+  claim every image: List<u8> {
+    if succeeds and volume.holds(image) {
+      every branch, reading in result.nodes { reading.is_of(volume, image, branch) }
+    }
+  }
+
   // Each data block that an intact node points to has been hashed, wherever it lies in a job.
   claim every image: List<u8> {
     if succeeds and volume.holds(image) {
@@ -61,6 +86,12 @@ pub fn Scan.new(volume: Volume, tops: [Branch]) -> Scan {
   var nodes = Map<Branch, Reading>(), data_blocks = BitSet.new()
   var level = Set.of(tops.filter(top => not top.is_empty()))
   while not level.is_empty() {
+    invariant every image: List<u8> {
+      if volume.holds(image) {
+        every branch, known in nodes { known.is_of(volume, image, branch) }
+      }
+    }
+
     invariant every _, known in nodes { is_marked(known, data_blocks) }
 
     var branches = level.keys().filter(branch => not nodes.has(branch))
@@ -68,6 +99,12 @@ pub fn Scan.new(volume: Volume, tops: [Branch]) -> Scan {
     level.clear()
 
     for i, reading in take read_nodes(volume, branches) {
+      invariant every image: List<u8> {
+        if volume.holds(image) {
+          every branch, known in nodes { known.is_of(volume, image, branch) }
+        }
+      }
+
       invariant every _, known in nodes { is_marked(known, data_blocks) }
 
       if reading is :intact(node) {
@@ -102,6 +139,9 @@ spec fn all_fit(readings: [Reading], branches: [Branch]) -> Bool {
 
 fn read_nodes(volume: Volume, branches: [Branch]) -> List<Reading> {
   claim if succeeds { all_fit(result, branches) }
+  claim every image: List<u8> {
+    if succeeds and volume.holds(image) { are_of(result, volume, image, branches) }
+  }
 
   starts = List.filled_by(branches.size.ceil_div(nodes_per_job), job => job * nodes_per_job)
   jobs = cores.map(starts, start => read_job(volume, branches[start..].first_items(nodes_per_job)))
@@ -109,9 +149,22 @@ fn read_nodes(volume: Volume, branches: [Branch]) -> List<Reading> {
     all_fit(job, branches[at * nodes_per_job..].first_items(nodes_per_job))
   }
 
+  prove every image: List<u8> {
+    if volume.holds(image) {
+      every at, job in jobs {
+        are_of(job, volume, image, branches[at * nodes_per_job..].first_items(nodes_per_job))
+      }
+    }
+  }
+
   var readings = List<Reading>()
   for at, job in take jobs {
     invariant all_fit(readings, branches.first_items(at * nodes_per_job))
+    invariant every image: List<u8> {
+      if volume.holds(image) {
+        are_of(readings, volume, image, branches.first_items(at * nodes_per_job))
+      }
+    }
 
     readings.append(job)
   }
@@ -121,12 +174,18 @@ fn read_nodes(volume: Volume, branches: [Branch]) -> List<Reading> {
 
 fn read_job(volume: Volume, branches: [Branch]) -> List<Reading> {
   claim if succeeds { all_fit(result, branches) }
+  claim every image: List<u8> {
+    if succeeds and volume.holds(image) { are_of(result, volume, image, branches) }
+  }
 
   branches.map(branch => read_node(volume, branch))
 }
 
 fn read_node(volume: Volume, branch: Branch) -> Reading {
   claim if succeeds { result.fits(branch) }
+  claim every image: List<u8> {
+    if succeeds and volume.holds(image) { result.is_of(volume, image, branch) }
+  }
 
   :intact(volume.read_node(branch) catch Damage(damage) { return :flawed(damage.flaw) })
 }
