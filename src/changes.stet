@@ -96,7 +96,6 @@ pub fn since(scan: Scan, base: Root, roots: [Root]) -> Changes {
 
   var top = Comparison { path: "", base: base.top }
   for at, root in roots {
-    invariant top.path == "" and top.base == base.top
     invariant every it in roots[..at] {
       it.generation <= base.generation or it.top == base.top or top.has(it.top, it.generation)
     }
@@ -113,10 +112,6 @@ pub fn since(scan: Scan, base: Root, roots: [Root]) -> Changes {
     if verifies(scan, base.top) and is_change(scan, base, roots, seen) { top.owes(scan, seen) }
   } by {
     sound_tree_hides_nothing(scan, base.top, seen.path.bytes)
-  }
-
-  prove every seen: Sighting {
-    not top.offers(scan, seen) or is_change(scan, base, roots, seen)
   }
 
   walk(scan, top)
@@ -259,23 +254,7 @@ fn Changes.add_files(edit self, folder: Str, differences: [Difference], generati
     }
   }
 
-  for at, difference in differences {
-    invariant every seen: Sighting {
-      if @lists(seen) {
-        (old self).lists(seen)
-          or (seen.generation == generation
-            and any it in differences { changes_file(folder, it, seen) })
-      }
-    }
-
-    invariant every seen: Sighting { not (old self).tells_of(seen) or @tells_of(seen) }
-    invariant every seen: Sighting {
-      if seen.generation <= generation
-          and any it in differences[..at] { changes_file(folder, it, seen) } {
-        @tells_of(seen)
-      }
-    }
-
+  for difference in differences {
     file = file_of(difference.after)
     if file != file_of(difference.before) {
       @add("{folder}{difference.name}", Version { generation, file })

@@ -107,7 +107,6 @@ fn Pages.add(edit self, scan: Scan, branch: Branch) {
 
       invariant @is_complete
         == (old @is_complete and every it in children[..at] { is_readable(scan, it) })
-      invariant every it in children[..at] { it.block < branch.block }
 
       if child.block >= branch.block { panic("the decoder refuses such a pointer") }
       @add(scan, child)

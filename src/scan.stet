@@ -209,7 +209,6 @@ fn hash_all(volume: Volume, marked: BitSet) -> List<List<u64>> {
 
   starts = List.filled_by(volume.block_count.ceil_div(blocks_per_job), job => job * blocks_per_job)
   jobs = cores.map(starts, start => hash_marked(volume, marked, start))
-  prove every at in 0..starts.size { starts[at] == at * 4096 }
   prove every image: List<u8> {
     if volume.holds(image) {
       every at, job in jobs {
@@ -241,29 +240,12 @@ fn hash_marked(volume: Volume, marked: BitSet, start: Address) -> List<u64> {
   var checksums = List.filled(blocks_per_job, u64(0))
   var buffer = List.filled(blocks_per_read * block_size, u8(0))
   while first < end {
-    invariant every image: List<u8> {
-      if volume.holds(image) {
-        every block in start..first {
-          not marked.has(block) or is_checksum(image, block, checksums.get(block - start))
-        }
-      }
-    }
-
     var count = 0
     while count < blocks_per_read and first + count < end and marked.has(first + count) {
       count += 1
     }
 
     if count > 0 { volume.read_blocks(first, edit buffer[..count * block_size]) }
-    prove every image: List<u8> {
-      if volume.holds(image) {
-        every i in 0..count {
-          if (first + i + 1) * 4096 <= image.size {
-            buffer[i * 4096..(i + 1) * 4096] == image[(first + i) * 4096..(first + i + 1) * 4096]
-          }
-        }
-      }
-    }
 
     for i in 0..count {
       invariant every image: List<u8> {

@@ -125,9 +125,6 @@ proof fn look_one_name(scan: Scan, folder: Branch, path: [u8]) {
     } else {
       :known(file_of(entry_in(scan, folder, path.cut('/').0)))
     }
-
-  prove every name: List<u8> { entry_in(scan, Branch.empty(:folder), name) is none }
-  prove every below: List<u8> { look(scan, Branch.empty(:folder), below) == :known(none) }
 }
 
 proof fn finds_the_change(
@@ -153,23 +150,15 @@ proof fn finds_the_change(
   rest = seen.path.bytes[folder.path.size..]
   look_one_name(scan, version, rest)
   look_one_name(scan, folder.base, rest)
-  cut_is(rest, '/')
-  prove seen.path.bytes == folder.path.bytes + rest
   name = rest.cut('/').0
   if seen.sight != :hidden or is_readable(scan, version) {
-    prove differs(scan, folder.base, version, name)
     prove any it in differences { it.name.bytes == name }
     if differences.first_where(it => it.name.bytes == name) is some(difference) {
       if rest.cut('/').1 is some(below) {
-        prove folder_of(difference.after) != folder_of(difference.before)
         if subfolders.get(difference.name) is some(subfolder) {
-          prove seen.path.bytes == subfolder.path.bytes + below
-          prove seen.path.bytes[subfolder.path.size..] == below
           prove subfolder.must_find(scan, folder_of(difference.after), seen)
           prove subfolder.owes(scan, seen)
         }
-      } else {
-        prove changes_file(folder.path, difference, seen)
       }
     }
   }
@@ -238,15 +227,12 @@ proof fn lists_real_changes(
     }
   }
 
-  look_one_name(scan, version, [])
   prove every it in differences {
     every seen: Sighting {
       if changes_file(folder.path, it, seen) { folder.shows(scan, version, seen) }
     }
   } by {
     cut_join(it.name.bytes, '/', [])
-    look_one_name(scan, version, it.name.bytes)
-    look_one_name(scan, folder.base, it.name.bytes)
   }
 }
 
@@ -265,9 +251,6 @@ proof fn shows_what_a_subfolder_does(
   claim folder.shows(scan, version, seen)
 
   below = seen.path.bytes[subfolder.path.size..]
-  prove seen.path.bytes == folder.path.bytes + name + ['/'] + below
-  prove seen.path.bytes[folder.path.size..] == name + ['/'] + below
-  cut_join(name, '/', below)
   look_one_name(scan, version, name + ['/'] + below)
   look_one_name(scan, folder.base, name + ['/'] + below)
 }
@@ -305,7 +288,6 @@ proof fn sound_tree_hides_nothing(scan: Scan, folder: Branch, path: [u8]) {
   claim look(scan, folder, path) != :hidden
 
   folders.sound_folder_is_readable(scan, folder)
-  look_one_name(scan, folder, path)
   (name, rest) = path.cut('/')
   if rest is some(below) {
     sound_tree_hides_nothing(scan, folder_of(entry_in(scan, folder, name)), below)

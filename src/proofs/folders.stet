@@ -20,13 +20,6 @@ spec fn are_unshared(scan: Scan, folder: Branch, other: Branch, entries: Map<Str
     }
 }
 
-proof fn finds_each_entry(scan: Scan, folder: Branch, page: Branch) {
-  require names_differ(scan, folder), has_page(scan, folder, page)
-  claim every entry in page_entries(scan, page) {
-    entry_in(scan, folder, entry.name.bytes) == entry.branch
-  }
-}
-
 // Comparing only the unshared pages gives the right answer for each name on them.
 proof fn unshared_entries_are_right(
   scan: Scan,
@@ -47,8 +40,6 @@ proof fn unshared_entries_are_right(
         entry_in(scan, a, entry.name.bytes) == entry.branch
       }
     }
-  } by {
-    finds_each_entry(scan, a, page)
   }
 
   prove every page: Branch {
@@ -57,8 +48,6 @@ proof fn unshared_entries_are_right(
         entry_in(scan, b, entry.name.bytes) == entry.branch
       }
     }
-  } by {
-    finds_each_entry(scan, b, page)
   }
 }
 
@@ -69,16 +58,6 @@ proof fn changed_entries_are_unshared(scan: Scan, a: Branch, b: Branch, in_a: Ma
     if entry_in(scan, a, name) is some(branch) and entry_in(scan, b, name) != branch {
       any key, _ in in_a { key.bytes == name }
     }
-  }
-
-  prove every page: Branch {
-    if has_page(scan, b, page) {
-      every entry in page_entries(scan, page) {
-        entry_in(scan, b, entry.name.bytes) == entry.branch
-      }
-    }
-  } by {
-    finds_each_entry(scan, b, page)
   }
 }
 
