@@ -55,7 +55,8 @@ pub spec fn is_change(scan: Scan, base: Root, roots: [Root], seen: Sighting) -> 
     }
 }
 
-// If several trees share a folder, only the newest of them is named.
+// Whether the changes account for what was seen. If several trees share a folder, only the newest
+// of them is named.
 pub spec fn Changes.tells_of(self, seen: Sighting) -> Bool {
   match seen.sight {
     :known(file) => @files.get(seen.path) is some(versions)
@@ -66,6 +67,7 @@ pub spec fn Changes.tells_of(self, seen: Sighting) -> Bool {
   }
 }
 
+// Whether the changes have exactly this version, or this unreadable folder.
 pub spec fn Changes.lists(self, seen: Sighting) -> Bool {
   match seen.sight {
     :known(file) => @files.get(seen.path) is some(versions)
@@ -117,6 +119,7 @@ pub fn since(scan: Scan, base: Root, roots: [Root]) -> Changes {
   walk(scan, top)
 }
 
+// Compares a folder and all that differs below it.
 fn walk(scan: Scan, top: Comparison) -> Changes {
   claim if has_unique_names(scan) {
     every seen: Sighting { not top.owes(scan, seen) or result.tells_of(seen) }
@@ -288,6 +291,7 @@ fn Changes.add(edit self, take path: Text, version: Version) {
   }
 }
 
+// Notes each subfolder that differs, to be compared once all of its versions are known.
 fn add_subfolders(
   edit subfolders: Map<Text, Comparison>,
   folder: Str,

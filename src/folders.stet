@@ -199,6 +199,7 @@ fn Folder.unshared_entries(self, scan: Scan, other: Folder) -> Map<Str, Branch> 
   entries_on(scan, @pages.found.difference(other.pages.found))
 }
 
+// `is_complete` says whether all of the newer folder's pages can be read.
 fn compare(
   before: Map<Str, Branch>,
   after: Map<Str, Branch>,

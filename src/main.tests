@@ -137,6 +137,17 @@ test "a preview lists every kind of change, and writes nothing" with scenarios {
   })
 }
 
+test "a name can't reorder the text around it on a terminal" with scenarios {
+  with_volume(() => {
+    lose_block(put("a\u{202e}b", "1"))
+    expect run_command("list v").stdout.ends_with("  a\u{fffd}b\n")
+    lose_block(put("c\u{202e}/d", "2") + 1)
+    report = run_command("preview v").stdout
+    expect report.contains("  lost        a\u{fffd}b  (")
+    expect report.contains("  unreadable  c\u{fffd}/  (")
+  })
+}
+
 test "a sound newest root needs no rewind, but a garbled slot is pointed out" with scenarios {
   with_volume(() => {
     _ = put("a", "1")

@@ -48,6 +48,16 @@ fn decode_root(block: [u8]) -> Root? {
 pub fn decode(bytes: [u8]) -> Ring {
   require bytes.size == ring_size
 
+  // No readable root is overlooked, and the newest is first.
+  claim every slot in 0..16 {
+    if decode_root(bytes[slot * 4096..(slot + 1) * 4096]) is some(root)
+        and root.generation % 16 == slot {
+      result.roots.has(root)
+    }
+  }
+
+  claim every root in result.roots { root.generation <= result.roots[0].generation }
+
   var roots = List<Root>(), unreadable_slots = List<Slot>()
   for slot in 0..ring_slots {
     block = bytes[slot * block_size..(slot + 1) * block_size]

@@ -14,6 +14,7 @@ const blocks_per_read = 32  // So that they're still in the core's cache when th
 
 pub type Reading = intact(Node) | flawed(Flaw)
 
+// Whether what was read is of the same kind as its branch.
 pub spec fn Reading.fits(self, branch: Branch) -> Bool {
   if self is :intact(node) { node.keeps_kind(branch.kind) } else { true }
 }

@@ -1,3 +1,5 @@
+// A comparison owes each change below its folder, and either records it or passes it on to a
+// subfolder, so none is missed. It records and passes on only what it offers, so none is made up.
 part of changes
 
 spec fn Comparison.has(self, version: Branch, generation: Int) -> Bool {
@@ -48,6 +50,7 @@ spec fn is_queued(
   subfolders.get(name) is some(it) and (version == it.base or it.has(version, generation))
 }
 
+// The subfolders keep what they had, and gain each one that differs.
 spec fn grew_by(
   before: Map<Text, Comparison>,
   after: Map<Text, Comparison>,
@@ -180,6 +183,7 @@ proof fn keeps_what_it_owes(
   }
 }
 
+// The subfolders gain no version that isn't among the differences.
 spec fn grew_only_by(
   before: Map<Text, Comparison>,
   after: Map<Text, Comparison>,
