@@ -39,22 +39,40 @@ After a restore, every path is as the chosen root had it, even if a later versio
 The exit code is 0 for success, even if files are lost. It's 1 if no root is sound, or damage is in a command's way, and 2 for any other failure.
 
 ## How it works
-Blocks are 4 KiB, and each pointer has the xxHash64 of its block. The format is at the top of src/layout.stet and src/ring.stet. src/scan.stet reads all the trees at once, survey.stet judges them, changes.stet compares them, and plan.stet decides each file's fate.
+Blocks are 4 KiB, and each pointer has the xxHash64 of its block. The format is at the top of src/layout.stet and src/ring.stet. src/scan.stet reads all the trees at once, survey.stet judges them, changes.stet and folders.stet compare them, and plan.stet decides each file's fate.
 
 On four cores, with the volume in the page cache, a preview of 16 roots that share a 4 GiB file takes 0.4 s and 40 MB. One of a 6.5 GB volume, in which every root rewrote 30,000 folders, takes 2.7 s and 340 MB.
 
 ## What's proved
-Here "verifies" means by the blocks as they were read. Reading, hashing and decoding them correctly is only tested.
+**Choosing a root**
 - The chosen root is the newest readable one whose whole tree verifies, and there's no choice only if none does. Remembering shared branches gives the same verdicts as walking each tree in full.
-- A preview can only read files. A restore writes no block unless it has found a root to rewind to.
-- Each changed file that was found gets one fate. It's salvaged from the newest of its found versions that verifies, and is lost only if none does. Finding the changes, printing them and attaching the files are only tested.
-- A new root is written only after a sync that follows its blocks, and a restore never puts it in the chosen root's slot.
-- No bytes can make the decoders of roots, indexes and folder pages panic.
+- The scan judges each block by its own bytes, wherever it lies in the parallel jobs. That supposes that a block reads the same each time, and leaves out any that the volume's end cuts off.
+- No bytes can make the decoders of roots, indexes and folder pages panic. That they and the hash follow the format is only tested.
+
+**Listing the changes**
+
+The first three suppose that no folder has the same name twice. That the program never writes such a folder is only tested, and nothing checks for a forged one.
+- Every file that's known to differ in a newer tree gets one fate, salvaged or lost. If a damaged page hides a path, a folder above it is listed as unreadable.
+- A file is salvaged from its newest differing version that verifies, and is lost only if none does.
+- No other file is listed, and the generation that a file is salvaged from or lost in has that version at that path.
+- A later version is said to be damaged just when one that was found is.
+- The printed list has a line for each of those files and folders, and a file's line has the right label. The rest of the wording, the order, the totals and the verdicts printed for the roots are only tested.
+
+**Writing**
+- A preview can only read files. A restore writes no block until it has found a root to rewind to and printed its list.
+- A restore starts from the chosen tree, and before it commits, it attaches each salvaged file and no other. That they land at the right paths, and that the new folders keep all their entries, is only tested.
+- Apart from the new root, a restore writes only past the volume's end. That root follows a sync of its blocks. It never takes the chosen root's slot, or that of a root that a file is salvaged from if there's any other (see NOTES.md). Cutting the volume back after a failed write is only tested.
+
+The proofs are about calls that end without a panic, and take a parallel map to give a plain loop's result.
+
+## What's checked as it runs
+- `get` checks each block against its checksum, and stops at the first that doesn't match. It's proved to read blocks in no other way.
+- If a verdict or a comparison needed a block that the scan hadn't reached, the command would panic before it wrote anything.
 
 ## What's tested
-- Random histories of changes, lost blocks and restores are compared with a plain model that reads the raw image: the chosen root, the salvaged and lost lists, and every restored file.
-- A restore or a put happens completely or not at all, under kills, power cuts and disk errors, and commands that run at once take turns.
-- A scan reads each block once.
-- The built program recovers a 277 MB file, and a volume with 3,000 folders.
-
-`get` checks each block against its checksum as it runs, and stops at the first that doesn't match.
+- Random histories of changes, damage and restores are compared with a plain model that reads the raw image: all that `preview` and `restore` print, report.txt and every restored file. The damage is zeroed blocks, flipped bits, misplaced blocks, lost roots and a volume that's cut short. Some files have two levels of index.
+- Each shared block is read once, in those histories and in a file of 2^60 bytes that has just seven blocks.
+- Damage is found at the edges of the scan's reads and jobs, and at every level of a file's index.
+- A restore or a put happens completely or not at all, under kills, power cuts and disk errors, and commands that run at once take turns. A restore that was cut short can still salvage the same files, apart from the case at the top of NOTES.md.
+- A read error, or findings that can't be printed, stop a restore before it writes.
+- The built program recovers a 277 MB file, and a volume with 12,000 changed files in as many folders.
