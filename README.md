@@ -61,7 +61,7 @@ The first three suppose that no folder has the same name twice. That the program
 **Writing**
 - A preview can only read files. A restore writes no block until it has found a root to rewind to and printed its list.
 - A restore starts from the chosen tree, and before it commits, it attaches each salvaged file and no other. That they land at the right paths, and that the new folders keep all their entries, is only tested.
-- Apart from the new root, a restore writes only past the volume's end. That root follows a sync of its blocks. It never takes the chosen root's slot, or that of a root that a file is salvaged from if there's any other (see NOTES.md). Cutting the volume back after a failed write is only tested.
+- Apart from the new root's slot, a restore writes only past the volume's end. That root follows a sync of its blocks. It never takes the chosen root's slot, or that of a root that a file is salvaged from if there's any other (see NOTES.md). Cutting the volume back after a failed write is only tested.
 
 The proofs are about calls that end without a panic, and take a parallel map to give a plain loop's result.
 

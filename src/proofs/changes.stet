@@ -160,7 +160,6 @@ proof fn finds_the_change(
       if rest.cut('/').1 is some(below) {
         if subfolders.get(difference.name) is some(subfolder) {
           prove subfolder.must_find(scan, folder_of(difference.after), seen)
-          prove subfolder.owes(scan, seen)
         }
       }
     }
@@ -235,8 +234,6 @@ proof fn lists_real_changes(
     every seen: Sighting {
       if changes_file(folder.path, it, seen) { folder.shows(scan, version, seen) }
     }
-  } by {
-    cut_join(it.name.bytes, '/', [])
   }
 }
 
@@ -255,7 +252,6 @@ proof fn shows_what_a_subfolder_does(
   claim folder.shows(scan, version, seen)
 
   below = seen.path.bytes[subfolder.path.size..]
-  look_one_name(scan, version, name + ['/'] + below)
   look_one_name(scan, folder.base, name + ['/'] + below)
 }
 
