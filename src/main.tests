@@ -137,6 +137,17 @@ test "a preview lists every kind of change, and writes nothing" with scenarios {
   })
 }
 
+test "a file that was overwritten with its own bytes isn't listed, even if its blocks repeat"
+    with scenarios {
+  with_volume(() => {
+    steady = "0.0\n".repeat(5000)
+    _ = put("flow", steady)
+    lose_block(put("alarms", "high chlorine"))
+    _ = put("flow", steady)
+    expect run_command("preview v").stdout.contains("\n0 salvaged, 1 lost, 0 unreadable.\n")
+  })
+}
+
 test "a name can't reorder the text around it on a terminal" with scenarios {
   with_volume(() => {
     lose_block(put("a\u{202e}b", "1"))
