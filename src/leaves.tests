@@ -39,6 +39,52 @@ test "appending writes only the last leaf and the index above it" {
   expect write(edit disk, second, sample(size + 100)) == second
 }
 
+// A file is drawn as runs of like leaves, with few kinds of leaf so that they repeat.
+data Run { byte: RunByte, leaves: RunLength }
+type RunByte = u8 where it < 3
+type RunLength = u8 where it <= 100
+
+fn bytes_of(runs: [Run]) -> List<u8> {
+  runs.flat_map(run => List.filled(Int(run.leaves) * block_size, u8(run.byte)))
+}
+
+// Returns the file's leaves and indexes, by the range of bytes that each covers.
+fn parts_of(disk: Volume, file: Branch, start: Int = 0) -> Map<(Int, Int), Branch> {
+  var parts = Map.of_pairs([((start, start + file.size), file)]), at = start
+  if file.size <= block_size { return parts }
+  for child in children_of(disk, file) {
+    for range, part in parts_of(disk, child, at) { parts[range] = part }
+    at += child.size
+  }
+
+  parts
+}
+
+test "each part of a file whose bytes haven't changed keeps its block" (
+  runs: [Run; 4],
+  changed: Run,
+  position: u8,
+) {
+  set_time_limit(120s)
+  var later_runs = runs
+  later_runs[position % 4] = changed
+  before = bytes_of(runs)
+  after = bytes_of(later_runs)
+
+  var disk = new_volume()
+  first = write(edit disk, Branch.empty(:file), before)
+  second = write(edit disk, first, after)
+  expect read_back(disk, second) == after
+  expect write(edit disk, second, after) == second
+
+  old_parts = parts_of(disk, first)
+  for (start, end), part in parts_of(disk, second) {
+    if old_parts.get((start, end)) is some(old_part) and before[start..end] == after[start..end] {
+      expect part == old_part
+    }
+  }
+}
+
 test "a lost block fails a read, and isn't shared with the next version" {
   var disk = new_volume()
   bytes = sample(3 * block_size)
