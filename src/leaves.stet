@@ -1,5 +1,5 @@
 // Writes and reads the bytes of one file or folder, as leaves under index blocks.
-import ./layout { Address, Branch, Entry, Kind, Length, block_size, fanout }
+import ./layout { Branch, Entry, Kind, Length, block_size, fanout }
 import ./volume { Damage, Volume }
 
 // The entries on a folder's readable pages, and the damage that hides any others.
@@ -41,22 +41,23 @@ fn Listing.add(edit self, volume: Volume, branch: Branch) {
 // Writes a new version of a file or folder, which shares its unchanged blocks with the old one.
 pub type Writer {
   kind: Kind,
-  old_blocks: Map<(Length, u64), Address>,  // By size and checksum.
+  old_parts: Map<(Int, Length), Branch>,  // By the start and size of the bytes that each covers.
   leaves: List<Branch> = [],
   partial_leaf: List<u8> = [],
 }
 
 pub fn Writer.new(volume: Volume, old_version: Branch) -> Writer {
-  var old_blocks = Map<(Length, u64), Address>(), to_visit: List<Branch> = [old_version]
-  while to_visit.pop() is some(branch) {
+  var old_parts = Map<(Int, Length), Branch>(), to_visit: List<(Int, Branch)> = [(0, old_version)]
+  while to_visit.pop() is some((start, branch)) {
     if branch.size > block_size {
-      to_visit.append(children_of(volume, branch) catch Damage(_) { continue })
+      children = children_of(volume, branch) catch Damage(_) { continue }
+      for i, child in children { to_visit.push((start + i * children[0].size, child)) }
     }
 
-    old_blocks[(branch.size, branch.checksum)] = branch.block
+    old_parts[(start, branch.size)] = branch
   }
 
-  Writer { kind: old_version.kind, old_blocks }
+  Writer { kind: old_version.kind, old_parts }
 }
 
 pub fn Writer.add(edit self, edit volume: Volume, bytes: [u8]) {
@@ -74,15 +75,18 @@ pub fn Writer.finish(edit self, edit volume: Volume) -> Branch {
 
   var level = replace(edit @leaves, [])
   while level.size > 1 {
-    var parents = List<Branch>()
+    var parents = List<Branch>(), start = 0
     for children in level.chunks(fanout) {
+      size = children.sum(child => child.size)
       parents.push(
         if children is [only] {
           only
         } else {
-          @store(edit volume, children.sum(child => child.size), layout.encode_index(children))
+          @store(edit volume, start, size, layout.encode_index(children))
         }
       )
+
+      start += size
     }
 
     level = parents
@@ -92,20 +96,20 @@ pub fn Writer.finish(edit self, edit volume: Volume) -> Branch {
 }
 
 fn Writer.end_leaf(edit self, edit volume: Volume) {
-  @leaves.push(@store(edit volume, @partial_leaf.size, @partial_leaf))
+  @leaves.push(@store(edit volume, @leaves.size * block_size, @partial_leaf.size, @partial_leaf))
   @partial_leaf.clear()
 }
 
-fn Writer.store(self, edit volume: Volume, size: Length, contents: [u8]) -> Branch {
+fn Writer.store(self, edit volume: Volume, start: Int, size: Length, contents: [u8]) -> Branch {
   var bytes = [u8(0); block_size]
   bytes[..contents.size].copy_from(contents)
   checksum = layout.checksum(bytes)
 
   // The old block is read back first, so that writing a file again mends it if the disk lost one.
-  if @old_blocks.get((size, checksum)) is some(block) {
+  if @old_parts.get((start, size)) is some(part) and part.checksum == checksum {
     var stored = [u8(0); block_size]
-    volume.read_blocks(block, edit stored)
-    if stored == bytes { return Branch { kind: @kind, size, block, checksum } }
+    volume.read_blocks(part.block, edit stored)
+    if stored == bytes { return part }
   }
 
   Branch { kind: @kind, size, block: volume.append(bytes), checksum }
