@@ -272,6 +272,16 @@ test "a restore happens completely or not at all" with scenarios {
   })
 }
 
+test "a second restore lasts, though the first couldn't sync its root or take it back"
+    with scenarios {
+  faults = "error(Disk.sync_yielding, 2, failed(other)), error(Disk.write_at, 3, failed(other)),"
+    + " late_power_loss(after_failed_sync, 1)"
+  with_volume(() => {
+    suffer_lost_writes()
+    check_all_or_nothing("restore v", reads: ["list v"], replay: faults)
+  })
+}
+
 test "a restore takes turns with other writers" with scenarios {
   (first, second) = each(
     ("restore v", "restore v"),
