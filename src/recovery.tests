@@ -226,6 +226,24 @@ test "a restore that's cut short has finished, or else leaves all that it could 
   check_restored_tree(rewind, 19)
 }
 
+test "a restore that succeeds outlasts a power cut, whichever of an earlier one's changes failed" {
+  _ = new_volume()
+  commit([("a", "intact"), ("b", "damaged")])
+  lose_block(helpers.branch_at("b").block)
+  io.sync("v")
+
+  // A write or a sync fails, and so may each step of taking it back.
+  Fs.failing_changes = [each(0..5), each(0..5), each(0..3)]
+  restore("v") catch io.Error(_) {}
+  Fs.failing_changes = []
+
+  restore("v")
+  restored = helpers.newest_files()
+  expect restored.has("recovered-3/generation-2/a=intact")
+  Disk.restart(each(0..3))
+  expect helpers.newest_files() == restored
+}
+
 test "a restore spares the roots that it salvages from, in case its own write goes wrong" {
   spare = each(3, 9, 16)
   rewind = damage_a_full_ring(spare)
