@@ -59,7 +59,7 @@ The first three suppose that no folder has the same name twice. That the program
 - The printed list has a line for each of those files and folders, and a file's line has the right label. The rest of the wording, the order, the totals and the verdicts printed for the roots are only tested.
 
 **Writing**
-- A preview can only read files. A restore writes no block until it has found a root to rewind to and printed its list.
+- A preview can only read files. A restore writes no block until it has found a root to rewind to and printed its list. If there's nothing to rewind, the most that it writes is the newest root, in its own slot.
 - A restore starts from the chosen tree, and before it commits, it attaches each salvaged file and no other. That they land at the right paths, and that the new folders keep all their entries, is only tested.
 - Apart from the new root's slot, a restore writes only past the volume's end. That root follows a sync of its blocks. It never takes the chosen root's slot, or that of a root that a file is salvaged from if there's any other (see NOTES.md). Cutting the volume back after a failed write is only tested.
 

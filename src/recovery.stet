@@ -1,8 +1,10 @@
 // The recovery commands.
 import io
 import ./draft { Draft }
+import ./leaves
 import ./plan { Plan }
 import ./report
+import ./ring { Generation }
 import ./scan { Scan }
 import ./survey { Survey }
 import ./tree
@@ -51,8 +53,9 @@ pub fn preview(volume_path: Path) {
 
 // The findings are printed before anything is written, since a second run wouldn't repeat them.
 pub fn restore(volume_path: Path) {
-  // Nothing is written unless there's a sound root to rewind to.
-  claim before io.File.write_at(_, _, _) { examine returned some(_) }
+  // Nothing is written unless there's a sound root. If it's the newest, only that root is.
+  claim before io.File.write_at(_, _, _) { examine returned _ }
+  claim never uses io.File.write_at except [apply, Volume.rewrite_newest_root]
 
   // What's restored is what was printed.
   claim before apply(_, rewind, _) {
@@ -64,12 +67,26 @@ pub fn restore(volume_path: Path) {
   }
 
   var disk = volume.open_to_write(volume_path)
-  rewind = examine(disk) else return disk.sync()
+  rewind = examine(disk) else return confirm_newest_root(disk)
   folder = apply(edit disk, rewind, Clock.now())
   io.write_stdout(
     "Restored generation {rewind.chosen.generation} as generation {disk.newest_root().generation}."
       + " The salvaged files and this list are in {folder}/.\n"
   )
+}
+
+fn recovery_folder(generation: Generation) -> Text { "recovered-{generation}" }
+
+// The newest root may be that of a restore that couldn't sync it, so a restore's root is written
+// again. No other is, since a power cut could garble it, and only a restore can be repeated.
+fn confirm_newest_root(disk: Volume) {
+  newest = disk.newest_root()
+  folder = recovery_folder(newest.generation)
+  if leaves.read_folder(disk, newest.top).entries.any(entry => entry.name == folder) {
+    disk.rewrite_newest_root()
+  } else {
+    disk.sync()
+  }
 }
 
 spec fn salvages_from(rewind: Plan, slot: Int) -> Bool {
@@ -117,10 +134,10 @@ fn apply(edit disk: Volume, rewind: Plan, now: Moment) -> Text {
   claim if succeeds { Draft.commit returned _ }
 
   var draft = Draft(disk, rewind.chosen, rewind.sources())
-  var folder = "recovered-{draft.generation}", attempt = 1
+  var folder = recovery_folder(draft.generation), attempt = 1
   while draft.has_top_entry(folder) {
     attempt += 1
-    folder = "recovered-{draft.generation}-{attempt}"
+    folder = "{recovery_folder(draft.generation)}-{attempt}"
   }
 
   for path, fate in rewind.fates {

@@ -244,6 +244,18 @@ test "a restore that succeeds outlasts a power cut, whichever of an earlier one'
   expect helpers.newest_files() == restored
 }
 
+test "a restore with nothing to rewind doesn't write a root that it couldn't make again" {
+  _ = new_volume()
+  put("a", "damaged")
+  lose_block(helpers.branch_at("a").block)
+  if each(true, false) { restore("v") }
+  put("a", "mended")
+
+  earlier_writes = Disk.write_at.calls.size
+  restore("v")
+  expect Disk.write_at.calls.size == earlier_writes
+}
+
 test "a restore spares the roots that it salvages from, in case its own write goes wrong" {
   spare = each(3, 9, 16)
   rewind = damage_a_full_ring(spare)

@@ -169,6 +169,16 @@ pub fn Volume.commit(edit self, root: Root) {
 // Makes sure of a root that an earlier run wrote, but was killed before it could sync.
 pub fn Volume.sync(self) { @file.sync() }
 
+// Makes sure of it even if that run's sync failed, after which only another write will save it.
+pub fn Volume.rewrite_newest_root(self) {
+  claim before io.File.write_at(_, at, bytes) {
+    at == @ring.roots[0].generation % 16 * 4096 and bytes == @ring.roots[0].encode()
+  }
+
+  newest = @newest_root()
+  @write_slot(ring.slot_of(newest.generation), newest.encode())
+}
+
 fn Volume.write_slot(self, slot: Slot, record: [u8]) {
   claim before io.File.write_at(_, at, bytes) { at == slot * 4096 and bytes == record }
 
