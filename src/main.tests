@@ -179,6 +179,18 @@ test "a sound newest root needs no rewind, but a garbled slot is pointed out" wi
   })
 }
 
+test "a slot that the disk has blanked is pointed out, since it may have had the newest root"
+    with scenarios {
+  with_volume(() => {
+    for generation in 2..=18 { _ = put("a", "{generation}") }
+    lose_block(18 % 16)
+    expect run_command("preview v").stdout.ends_with(
+      "  slot 2 of the ring is unreadable, and may have held a newer root\n"
+        + "The newest root is sound, so there's nothing to rewind.\n"
+    )
+  })
+}
+
 test "it says so if no root is sound" with scenarios {
   with_volume(() => {
     lose_block(put("a", "1"))
