@@ -58,6 +58,14 @@ pub fn decode(bytes: [u8]) -> Ring {
 
   claim every root in result.roots { root.generation <= result.roots[0].generation }
 
+  // No slot that a generation has passed through goes unmentioned: it has a root or is pointed out.
+  claim every root in result.roots {
+    every earlier in 1..=root.generation {
+      result.unreadable_slots.has(earlier % 16)
+        or any it in result.roots { it.generation % 16 == earlier % 16 }
+    }
+  }
+
   var roots = List<Root>(), unreadable_slots = List<Slot>()
   for slot in 0..ring_slots {
     block = bytes[slot * block_size..(slot + 1) * block_size]
