@@ -18,7 +18,7 @@
 - A file differs if it leads to other blocks. So one that was deleted and written again with the same bytes is listed, but one that was just overwritten with them isn't.
 - Only a file's newest intact version is salvaged, and only whole. It's salvaged even if a still newer tree deleted it.
 - If the newest readable root is sound, a restore changes no byte. If an earlier restore made that root, it's written again, in case its sync failed. Should a power cut garble it then, restore once more.
-- A garbled slot in the ring is pointed out, but a root whose write was lost leaves no trace.
+- A garbled slot in the ring is pointed out, and so is a blank one that the generations have reached. Otherwise a root whose write was lost leaves no trace.
 - A restore adds a root, in place of the oldest that it can spare. It skips generation numbers so as not to replace the chosen root, or one that it salvages a file from.
 - The recovery folder is `recovered-N`, for the new generation N, with `-2`, `-3` and so on if that name is taken.
 - A restore prints its findings before it writes, and changes nothing if they can't be printed.

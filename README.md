@@ -46,6 +46,7 @@ On four cores, with the volume in the page cache, a preview of 16 roots that sha
 ## What's proved
 **Choosing a root**
 - The chosen root is the newest readable one whose whole tree verifies, and there's no choice only if none does. Remembering shared branches gives the same verdicts as walking each tree in full.
+- Each slot that the generations have reached has a readable root, or is noted as unreadable.
 - The scan judges each block by its own bytes, wherever it lies in the parallel jobs. That supposes that a block reads the same each time, and leaves out any that the volume's end cuts off.
 - No bytes can make the decoders of roots, indexes and folder pages panic. That they and the hash follow the format is only tested.
 

@@ -201,6 +201,7 @@ test "it says so if no root is sound" with scenarios {
       stdout: """
         Checked 1 root by reading 2 blocks.
           generation 2  damaged: block 16 doesn't match its checksum
+          slot 1 of the ring is unreadable, and may have held a newer root
 
         """,
     }

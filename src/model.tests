@@ -30,7 +30,7 @@ pub data ModelVolume {
 pub data ModelRewind { base: ModelTree, newer: List<ModelTree> }
 
 pub fn read(image: [u8]) -> ModelVolume {
-  var volume = ModelVolume {}
+  var volume = ModelVolume {}, rootless_slots = List<Int>()
   for slot in 0..16 {
     root = block_at(image, slot)
     if root.load_le64(48) == xxh.xxh64(root[..48]) and root.load_le64(8) % 16 == slot {
@@ -42,12 +42,17 @@ pub fn read(image: [u8]) -> ModelVolume {
       top = sized_pointer(root[24..])
       tree.read_folder(image, "", top, top)
       volume.trees.push(tree)
-    } else if root != List.filled(4096, u8(0)) {
-      volume.garbled_slots.push(slot)
+    } else {
+      rootless_slots.push(slot)
     }
   }
 
   volume.trees.sort_by(tree => -tree.generation)
+  used_slots = List.filled_by(volume.trees.first()?.generation else 0, i => (i + 1) % 16)
+  volume.garbled_slots = rootless_slots.filter(slot => {
+    used_slots.has(slot) or block_at(image, slot) != List.filled(4096, u8(0))
+  })
+
   volume
 }
 

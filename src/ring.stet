@@ -19,7 +19,7 @@ pub data Root { generation: Generation, saved_at: Moment, top: Branch } where to
 
 pub data Ring {
   roots: List<Root>,             // The newest is first.
-  unreadable_slots: List<Slot>,  // These have something in them that isn't a root.
+  unreadable_slots: List<Slot>,  // These have been used, but have no root.
 }
 
 pub fn slot_of(generation: Generation) -> Slot { generation % ring_slots }
@@ -66,18 +66,35 @@ pub fn decode(bytes: [u8]) -> Ring {
     }
   }
 
-  var roots = List<Root>(), unreadable_slots = List<Slot>()
+  var roots = List<Root>()
   for slot in 0..ring_slots {
     block = bytes[slot * block_size..(slot + 1) * block_size]
-    if decode_root(block) is some(root) and slot_of(root.generation) == slot {
-      roots.push(root)
-    } else if block.any(byte => byte != 0) {
-      unreadable_slots.push(slot)
-    }
+    if decode_root(block) is some(root) and slot_of(root.generation) == slot { roots.push(root) }
   }
 
   roots.sort_by(root => -root.generation)
-  Ring { roots, unreadable_slots }
+  Ring { unreadable_slots: unreadable_slots(bytes, roots), roots }
+}
+
+// A slot should have a root if it isn't blank, or if the generations have reached it.
+fn unreadable_slots(bytes: [u8], roots: [Root]) -> List<Slot> {
+  require bytes.size == ring_size
+  claim every slot in 0..16 {
+    if roots.size > 0 and (roots[0].generation >= 16 or 1 <= slot <= roots[0].generation) {
+      result.has(slot) or any it in roots { it.generation % 16 == slot }
+    }
+  }
+
+  newest = roots.first()?.generation else 0
+  var slots = List<Slot>()
+  for slot in 0..ring_slots {
+    was_used = newest >= ring_slots
+      or 1 <= slot <= newest
+      or bytes[slot * block_size..(slot + 1) * block_size].any(byte => byte != 0)
+    if was_used and not roots.any(root => slot_of(root.generation) == slot) { slots.push(slot) }
+  }
+
+  slots
 }
 
 spec fn is_spare(slot: Int, sources: [Generation]) -> Bool {

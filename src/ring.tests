@@ -16,8 +16,10 @@ fn ring_with(generations: [Generation]) -> List<u8> {
 
 test "roots come newest first, wherever the ring has wrapped" {
   expect decode(ring_with([])) == Ring { roots: [], unreadable_slots: [] }
-  expect decode(ring_with([1, 15, 16, 17, 3]))
-    == Ring { roots: [root_of(17), root_of(16), root_of(15), root_of(3)], unreadable_slots: [] }
+  expect decode(ring_with([1, 15, 16, 17, 3])) == Ring {
+    roots: [root_of(17), root_of(16), root_of(15), root_of(3)],
+    unreadable_slots: [2, 4, 5, 6, 7, 8, 9, 10, 11, 12, 13, 14],
+  }
 }
 
 test "a change to any byte of a root makes just that slot unreadable" {
