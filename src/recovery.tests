@@ -269,6 +269,15 @@ test "a restore spares the roots that it salvages from, in case its own write go
   check_a_restore()
 }
 
+test "a second restore that has no root to spare replaces the oldest, and not the logger's newest" {
+  _ = damage_a_full_ring(spare: 16)
+  restore("v")
+  lose_block(helpers.branch_at("recovered-32/report.txt").block)
+  restore("v")
+  generations = volume.open_to_read("v").ring.roots.map(root => Int(root.generation))
+  expect generations == [35, 32, 17, 15, 14, 13, 12, 11, 10, 9, 8, 7, 6, 5, 4, 2]
+}
+
 test "a read error is never taken for damage" {
   set_time_limit(120s)
   _ = new_volume()
