@@ -116,6 +116,16 @@ pub fn next_generation(
     result is some(next) and is_spare(next % 16, sources)
   }
 
+  // If it has to replace a source, it's the oldest.
+  claim if newest <= Int.max_value() - 16
+      and (every source in sources { source % 16 != base % 16 })
+      and result is some(next)
+      and not is_spare(next % 16, sources) {
+    any oldest in sources {
+      oldest % 16 == next % 16 and every source in sources { oldest <= source }
+    }
+  }
+
   for step in 1..=ring_slots {
     candidate = newest.checked_add(step) else break
     slot = slot_of(candidate)
