@@ -257,11 +257,12 @@ pub fn ModelRewind.restored_files(self, folder: Str) -> Map<Text, ModelFile> {
 }
 
 // The new root never replaces the chosen one. It replaces one that a file is salvaged from only if
-// it has to.
+// it has to, and then the oldest.
 pub fn ModelRewind.new_generation(self) -> Int {
-  sources = @histories().filter_map((_, history) => history.intact.map(((from, _)) => from % 16))
+  sources = @histories().filter_map((_, history) => history.intact.map(((from, _)) => from))
   allowed = List
     .filled_by(16, i => @newer[0].generation + 1 + i)
     .filter(next => next % 16 != @base.generation % 16)
-  allowed.first_where(next => not sources.has(next % 16)) else allowed[0]
+  allowed.first_where(next => sources.all(source => source % 16 != next % 16))
+    else allowed.filter(next => next % 16 == sources.sorted()[0] % 16)[0]
 }

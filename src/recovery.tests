@@ -273,7 +273,8 @@ test "a second restore that has no root to spare replaces the oldest, and not th
   _ = damage_a_full_ring(spare: 16)
   restore("v")
   lose_block(helpers.branch_at("recovered-32/report.txt").block)
-  restore("v")
+  _ = take_output()
+  check_a_restore()
   generations = volume.open_to_read("v").ring.roots.map(root => Int(root.generation))
   expect generations == [35, 32, 17, 15, 14, 13, 12, 11, 10, 9, 8, 7, 6, 5, 4, 2]
 }

@@ -103,7 +103,8 @@ spec fn is_spare(slot: Int, sources: [Generation]) -> Bool {
 
 // Returns the generation for a root that builds on `base`, or none if the numbers have run out. It
 // skips a number if that would take base's slot, where a torn write could destroy the only sound
-// root. It skips the slots of `sources` too, unless that leaves none.
+// root. It skips the slots of `sources` too, unless that leaves none, and then it takes the
+// oldest's.
 pub fn next_generation(
   newest: Generation,
   base: Generation,
@@ -132,6 +133,14 @@ pub fn next_generation(
     if slot != slot_of(base) and sources.all(source => slot_of(source) != slot) { return candidate }
   }
 
+  if sources.min() is some(oldest) and slot_of(oldest) != slot_of(base) {
+    for step in 1..=ring_slots {
+      candidate = newest.checked_add(step) else break
+      if slot_of(candidate) == slot_of(oldest) { return candidate }
+    }
+  }
+
+  // The numbers have nearly run out.
   next = try newest.checked_add(1)
   if slot_of(next) == slot_of(base) { next.checked_add(1) } else { next }
 }
