@@ -4,7 +4,7 @@
 - **A file's newest version is damaged, but an earlier one that the rewind would also drop is intact.** It can't be listed as both. It's listed as salvaged, and its line says that a later version is damaged.
 - **A file was deleted after the chosen root.** It differs, and there's nothing to salvage, so it's listed as lost. Its line says that what's lost is the deletion: the file comes back.
 - **A newer tree is only partly readable.** Every file that can be reached in it is listed. A folder whose names can't all be read is listed as unreadable, and nothing is guessed about the files that it hides.
-- **The ring has no root to spare:** the chosen one is the oldest, and each of the other 15 has a file to salvage. The restore then replaces the oldest of those 15. If a power cut garbles that one sector, or the disk loses the restore's blocks too, the files that only that root had are lost, against rule 5. Avoiding that takes a change to the format, so copy such a volume before restoring it.
+- **The ring has no root to spare:** the chosen one is the oldest, and each of the other 15 has a file to salvage. The restore then replaces the oldest of those 15. If a power cut garbles that one sector, or the disk loses the restore's blocks too, the files that only that root had are lost, against rule 5. A restore that was itself damaged uses up a spare root, so repeating it on a disk that still lies can lead here. `preview` and `restore` warn of it, and say to copy the volume. Should the format gain a seventeenth slot, or should `restore` refuse such a volume unless it's forced?
 
 ## Rules that must always hold
 1. The volume is rewound to the newest root whose whole tree verifies. If there's none, I'm told so, and nothing is changed.
@@ -19,7 +19,7 @@
 - Only a file's newest intact version is salvaged, and only whole. It's salvaged even if a still newer tree deleted it.
 - If the newest readable root is sound, a restore changes no byte. If an earlier restore made that root, it's written again, in case its sync failed. Should a power cut garble it then, restore once more.
 - A garbled slot in the ring is pointed out, and so is a blank one that the generations have reached. Otherwise a root whose write was lost leaves no trace.
-- A restore adds a root, in place of the oldest that it can spare. It skips generation numbers so as not to replace the chosen root, or one that it salvages a file from.
+- A restore adds a root in the ring's next slot, but skips generation numbers so as not to replace the chosen root, or one that it salvages a file from. Later changes carry on from there, so for one lap the root that they replace may not be the oldest.
 - The recovery folder is `recovered-N`, for the new generation N, with `-2`, `-3` and so on if that name is taken.
 - A restore prints its findings before it writes, and changes nothing if they can't be printed.
 - A read error stops the command with exit code 2. It isn't taken for damage, since it may pass.

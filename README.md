@@ -34,7 +34,7 @@ This was a preview, and nothing was written.
 
 After a restore, every path is as the chosen root had it, even if a later version was lost. The recovery folder has each salvaged file under the generation that it came from, and the list above in report.txt.
 
-`create`, `put` and `remove` make and change a volume of your own, and `--help` describes each command. **Stop writing to a damaged volume until it's restored,** since each change pushes the oldest root off the ring.
+`create`, `put` and `remove` make and change a volume of your own, and `--help` describes each command. **Stop writing to a damaged volume until it's restored,** since each change pushes an older root off the ring.
 
 The exit code is 0 for success, even if files are lost. It's 1 if no root is sound, or damage is in a command's way, and 2 for any other failure.
 
@@ -62,7 +62,7 @@ The first three suppose that no folder has the same name twice. That the program
 **Writing**
 - A preview can only read files. A restore writes no block until it has found a root to rewind to and printed its list. If there's nothing to rewind, the most that it writes is the newest root, in its own slot.
 - A restore starts from the chosen tree, and before it commits, it attaches each salvaged file and no other. That they land at the right paths, and that the new folders keep all their entries, is only tested.
-- Apart from the new root's slot, a restore writes only past the volume's end. That root follows a sync of its blocks. It never takes the chosen root's slot, or that of a root that a file is salvaged from if there's any other (see NOTES.md). Cutting the volume back after a failed write is only tested.
+- Apart from the new root's slot, a restore writes only past the volume's end. That root follows a sync of its blocks. It never takes the chosen root's slot, or that of a root that a file is salvaged from if there's any other (see NOTES.md). If there's none, the slot that's picked is the oldest's. Cutting the volume back after a failed write is only tested.
 
 The proofs are about calls that end without a panic, and take a parallel map to give a plain loop's result.
 

@@ -256,13 +256,27 @@ pub fn ModelRewind.restored_files(self, folder: Str) -> Map<Text, ModelFile> {
   files
 }
 
+// Returns the generations that files are salvaged from, with the oldest first.
+fn ModelRewind.sources(self) -> List<Int> {
+  sources = @histories().filter_map((_, history) => history.intact.map(((from, _)) => from))
+  Set.of(sources).keys().sorted()
+}
+
 // The new root never replaces the chosen one. It replaces one that a file is salvaged from only if
 // it has to, and then the oldest.
 pub fn ModelRewind.new_generation(self) -> Int {
-  sources = @histories().filter_map((_, history) => history.intact.map(((from, _)) => from))
+  sources = @sources()
   allowed = List
     .filled_by(16, i => @newer[0].generation + 1 + i)
     .filter(next => next % 16 != @base.generation % 16)
   allowed.first_where(next => sources.all(source => source % 16 != next % 16))
-    else allowed.filter(next => next % 16 == sources.sorted()[0] % 16)[0]
+    else allowed.filter(next => next % 16 == sources[0] % 16)[0]
+}
+
+// Returns what follows the list of losses, which is a warning if all the other roots are needed.
+pub fn ModelRewind.warning(self) -> Text {
+  sources = @sources()
+  if sources.size < 15 { return "" }
+  "The ring has no root to spare, so a restore replaces generation {sources[0]}. If the disk fails"
+    + " that restore, the files salvaged from there may be lost. Copy the volume to another disk.\n"
 }

@@ -40,7 +40,15 @@ fn examine(disk: Volume) -> Plan? {
   }
 
   io.write_stdout(report.losses(rewind))
+  if source_at_risk(disk, rewind) is some(source) { io.write_stdout(report.no_spare_root(source)) }
   rewind
+}
+
+// Returns the generation that a restore would have to replace, though it salvages a file from it.
+fn source_at_risk(disk: Volume, rewind: Plan) -> Generation? {
+  sources = rewind.sources()
+  next = try ring.next_generation(disk.newest_root().generation, rewind.chosen.generation, sources)
+  sources.first_where(source => ring.slot_of(source) == ring.slot_of(next))
 }
 
 pub fn preview(volume_path: Path) {

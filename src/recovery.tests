@@ -104,7 +104,7 @@ fn check_a_restore() {
     return
   }
 
-  findings = before.verdicts() + rewind.losses()
+  findings = before.verdicts() + rewind.losses() + rewind.warning()
   expect previewed == findings + "This was a preview, and nothing was written.\n"
 
   base = rewind.base.generation
@@ -269,6 +269,15 @@ test "a restore spares the roots that it salvages from, in case its own write go
   check_a_restore()
 }
 
+test "there's a warning just if the ring has no root to spare" {
+  spare: Int? = each(none, some(3), some(16))
+  _ = damage_a_full_ring(spare)
+  preview("v")
+  expect take_output().contains("no root to spare, so a restore replaces generation 3.")
+    == (spare is none)
+  check_a_restore()
+}
+
 test "a second restore that has no root to spare replaces the oldest, and not the logger's newest" {
   _ = damage_a_full_ring(spare: 16)
   restore("v")
@@ -308,7 +317,7 @@ test "a read error is never taken for damage" {
 test "a restore changes nothing if its findings can't be printed" {
   _ = damage_a_full_ring()
   image = io.read("v")
-  for _ in 0..each(0, 1) { Stdout.write_unbuffered.answer_next(:done) }
+  for _ in 0..each(0, 1, 2) { Stdout.write_unbuffered.answer_next(:done) }
   Stdout.write_unbuffered.answer_next(:failed(:full))
   expect restore("v") fails io.Error { reason: :full, .. }
   expect io.read("v") == image

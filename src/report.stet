@@ -2,7 +2,7 @@
 import printf
 import ./changes { UnreadableFolder }
 import ./plan { Fate, Plan }
-import ./ring { Ring, Root }
+import ./ring { Generation, Ring, Root }
 import ./survey { Survey }
 
 pub fn roots(survey: Survey, ring: Ring, chosen: Root?) -> Text {
@@ -25,6 +25,11 @@ pub fn roots(survey: Survey, ring: Ring, chosen: Root?) -> Text {
   }
 
   text
+}
+
+pub fn no_spare_root(replaced: Generation) -> Text {
+  "The ring has no root to spare, so a restore replaces generation {replaced}. If the disk fails"
+    + " that restore, the files salvaged from there may be lost. Copy the volume to another disk.\n"
 }
 
 pub fn losses(plan: Plan) -> Text {
