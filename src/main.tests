@@ -1,4 +1,5 @@
 // These tests run the real main on a simulated machine.
+import system
 import time
 import server/scenarios {
   CommandResult, check_all_or_nothing, check_concurrent, read_file_bytes, run_command, write_file,
@@ -156,6 +157,19 @@ test "a name can't reorder the text around it on a terminal" with scenarios {
     report = run_command("preview v").stdout
     expect report.contains("  lost        a\u{fffd}b  (")
     expect report.contains("  unreadable  c\u{fffd}/  (")
+  })
+}
+
+test "two names that aren't UTF-8 don't look like one file that's both salvaged and lost"
+    with scenarios {
+  with_volume(() => {
+    lose_block(put(system.decode_file_name([0xf6, 'l']), "1"))
+    _ = put(system.decode_file_name([0xfc, 'l']), "2")
+    expect listed_paths() == ["\u{fffd}[f6]l", "\u{fffd}[fc]l"]
+    expect run_command("preview v").stdout.contains(
+      "  lost        \u{fffd}[f6]l  (damaged in generation 3)\n"
+        + "  salvaged    \u{fffd}[fc]l  (from generation 3)\n"
+    )
   })
 }
 
