@@ -23,8 +23,8 @@
 - The recovery folder is `recovered-N`, for the new generation N, with `-2`, `-3` and so on if that name is taken.
 - A restore prints its findings before it writes, and changes nothing if they can't be printed.
 - A read error stops the command with exit code 2. It isn't taken for damage, since it may pass.
-- A name is 1 to 255 bytes of UTF-8, other than `.` and `..`, with no slash or ASCII control character. A folder exists only while it has a file below it.
-- In a report or a listing, a direction mark or a control character in a name is shown as U+FFFD.
+- A name is 1 to 255 bytes of UTF-8, other than `.` and `..`, with no slash or ASCII control character. A byte on the command line that isn't UTF-8 is stored as a private-use character, which counts as four. A folder exists only while it has a file below it.
+- In a report or a listing, a direction mark, a control character, a byte that isn't UTF-8 or U+FFFD is shown as U+FFFD followed by its bytes in hex, as in `M�[fc]ller`. `get` takes the bytes themselves.
 - `put` and `remove` refuse to change a folder that's damaged. Writers wait for each other, and readers never wait.
 - Blocks are never reused, so a volume only grows.
 - Checksums detect accidents, not forgery. A forged tree can name more paths than could ever be listed.

@@ -1,7 +1,6 @@
 // The simulated file system's own commands. Like a mounted file system, they use the newest root,
 // and notice only the damage that's in their way.
 import io
-import printf
 import ./draft { Draft }
 import ./leaves
 import ./tree { FilePath }
@@ -36,7 +35,7 @@ pub fn list(volume_path: Path) {
   contents = tree.contents(disk, disk.newest_root().top)
   io.with_stdout(add => {
     for (path, file) in contents.files {
-      add("{"{file.size}".pad_start(12)}  {printf.replace_control_chars(path)}\n")
+      add("{"{file.size}".pad_start(12)}  {tree.show_path(path)}\n")
     }
   })
 

@@ -152,11 +152,11 @@ test "a file that was overwritten with its own bytes isn't listed, even if its b
 test "a name can't reorder the text around it on a terminal" with scenarios {
   with_volume(() => {
     lose_block(put("a\u{202e}b", "1"))
-    expect run_command("list v").stdout.ends_with("  a\u{fffd}b\n")
+    expect run_command("list v").stdout.ends_with("  a\u{fffd}[e280ae]b\n")
     lose_block(put("c\u{202e}/d", "2") + 1)
     report = run_command("preview v").stdout
-    expect report.contains("  lost        a\u{fffd}b  (")
-    expect report.contains("  unreadable  c\u{fffd}/  (")
+    expect report.contains("  lost        a\u{fffd}[e280ae]b  (")
+    expect report.contains("  unreadable  c\u{fffd}[e280ae]/  (")
   })
 }
 

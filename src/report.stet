@@ -1,9 +1,9 @@
 // Words the results for the operator.
-import printf
 import ./changes { UnreadableFolder }
 import ./plan { Fate, Plan }
 import ./ring { Generation, Ring, Root }
 import ./survey { Survey }
+import ./tree
 
 pub fn roots(survey: Survey, ring: Ring, chosen: Root?) -> Text {
   var text = "Checked {ring.roots.size.with_noun("root", "roots")}"
@@ -71,11 +71,11 @@ fn file_line(path: Str, fate: Fate) -> Text {
   claim result.starts_with(if fate is :lost(_) { "  lost " } else { "  salvaged " })
 
   label = if fate is :salvaged(_) { "salvaged  " } else { "lost      " }
-  "  {label}  {printf.replace_control_chars(path)}  ({explanation(fate)})\n"
+  "  {label}  {tree.show_path(path)}  ({explanation(fate)})\n"
 }
 
 fn folder_line(folder: UnreadableFolder) -> Text {
-  path = if folder.path.is_empty() { "./" } else { printf.replace_control_chars(folder.path) }
+  path = if folder.path.is_empty() { "./" } else { tree.show_path(folder.path) }
   "  unreadable  {path}  (generation {folder.generation} may have other changes here)\n"
 }
 

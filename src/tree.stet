@@ -1,4 +1,6 @@
 // Finds files in one root's tree, by their paths.
+import codec
+import system
 import ./layout { Branch, Name }
 import ./leaves
 import ./volume { Damage, Volume }
@@ -18,6 +20,21 @@ pub fn parse_path(text: Str) -> FilePath {
   var names = List<Name>()
   for part in text.split('/') { names.push(Name.of(part) else fail PathProblem.invalid) }
   FilePath.of(names) else fail PathProblem.invalid
+}
+
+// Makes a path safe for a terminal. An unsafe character becomes U+FFFD and its bytes in hex, and so
+// does U+FFFD itself, so that no two paths look alike.
+pub fn show_path(path: Str) -> Text {
+  var shown = ""
+  for c in path.chars {
+    if c.is_unsafe_to_print() or c == '\u{fffd}' {
+      shown.add("\u{fffd}[{codec.hex(system.raw_name_bytes("{c}"))}]")
+    } else {
+      shown.push_char(c)
+    }
+  }
+
+  shown
 }
 
 // A file is found even in a damaged folder, if the page that names it is intact.
