@@ -27,6 +27,12 @@ expect_exit 0 "$PROGRAM" put v flow/readings < readings
 expect_exit 0 "$PROGRAM" get v copy
 cmp readings out
 
+# Input that's the volume itself ends where the volume did. The limit stops a put that runs on.
+cp v before
+(ulimit -f 100000; expect_exit 0 "$PROGRAM" put v itself < v)
+expect_exit 0 "$PROGRAM" get v itself
+cmp before out
+
 expect_exit 2 "$PROGRAM" list missing
 expect_text err 'no such file or folder'
 
