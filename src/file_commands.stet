@@ -9,7 +9,10 @@ import ./volume { Volume }
 pub fn put(volume_path: Path, path: FilePath) {
   var disk = volume.open_to_write(volume_path)
   var draft = Draft(disk, disk.newest_root())
-  draft.write(edit disk, path, () => io.read_stdin_chunk())
+
+  // A Reader stops at the size that a file had, even if it's this volume, which is about to grow.
+  var input = io.stdin()
+  draft.write(edit disk, path, () => input.next())
   draft.commit(edit disk, Clock.now())
 }
 
