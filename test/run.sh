@@ -36,5 +36,9 @@ cmp before out
 expect_exit 2 "$PROGRAM" list missing
 expect_text err 'no such file or folder'
 
+mkfifo pipe
+expect_exit 2 timeout 10 "$PROGRAM" preview pipe
+expect_exit 2 "$PROGRAM" restore /dev/null
+
 expect_exit 0 "$PROGRAM" --help
 expect_text out usage
