@@ -49,6 +49,9 @@ pub fn open_to_write(path: Path) -> Volume {
 }
 
 fn load(take file: io.File) -> Volume {
+  // Only an ordinary file's size says where its bytes end.
+  claim before io.File.read_at(_, _, _) { last io.File.stat returned stat and stat.kind == :file }
+
   // Fresh blocks will go after the ring, and after all that the file has.
   claim if succeeds {
     result.block_count >= 16
