@@ -2,7 +2,7 @@
 
 Recovers a copy-on-write volume whose disk claimed to save blocks that it lost. It tests the trees of the last 16 roots, rewinds to the newest one that's wholly intact, and attaches the later files that still verify in a recovery folder.
 
-A volume is one ordinary file, in a simulated file system that this program also provides.
+A volume is one ordinary file, in a simulated file system that this program also provides. A device or a pipe is refused.
 
 ## Try it
 

@@ -59,6 +59,12 @@ fn load(take file: io.File) -> Volume {
       and result.block_count * 4096 >= size
   }
 
+  match file.stat().kind {
+    :file => {}
+    :folder => fail file.error(:is_folder)
+    else => fail file.error(:not_file)
+  }
+
   // The ring is read before the size, so that a root that's just been added doesn't seem to lead
   // past the end.
   var bytes = List.filled(ring_size, u8(0))

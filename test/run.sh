@@ -39,6 +39,8 @@ expect_text err 'no such file or folder'
 mkfifo pipe
 expect_exit 2 timeout 10 "$PROGRAM" preview pipe
 expect_exit 2 "$PROGRAM" restore /dev/null
+expect_exit 2 "$PROGRAM" preview .
+expect_text err "it's a folder"
 
 expect_exit 0 "$PROGRAM" --help
 expect_text out usage
