@@ -45,7 +45,7 @@ On four cores, with the volume in the page cache, a preview of 16 roots that sha
 
 ## What's proved
 **Choosing a root**
-- The chosen root is the newest readable one whose whole tree verifies, and there's no choice only if none does. Remembering shared branches gives the same verdicts as walking each tree in full.
+- The chosen root is the newest readable one whose whole tree verifies, and a command says that there's none only if none does. Remembering shared branches gives the same verdicts as walking each tree in full.
 - Each slot that the generations have reached has a readable root, or is noted as unreadable.
 - The scan judges each block by its own bytes, wherever it lies in the parallel jobs. That supposes that a block reads the same each time, and leaves out any that the volume's end cuts off.
 - No bytes can make the decoders of roots, indexes and folder pages panic. That they and the hash follow the format is only tested.
@@ -57,17 +57,17 @@ The first three suppose that no folder has the same name twice. That the program
 - A file is salvaged from its newest differing version that verifies, and is lost only if none does.
 - No other file is listed, and the generation that a file is salvaged from or lost in has that version at that path.
 - A later version is said to be damaged just when one that was found is.
-- The printed list has a line for each of those files and folders, and a file's line has the right label. The rest of the wording, the order, the totals and the verdicts printed for the roots are only tested.
+- The printed list has a line for each of those files and folders, and a file's line has the right label and its path. How a path is made safe to show, the rest of the wording, the order, the totals and the verdicts printed for the roots are only tested.
 
 **Writing**
-- A preview can only read files. A restore writes no block until it has found a root to rewind to and printed its list. If there's nothing to rewind, the most that it writes is the newest root, in its own slot.
-- A restore starts from the chosen tree, and before it commits, it attaches each salvaged file and no other. That they land at the right paths, and that the new folders keep all their entries, is only tested.
-- Apart from the new root's slot, a restore writes only past the volume's end. That root follows a sync of its blocks. It never takes the chosen root's slot, or that of a root that a file is salvaged from if there's any other (see NOTES.md). If there's none, the slot that's picked is the oldest's. Cutting the volume back after a failed write is only tested.
+- The `preview` command can only read files. A restore writes no block until it has found a root to rewind to and printed its list. If there's nothing to rewind, the most that it writes is the newest root, in its own slot.
+- A restore starts from the chosen tree, and before it commits, it attaches each salvaged file and no other, with as many attachments as files. That they land at the right paths, and that the new folders keep all their entries, is only tested.
+- Apart from the new root's slot, a restore writes only past the volume's end. That root follows a sync of its blocks, and has been written and synced when a commit succeeds. It never takes the chosen root's slot, or that of a root that a file is salvaged from if there's any other (see NOTES.md). If there's none, the slot that's picked is the oldest's. Cutting the volume back after a failed write is only tested.
 
 The proofs are about calls that end without a panic, and take a parallel map to give a plain loop's result.
 
 ## What's checked as it runs
-- `get` checks each block against its checksum, and stops at the first that doesn't match. It's proved to read blocks in no other way.
+- `get` checks each block against its checksum, and stops at the first that doesn't match. It's proved to read the volume in no other way, apart from its ring.
 - If a verdict or a comparison needed a block that the scan hadn't reached, the command would panic before it wrote anything.
 
 ## What's tested

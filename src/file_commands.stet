@@ -25,7 +25,7 @@ pub fn remove(volume_path: Path, path: FilePath) {
 
 pub fn get(volume_path: Path, path: FilePath) {
   // It reads no block without checking it.
-  claim never uses Volume.read_blocks except [Volume.read_verified]
+  claim never uses files except [volume.open_to_read, Volume.read_verified]
 
   disk = volume.open_to_read(volume_path)
   file = tree.find(disk, disk.newest_root().top, path)

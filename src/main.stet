@@ -24,6 +24,18 @@ const damaged_exit_code = 1
 const error_exit_code = 2
 
 fn run(command: Command) {
+  // Asking for a preview runs nothing that can write.
+  claim if command is :preview(_) { io.open_to_write never called and io.save_new never called }
+  claim never uses files except [
+    files.read,
+    io.open_to_write,
+    io.save_new,
+    io.File.lock,
+    io.File.write_at,
+    io.File.sync,
+    volume.Volume.cut_back_and_reopen,
+  ]
+
   match command {
     :preview(file) => recovery.preview(file.path())
     :restore(file) => recovery.restore(file.path())

@@ -28,6 +28,11 @@ fn examine(disk: Volume) -> Plan? {
     }
   }
 
+  // It gives up only if no root was chosen.
+  claim if fails NoSoundRoot(_) {
+    any plan.make(_, roots) returned made { roots == disk.ring.roots and made is none }
+  }
+
   newest = disk.newest_root()
   survey = Survey(Scan(disk, disk.ring.roots.map(root => root.top)))
   found = plan.make(survey, disk.ring.roots)
@@ -64,6 +69,16 @@ pub fn restore(volume_path: Path) {
   // Nothing is written unless there's a sound root. If it's the newest, only that root is.
   claim before io.File.write_at(_, _, _) { examine returned _ }
   claim never uses io.File.write_at except [apply, Volume.rewrite_newest_root]
+
+  // It has no other way to change a file, apart from taking back a write that failed.
+  claim never uses files except [
+    files.read,
+    io.open_to_write,
+    io.File.lock,
+    io.File.write_at,
+    io.File.sync,
+    Volume.cut_back_and_reopen,
+  ]
 
   // What's restored is what was printed.
   claim before apply(_, rewind, _) {
@@ -137,6 +152,11 @@ fn apply(edit disk: Volume, rewind: Plan, now: Moment) -> Text {
         any Draft.attach(_, _, _, file) returned _ { file == salvage.file }
       }
     }
+  }
+
+  // Two files may have the same blocks, as empty ones do, and each needs a name of its own.
+  claim before Draft.commit(_, _, _) {
+    Draft.attach.calls.size == rewind.fates.count((_, fate) => fate is :salvaged(_))
   }
 
   claim if succeeds { Draft.commit returned _ }

@@ -69,6 +69,7 @@ fn loss_lines(plan: Plan) -> List<Text> {
 
 fn file_line(path: Str, fate: Fate) -> Text {
   claim result.starts_with(if fate is :lost(_) { "  lost " } else { "  salvaged " })
+  claim result.contains(tree.show_path(path))
 
   label = if fate is :salvaged(_) { "salvaged  " } else { "lost      " }
   "  {label}  {tree.show_path(path)}  ({explanation(fate)})\n"

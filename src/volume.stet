@@ -150,6 +150,10 @@ pub fn Volume.commit(edit self, root: Root) {
   claim before Volume.write_slot(_, slot, _) { slot == root.generation % 16 }
   claim before Volume.write_slot(_, _, _) { Volume.flush returned _ and io.File.sync returned _ }
   claim before Volume.write_slot(_, _, record) { record.size <= 512 }
+  claim if succeeds {
+    any Volume.write_slot(_, _, record) returned _ { record == root.encode() }
+  }
+
   claim before Volume.flush(_) { io.File.sync never called }
   claim never uses io.File.write_at except [Volume.flush, Volume.write_slot]
 
@@ -190,6 +194,10 @@ pub fn Volume.rewrite_newest_root(self) {
 
 fn Volume.write_slot(self, slot: Slot, record: [u8]) {
   claim before io.File.write_at(_, at, bytes) { at == slot * 4096 and bytes == record }
+  claim if succeeds {
+    io.File.write_at returned _
+      and after io.File.write_at(_, _, _) returned _ { io.File.sync returned _ }
+  }
 
   @file.write_at(slot * block_size, record)
   @file.sync()
