@@ -5,6 +5,8 @@
 - **A file was deleted after the chosen root.** It differs, and there's nothing to salvage, so it's listed as lost. Its line says that what's lost is the deletion: the file comes back.
 - **A newer tree is only partly readable.** Every file that can be reached in it is listed. A folder whose names can't all be read is listed as unreadable, and nothing is guessed about the files that it hides.
 - **The ring has no root to spare:** the chosen one is the oldest, and each of the other 15 has a file to salvage. The restore then replaces the oldest of those 15. If a power cut garbles that one sector, or the disk loses the restore's blocks too, the files that only that root had are lost, against rule 5. A restore that was itself damaged uses up a spare root, so repeating it on a disk that still lies can lead here. `preview` and `restore` warn of it, and say to copy the volume. Should the format gain a seventeenth slot, or should `restore` refuse such a volume unless it's forced?
+- **A block can never be read,** as on a bad sector. A read error stops the command with exit code 2, and isn't taken for damage, since it may pass. So such a volume has to be copied first, by a tool that fills the gaps. Should an option treat read errors as damage?
+- **A volume is forged.** Checksums detect accidents, not forgery. A forged folder can have one name on two pages, and a restore may then swap which of the two files has that name. A few forged blocks can also name more paths than a command could ever get through. Does the program have to take volumes from people who aren't trusted?
 
 ## Rules that must always hold
 1. The volume is rewound to the newest root whose whole tree verifies. If there's none, I'm told so, and nothing is changed.
@@ -21,10 +23,9 @@
 - A garbled slot in the ring is pointed out, and so is a blank one that the generations have reached. Otherwise a root whose write was lost leaves no trace.
 - A restore adds a root in the ring's next slot, but skips generation numbers so as not to replace the chosen root, or one that it salvages a file from. Later changes carry on from there, so for one lap the root that they replace may not be the oldest.
 - The recovery folder is `recovered-N`, for the new generation N, with `-2`, `-3` and so on if that name is taken.
-- A restore prints its findings before it writes, and changes nothing if they can't be printed.
-- A read error stops the command with exit code 2. It isn't taken for damage, since it may pass.
+- A restore prints its findings before it writes, and changes nothing if they can't be printed. If only its last line can't be, it exits with 2 though the volume is restored.
 - A name is 1 to 255 bytes of UTF-8, other than `.` and `..`, with no slash or ASCII control character. A byte on the command line that isn't UTF-8 is stored as a private-use character, which counts as four. A folder exists only while it has a file below it.
 - In a report or a listing, a direction mark, a control character, a byte that isn't UTF-8 or U+FFFD is shown as U+FFFD followed by its bytes in hex, as in `M�[fc]ller`. `get` takes the bytes themselves.
 - `put` and `remove` refuse to change a folder that's damaged. Writers wait for each other, and readers never wait.
-- Blocks are never reused, so a volume only grows.
-- Checksums detect accidents, not forgery. A forged tree can name more paths than could ever be listed.
+- Blocks are never reused, so a volume only grows. A new version of a file shares the blocks whose bytes are the same and haven't moved.
+- `put` reads a redirected file up to the size that it had, and fails if it shrinks meanwhile.

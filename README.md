@@ -48,7 +48,7 @@ On four cores, with the volume in the page cache, a preview of 16 roots that sha
 - The chosen root is the newest readable one whose whole tree verifies, and a command says that there's none only if none does. Remembering shared branches gives the same verdicts as walking each tree in full.
 - Each slot that the generations have reached has a readable root, or is noted as unreadable.
 - The scan judges each block by its own bytes, wherever it lies in the parallel jobs. That supposes that a block reads the same each time, and leaves out any that the volume's end cuts off.
-- No bytes can make the decoders of roots, indexes and folder pages panic. That they and the hash follow the format is only tested.
+- No bytes can make the decoders of roots, indexes and folder pages panic. That they and the hash follow the format, and that the ring is decoded from the volume's first blocks, is only tested.
 
 **Listing the changes**
 
@@ -75,5 +75,8 @@ The proofs are about calls that end without a panic, and take a parallel map to 
 - Each shared block is read once, in those histories and in a file of 2^60 bytes that has just seven blocks.
 - Damage is found at the edges of the scan's reads and jobs, and at every level of a file's index.
 - A restore or a put happens completely or not at all, under kills, power cuts and disk errors, and commands that run at once take turns. A restore that was cut short can still salvage the same files, apart from the case at the top of NOTES.md.
+- A restore that succeeds outlasts a power cut, even if an earlier one couldn't sync its root.
+- The warning that the ring has no root to spare is printed just when that's so.
+- No two paths are shown alike, and the unchanged parts of a file keep their blocks.
 - A read error, or findings that can't be printed, stop a restore before it writes.
 - The built program recovers a 277 MB file, and a volume with 12,000 changed files in as many folders.
