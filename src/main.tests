@@ -5,6 +5,7 @@ import server/scenarios {
   CommandResult, check_all_or_nothing, check_concurrent, read_file_bytes, run_command, write_file,
 }
 import ./layout { block_size }
+import ./model
 
 fn with_volume(scene: fn()) {
   scenarios.run(main, autostart: false, () => {
@@ -278,6 +279,45 @@ test "the only sound root isn't replaced, so a disk that lies again does no harm
     lose_block(image().size / block_size - 1)
     expect run_command("restore v").stdout.contains("Restored generation 2 as generation 20.")
     expect run_command("get v recovered-20/generation-17/c") == CommandResult { stdout: "17" }
+  })
+}
+
+// Makes a volume whose oldest root is the only sound one, and in which each of the other 15 has a
+// file to salvage. Returns what's printed about it, up to the warning.
+fn simulate_no_spare_root() -> Text {
+  expect run_command("simulate v --stations 40 --hours 15 --lying-hours 15 --loss 8 --seed 200")
+    == CommandResult { stdout: "Logged 15 hours. The disk lost 177 of the last 2015 blocks.\n" }
+
+  plain = model.read(image())
+  rewind = plain.rewind() else panic("generation 1 is sound")
+  expect plain.verdicts().starts_with("Checked 16 roots by reading 1,884 blocks.\n")
+  expect rewind.losses().ends_with("\n40 salvaged, 0 lost, 43 unreadable.\n")
+  plain.verdicts() + rewind.losses()
+}
+
+const warning =
+  "The ring has no root to spare, so a restore needs --force, and replaces generation 2."
+    + " If the disk fails that restore, the files salvaged from there may be lost."
+    + " Copy the volume to another disk.\n"
+
+test "a restore that has no root to spare is refused, so that the volume can be copied first"
+    with scenarios {
+  scenarios.run(main, autostart: false, () => {
+    found = simulate_no_spare_root()
+    before = image()
+    refused = run_command("restore v")
+    expect refused.exit_code == 2
+    expect refused == CommandResult {
+      ..failure(
+        2,
+        "the ring has no root to spare; nothing was changed. Copy the volume, and then use --force",
+      ),
+      stdout: found + warning,
+    }
+
+    expect run_command("preview v")
+      == CommandResult { stdout: "{found}{warning}This was a preview, and nothing was written.\n" }
+    expect image() == before
   })
 }
 
