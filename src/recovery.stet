@@ -80,6 +80,13 @@ pub fn restore(volume_path: Path) {
     Volume.cut_back_and_reopen,
   ]
 
+  // It never replaces a root that it salvages a file from.
+  claim before Volume.write_slot(_, slot, _) {
+    every examine(_) returned found {
+      if found is some(rewind) { not salvages_from(rewind, slot) }
+    }
+  }
+
   // What's restored is what was printed.
   claim before apply(_, rewind, _) {
     last examine returned found and identical(found, some(rewind))
