@@ -4,7 +4,6 @@
 - **A file's newest version is damaged, but an earlier one that the rewind would also drop is intact.** It can't be listed as both. It's listed as salvaged, and its line says that a later version is damaged.
 - **A file was deleted after the chosen root.** It differs, and there's nothing to salvage, so it's listed as lost. Its line says that what's lost is the deletion: the file comes back.
 - **A newer tree is only partly readable.** Every file that can be reached in it is listed. A folder whose names can't all be read is listed as unreadable, and nothing is guessed about the files that it hides.
-- **The ring has no root to spare:** the chosen one is the oldest, and each of the other 15 has a file to salvage. The restore then replaces the oldest of those 15. If a power cut garbles that one sector, or the disk loses the restore's blocks too, the files that only that root had are lost, against rule 5. A restore that was itself damaged uses up a spare root, so repeating it on a disk that still lies can lead here. `preview` and `restore` warn of it, and say to copy the volume. Should the format gain a seventeenth slot, or should `restore` refuse such a volume unless it's forced?
 - **A block can never be read,** as on a bad sector. A read error stops the command with exit code 2, and isn't taken for damage, since it may pass. So such a volume has to be copied first, by a tool that fills the gaps. Should an option treat read errors as damage?
 - **A volume is forged.** Checksums detect accidents, not forgery. A forged folder can have one name on two pages, and a restore may then swap which of the two files has that name. A few forged blocks can also name more paths than a command could ever get through. Does the program have to take volumes from people who aren't trusted?
 
@@ -13,8 +12,10 @@
 2. Previewing writes nothing.
 3. Every file that differs in a readable newer tree is listed as salvaged or as lost, and never as both.
 4. After a restore I have every file of the chosen root, and every salvaged file, byte for byte. I'm never given damaged bytes as if they were good.
-5. A restore that's cut short leaves the volume no worse, and can be run again.
+5. A restore that's cut short leaves the volume no worse, and can be run again. The one exception is a forced restore with no root to spare, which may lose the files that only the replaced root had.
 6. A branch that several trees share is checked once.
+7. Unless I give `--force`, a restore never replaces a root that it salvages a file from.
+8. A restore that refuses changes no byte, and `preview` warns of it just when it would refuse.
 
 ## Other rules
 - A file differs if it leads to other blocks. So one that was deleted and written again with the same bytes is listed, but one that was just overwritten with them isn't.
@@ -22,6 +23,7 @@
 - If the newest readable root is sound, a restore changes no byte. If an earlier restore made that root, it's written again, in case its sync failed. Should a power cut garble it then, restore once more.
 - A garbled slot in the ring is pointed out, and so is a blank one that the generations have reached. Otherwise a root whose write was lost leaves no trace.
 - A restore adds a root in the ring's next slot, but skips generation numbers so as not to replace the chosen root, or one that it salvages a file from. Later changes carry on from there, so for one lap the root that they replace may not be the oldest.
+- A restore that was itself damaged uses up a spare root, so repeating it on a disk that still lies can leave the ring with none.
 - The recovery folder is `recovered-N`, for the new generation N, with `-2`, `-3` and so on if that name is taken.
 - A restore prints its findings before it writes, and changes nothing if they can't be printed. If only its last line can't be, it exits with 2 though the volume is restored.
 - A name is 1 to 255 bytes of UTF-8, other than `.` and `..`, with no slash or ASCII control character. A byte on the command line that isn't UTF-8 is stored as a private-use character, which counts as four. A folder exists only while it has a file below it.

@@ -34,6 +34,8 @@ This was a preview, and nothing was written.
 
 After a restore, every path is as the chosen root had it, even if a later version was lost. The recovery folder has each salvaged file under the generation that it came from, and the list above in report.txt.
 
+**The ring has no root to spare** if a file is salvaged from each of the 15 roots besides the chosen one. A restore would have to replace one of them, and if the disk failed that restore, the files from there could be lost. So `preview` warns of it, and `restore` prints the same findings and warning, changes nothing and exits with 2. Copy the volume to another disk, and then run `restore --force VOLUME`, which replaces the oldest of the 15. On any other volume, `--force` makes no difference.
+
 `create`, `put` and `remove` make and change a volume of your own, and `--help` describes each command. **Stop writing to a damaged volume until it's restored,** since each change pushes an older root off the ring.
 
 The exit code is 0 for success, even if files are lost. It's 1 if no root is sound, or damage is in a command's way, and 2 for any other failure.
@@ -62,9 +64,11 @@ The first three suppose that no folder has the same name twice. That the program
 **Writing**
 - The `preview` command can only read files. A restore writes no block until it has found a root to rewind to and printed its list. If there's nothing to rewind, the most that it writes is the newest root, in its own slot.
 - A restore starts from the chosen tree, and before it commits, it attaches each salvaged file and no other, with as many attachments as files. That they land at the right paths, and that the new folders keep all their entries, is only tested.
-- Apart from the new root's slot, a restore writes only past the volume's end. That root follows a sync of its blocks, and has been written and synced when a commit succeeds. It never takes the chosen root's slot, or that of a root that a file is salvaged from if there's any other (see NOTES.md). If there's none, the slot that's picked is the oldest's. Cutting the volume back after a failed write is only tested.
+- Apart from the new root's slot, a restore writes only past the volume's end. That root follows a sync of its blocks, and has been written and synced when a commit succeeds. Cutting the volume back after a failed write is only tested.
+- The new root never takes the chosen root's slot. It takes that of a root that a file is salvaged from only with `--force`, and only if there's no other. The slot that's picked then is the oldest's.
+- A restore refuses only if it isn't forced and the ring has no root to spare, and it then writes nothing. `preview` and `restore` get their warning from one function, which prints it just when a restore would need `--force`. The wording and the exit codes are only tested.
 
-The proofs are about calls that end without a panic, and take a parallel map to give a plain loop's result.
+The proofs are about calls that end without a panic, and take a parallel map to give a plain loop's result. Those that say when the ring has no root to spare suppose that the generation numbers, which go up to 2^63, haven't run out.
 
 ## What's checked as it runs
 - `get` checks each block against its checksum, and stops at the first that doesn't match. It's proved to read the volume in no other way, apart from its ring.
@@ -74,9 +78,9 @@ The proofs are about calls that end without a panic, and take a parallel map to 
 - Random histories of changes, damage and restores are compared with a plain model that reads the raw image: all that `preview` and `restore` print, report.txt and every restored file. The damage is zeroed blocks, flipped bits, misplaced blocks, lost roots and a volume that's cut short. Some files have two levels of index.
 - Each shared block is read once, in those histories and in a file of 2^60 bytes that has just seven blocks.
 - Damage is found at the edges of the scan's reads and jobs, and at every level of a file's index.
-- A restore or a put happens completely or not at all, under kills, power cuts and disk errors, and commands that run at once take turns. A restore that was cut short can still salvage the same files, apart from the case at the top of NOTES.md.
+- A restore or a put happens completely or not at all, under kills, power cuts and disk errors, and commands that run at once take turns. A restore that was cut short can still salvage the same files, unless it was forced to replace a root that it salvages from.
 - A restore that succeeds outlasts a power cut, even if an earlier one couldn't sync its root.
-- The warning that the ring has no root to spare is printed just when that's so.
+- The warning that the ring has no root to spare is printed just when that's so, and a restore then refuses unless it's forced.
 - No two paths are shown alike, and the unchanged parts of a file keep their blocks.
 - A read error, or findings that can't be printed, stop a restore before it writes.
 - The built program recovers a 277 MB file, and a volume with 12,000 changed files in as many folders.

@@ -2,7 +2,7 @@ import cli
 import io
 import system
 import ./file_commands
-import ./recovery { NoSoundRoot }
+import ./recovery { NoSoundRoot, NoSpareRoot }
 import ./simulator
 import ./tree { PathProblem }
 import ./volume { Damage, NoRoots }
@@ -10,13 +10,14 @@ import ./volume { Damage, NoRoots }
 // Rewinds a damaged copy-on-write volume to its newest sound root, and salvages later files.
 type Command =
   | preview(volume: cli.File)  // test the roots, and list what a rewind would salvage and lose
-  | restore(volume: cli.File)  // rewind, and attach the salvaged files in a recovery folder
+  // rewind, and attach the salvaged files in a recovery folder
+  | restore(volume: cli.File, recovery.Options)
   | simulate(volume: cli.File, simulator.Options)  // make a damaged volume to practice on
-  | create(volume: cli.File)  // make an empty volume
-  | put(volume: cli.File, path: Text)  // save standard input as a file
-  | remove(volume: cli.File, path: Text)  // delete a file
-  | get(volume: cli.File, path: Text)  // print a file
-  | list(volume: cli.File)  // print each file's size and path
+  | create(volume: cli.File)                       // make an empty volume
+  | put(volume: cli.File, path: Text)              // save standard input as a file
+  | remove(volume: cli.File, path: Text)           // delete a file
+  | get(volume: cli.File, path: Text)              // print a file
+  | list(volume: cli.File)                         // print each file's size and path
 
 Command is cli.Cli
 
@@ -26,6 +27,12 @@ const error_exit_code = 2
 fn run(command: Command) {
   // Asking for a preview runs nothing that can write.
   claim if command is :preview(_) { io.open_to_write never called and io.save_new never called }
+
+  // A restore is forced only if that was asked for.
+  claim before recovery.restore(_, force) {
+    command is :restore(_, options) and force == options.force
+  }
+
   claim never uses files except [
     files.read,
     io.open_to_write,
@@ -38,7 +45,7 @@ fn run(command: Command) {
 
   match command {
     :preview(file) => recovery.preview(file.path())
-    :restore(file) => recovery.restore(file.path())
+    :restore(file, options) => recovery.restore(file.path(), options.force)
     :simulate(file, options) => simulator.run(file.path(), options)
     :create(file) => volume.create(file.path(), Clock.now())
     :put(file, path) => file_commands.put(file.path(), tree.parse_path(path))
@@ -60,6 +67,10 @@ fn main() -> u8 {
       NoRoots(_) => report(damaged_exit_code, "no root is readable, or this isn't a volume")
       NoSoundRoot(_) =>
         report(damaged_exit_code, "no root's whole tree verifies; nothing was changed")
+      NoSpareRoot(_) => report(
+        error_exit_code,
+        "the ring has no root to spare; nothing was changed. Copy the volume, and then use --force",
+      )
       PathProblem(problem) => report(error_exit_code, problem.description)
       io.Error(error) => report(error_exit_code, "{error}")
     }

@@ -305,9 +305,7 @@ test "a restore that has no root to spare is refused, so that the volume can be 
   scenarios.run(main, autostart: false, () => {
     found = simulate_no_spare_root()
     before = image()
-    refused = run_command("restore v")
-    expect refused.exit_code == 2
-    expect refused == CommandResult {
+    expect run_command("restore v") == CommandResult {
       ..failure(
         2,
         "the ring has no root to spare; nothing was changed. Copy the volume, and then use --force",
@@ -318,6 +316,41 @@ test "a restore that has no root to spare is refused, so that the volume can be 
     expect run_command("preview v")
       == CommandResult { stdout: "{found}{warning}This was a preview, and nothing was written.\n" }
     expect image() == before
+
+    expect run_command("restore --force v") == CommandResult {
+      stdout: "{found}{warning}Restored generation 1 as generation 18."
+        + " The salvaged files and this list are in recovered-18/.\n",
+    }
+  })
+}
+
+test "--force doesn't change a volume that's sound, or one that has no sound root" with scenarios {
+  scenarios.run(main, autostart: false, () => {
+    expect run_command("simulate w --hours 2 --loss 0")
+      == CommandResult { stdout: "Logged 2 hours. The disk lost 0 of the last 14 blocks.\n" }
+    sound = read_file_bytes("w")
+    expect run_command("restore --force w") == CommandResult {
+      stdout: """
+        Checked 3 roots by reading 14 blocks.
+          generation 3  2027-01-01T02:00:00.000Z  sound, and chosen
+          generation 2  2027-01-01T01:00:00.000Z  sound
+          generation 1  2027-01-01T00:00:00.000Z  sound
+        The newest root is sound, so there's nothing to rewind.
+
+        """,
+    }
+
+    expect read_file_bytes("w") == sound
+
+    expect run_command("simulate v --lying-hours 24")
+      == CommandResult { stdout: "Logged 50 hours. The disk lost 43 of the last 267 blocks.\n" }
+    hopeless = image()
+    expect run_command("restore --force v") == CommandResult {
+      ..failure(1, "no root's whole tree verifies; nothing was changed"),
+      stdout: model.read(hopeless).verdicts(),
+    }
+
+    expect image() == hopeless
   })
 }
 

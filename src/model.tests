@@ -273,10 +273,14 @@ pub fn ModelRewind.new_generation(self) -> Int {
     else allowed.filter(next => next % 16 == sources[0] % 16)[0]
 }
 
-// Returns what follows the list of losses, which is a warning if all the other roots are needed.
+// Whether a file is salvaged from each root but the chosen one.
+pub fn ModelRewind.needs_force(self) -> Bool { @sources().size == 15 }
+
+// Returns what follows the list of losses.
 pub fn ModelRewind.warning(self) -> Text {
-  sources = @sources()
-  if sources.size < 15 { return "" }
-  "The ring has no root to spare, so a restore replaces generation {sources[0]}. If the disk fails"
-    + " that restore, the files salvaged from there may be lost. Copy the volume to another disk.\n"
+  if not @needs_force() { return "" }
+  oldest = @sources()[0]
+  "The ring has no root to spare, so a restore needs --force, and replaces generation {oldest}."
+    + " If the disk fails that restore, the files salvaged from there may be lost."
+    + " Copy the volume to another disk.\n"
 }

@@ -1,4 +1,5 @@
 // The recovery commands.
+import cli
 import io
 import ./draft { Draft }
 import ./leaves
@@ -11,6 +12,13 @@ import ./tree
 import ./volume { Volume }
 
 pub data NoSoundRoot {}
+pub data NoSpareRoot {}
+
+pub data Options {
+  force: Bool,  // go ahead even if the ring has no root to spare
+}
+
+pub Options is cli.Cli
 
 // Prints the verdict on each root, and what a rewind would lose. Returns the plan, or none if the
 // newest root is sound.
@@ -33,6 +41,15 @@ fn examine(disk: Volume) -> Plan? {
     any plan.make(_, roots) returned made { roots == disk.ring.roots and made is none }
   }
 
+  // It warns just when a restore would have to be forced.
+  claim if succeeds {
+    if result is some(rewind) and source_at_risk(disk, rewind) is some(source) {
+      any io.write_stdout(text) returned _ { text == report.no_spare_root(source).bytes }
+    } else {
+      report.no_spare_root never called
+    }
+  }
+
   newest = disk.newest_root()
   survey = Survey(Scan(disk, disk.ring.roots.map(root => root.top)))
   found = plan.make(survey, disk.ring.roots)
@@ -51,6 +68,15 @@ fn examine(disk: Volume) -> Plan? {
 
 // Returns the generation that a restore would have to replace, though it salvages a file from it.
 fn source_at_risk(disk: Volume, rewind: Plan) -> Generation? {
+  // No root is at risk while the ring has one to spare.
+  claim if succeeds
+      and result is not none
+      and disk.ring.roots.all(root => root.generation <= Int.max_value() - 16) {
+    every slot in 0..16 {
+      slot == rewind.chosen.generation % 16 or salvages_from(rewind, slot)
+    }
+  }
+
   sources = rewind.sources()
   next = try ring.next_generation(disk.newest_root().generation, rewind.chosen.generation, sources)
   sources.first_where(source => ring.slot_of(source) == ring.slot_of(next))
@@ -65,7 +91,7 @@ pub fn preview(volume_path: Path) {
 }
 
 // The findings are printed before anything is written, since a second run wouldn't repeat them.
-pub fn restore(volume_path: Path) {
+pub fn restore(volume_path: Path, force: Bool = false) {
   // Nothing is written unless there's a sound root. If it's the newest, only that root is.
   claim before io.File.write_at(_, _, _) { examine returned _ }
   claim never uses io.File.write_at except [apply, Volume.rewrite_newest_root]
@@ -80,11 +106,20 @@ pub fn restore(volume_path: Path) {
     Volume.cut_back_and_reopen,
   ]
 
-  // It never replaces a root that it salvages a file from.
+  // Unless it's forced, it never replaces a root that it salvages a file from.
   claim before Volume.write_slot(_, slot, _) {
-    every examine(_) returned found {
+    force or every examine(_) returned found {
       if found is some(rewind) { not salvages_from(rewind, slot) }
     }
+  }
+
+  // It refuses just if it has warned and isn't forced, and then it changes nothing.
+  claim if succeeds { force or report.no_spare_root never called }
+  claim if fails NoSpareRoot(_) {
+    not force
+      and report.no_spare_root called
+      and io.File.write_at never called
+      and Volume.cut_back_and_reopen never called
   }
 
   // What's restored is what was printed.
@@ -98,6 +133,8 @@ pub fn restore(volume_path: Path) {
 
   var disk = volume.open_to_write(volume_path)
   rewind = examine(disk) else return confirm_newest_root(disk)
+  if not force and source_at_risk(disk, rewind) is not none { fail NoSpareRoot {} }
+
   folder = apply(edit disk, rewind, Clock.now())
   io.write_stdout(
     "Restored generation {rewind.chosen.generation} as generation {disk.newest_root().generation}."

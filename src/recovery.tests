@@ -70,21 +70,22 @@ fn damage_volume(edit rng: random.Rng, old_ring: [u8]) {
 
 fn take_output() -> Text { replace(edit Stdout.out, []).utf8_lossy() }
 
-// Runs a preview and then a restore, and compares all that they print and save with the model.
-fn check_a_restore() {
+// Runs a preview and then a restore, and compares all that they print and save with the model. A
+// restore that's refused is run again with force.
+fn check_a_restore(force: Bool = false) {
   image = io.read("v")
   before = model.read(image)
   if before.trees.is_empty() {
     expect preview("v") fails NoRoots {}
-    expect restore("v") fails NoRoots {}
+    for is_forced in [false, true] { expect restore("v", is_forced) fails NoRoots {} }
     expect io.read("v") == image
     return
   }
 
   rewind = before.rewind() else {
     expect preview("v") fails NoSoundRoot {}
-    expect restore("v") fails NoSoundRoot {}
-    expect take_output() == before.verdicts().repeat(2)
+    for is_forced in [false, true] { expect restore("v", is_forced) fails NoSoundRoot {} }
+    expect take_output() == before.verdicts().repeat(3)
     expect io.read("v") == image
     return
   }
@@ -94,7 +95,14 @@ fn check_a_restore() {
   previewed = take_output()
   expect io.read("v") == image
 
-  restore("v")
+  findings = before.verdicts() + rewind.losses() + rewind.warning()
+  if rewind.needs_force() {
+    expect restore("v") fails NoSpareRoot {}
+    expect take_output() == findings
+    expect io.read("v") == image
+  }
+
+  restore("v", force or rewind.needs_force())
   restored = take_output()
   if rewind.newer.is_empty() {
     expect previewed
@@ -104,7 +112,6 @@ fn check_a_restore() {
     return
   }
 
-  findings = before.verdicts() + rewind.losses() + rewind.warning()
   expect previewed == findings + "This was a preview, and nothing was written.\n"
 
   base = rewind.base.generation
@@ -206,7 +213,7 @@ test "a restore that's cut short has finished, or else leaves all that it could 
   }
 
   is_finished = {
-    restore("v")
+    restore("v", force: true)
     true
   } catch io.Error(_) {
     false
@@ -269,13 +276,14 @@ test "a restore spares the roots that it salvages from, in case its own write go
   check_a_restore()
 }
 
-test "there's a warning just if the ring has no root to spare" {
+test "there's a warning, and force matters, just if the ring has no root to spare" {
   spare: Int? = each(none, some(3), some(16))
   _ = damage_a_full_ring(spare)
   preview("v")
-  expect take_output().contains("no root to spare, so a restore replaces generation 3.")
+  expect take_output()
+      .contains("no root to spare, so a restore needs --force, and replaces generation 3.")
     == (spare is none)
-  check_a_restore()
+  check_a_restore(force: each(false, true))
 }
 
 test "a second restore that has no root to spare replaces the oldest, and not the logger's newest" {
@@ -319,7 +327,7 @@ test "a restore changes nothing if its findings can't be printed" {
   image = io.read("v")
   for _ in 0..each(0, 1, 2) { Stdout.write_unbuffered.answer_next(:done) }
   Stdout.write_unbuffered.answer_next(:failed(:full))
-  expect restore("v") fails io.Error { reason: :full, .. }
+  expect restore("v", force: each(false, true)) fails io.Error { reason: :full, .. }
   expect io.read("v") == image
 }
 

@@ -28,8 +28,9 @@ pub fn roots(survey: Survey, ring: Ring, chosen: Root?) -> Text {
 }
 
 pub fn no_spare_root(replaced: Generation) -> Text {
-  "The ring has no root to spare, so a restore replaces generation {replaced}. If the disk fails"
-    + " that restore, the files salvaged from there may be lost. Copy the volume to another disk.\n"
+  "The ring has no root to spare, so a restore needs --force, and replaces generation {replaced}."
+    + " If the disk fails that restore, the files salvaged from there may be lost."
+    + " Copy the volume to another disk.\n"
 }
 
 pub fn losses(plan: Plan) -> Text {
