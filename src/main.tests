@@ -139,6 +139,41 @@ test "a preview lists every kind of change, and writes nothing" with scenarios {
   })
 }
 
+test "a deletion is put in the generation that made it, and not in a later one" with scenarios {
+  scenarios.run(main, autostart: false, () => {
+    for command in ["simulate d", "remove d station-1/2027-01-01.csv", "put d notes.txt"] {
+      expect run_command(command).exit_code == 0
+    }
+
+    line =
+      "  lost        station-1/2027-01-01.csv  (only its deletion in generation 52: it comes back)"
+    for command in ["preview d", "restore d", "get d recovered-54/report.txt"] {
+      expect run_command(command).stdout.lines().filter(it => it.contains("deletion")) == [line]
+    }
+  })
+}
+
+test "a tree that hides a path isn't blamed for its deletion" with scenarios {
+  with_volume(() => {
+    _ = put("flow/mon", "12")
+    _ = put("flow/tue", "7")
+    lose_block(put("alarms", "high chlorine"))
+
+    // Generation 5 deletes the file, but its page of that folder is lost once 6 has replaced it.
+    page = image().size / block_size
+    expect run_command("remove v flow/mon") == CommandResult {}
+    _ = put("flow/tue", "7 8")
+    _ = put("flow/tue", "7 8 9")
+    lose_block(page)
+
+    expect run_command("preview v").stdout.contains(
+      "  lost        flow/mon  (only its deletion in generation 6: it comes back)\n"
+        + "  salvaged    flow/tue  (from generation 7)\n"
+        + "  unreadable  flow/  (generation 5 may have other changes here)\n"
+    )
+  })
+}
+
 test "a file that was overwritten with its own bytes isn't listed, even if its blocks repeat"
     with scenarios {
   with_volume(() => {
