@@ -186,7 +186,8 @@ pub fn ModelVolume.verdicts(self) -> Text {
   text
 }
 
-// The newest generation in which each kind of change was seen at one path.
+// The newest generations with an intact and a damaged version at one path, and the oldest that's
+// known to lack the file.
 data History { intact: (Int, ModelFile)? = none, damaged: Int? = none, deleted: Int? = none }
 
 fn ModelRewind.histories(self) -> Map<Text, History> {
@@ -204,7 +205,8 @@ fn ModelRewind.histories(self) -> Map<Text, History> {
 
     for path, _ in @base.files {
       if not tree.files.has(path) and not tree.may_hide(path) {
-        histories.get_or_insert(path, History {}).deleted = tree.generation
+        edit history = histories.get_or_insert(path, History {})
+        history.deleted = history.deleted else tree.generation
       }
     }
   }

@@ -122,6 +122,19 @@ pub fn make(survey: Survey, roots: [Root]) -> Plan? {
     every path, fate in plan.fates { is_founded(survey.scan, plan.chosen, roots, path, fate) }
   }
 
+  // A deletion is put in the first tree after the chosen one that's known to lack the file.
+  claim if result is some(plan) and has_unique_names(survey.scan) {
+    every path, fate in plan.fates {
+      if fate is :lost(:deleted(generation)) {
+        every root in roots {
+          if plan.chosen.generation < root.generation < generation {
+            changes.look(survey.scan, root.top, path.bytes) != :known(none)
+          }
+        }
+      }
+    }
+  }
+
   chosen = try survey.choose(roots)
   found = changes.since(survey.scan, chosen, roots)
   prove every path, versions in found.files {
