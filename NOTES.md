@@ -16,6 +16,7 @@
 6. A branch that several trees share is checked once.
 7. Unless I give `--force`, a restore never replaces a root that it salvages a file from.
 8. A restore that refuses changes no byte, and `preview` warns of it just when it would refuse.
+9. If a file's line names a deletion, no older readable tree after the chosen one is known to lack that file. A tree in which damage hides the path doesn't count.
 
 ## Other rules
 - A file differs if it leads to other blocks. So one that was deleted and written again with the same bytes is listed, but one that was just overwritten with them isn't.

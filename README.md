@@ -54,12 +54,13 @@ On four cores, with the volume in the page cache, a preview of 16 roots that sha
 
 **Listing the changes**
 
-The first three suppose that no folder has the same name twice. That the program never writes such a folder is only tested, and nothing checks for a forged one.
+The first four suppose that no folder has the same name twice. That the program never writes such a folder is only tested, and nothing checks for a forged one.
 - Every file that's known to differ in a newer tree gets one fate, salvaged or lost. If a damaged page hides a path, a folder above it is listed as unreadable.
 - A file is salvaged from its newest differing version that verifies, and is lost only if none does.
 - No other file is listed, and the generation that a file is salvaged from or lost in has that version at that path.
+- A deletion is put in the oldest of the newer trees that's known to lack the file.
 - A later version is said to be damaged just when one that was found is.
-- The printed list has a line for each of those files and folders, and a file's line has the right label and its path. How a path is made safe to show, the rest of the wording, the order, the totals and the verdicts printed for the roots are only tested.
+- The printed list has a line for each of those files and folders, and a file's line has the right label and its path. How a path is made safe to show, the rest of the wording, with the numbers in it, the order, the totals and the verdicts printed for the roots are only tested.
 
 **Writing**
 - The `preview` command can only read files. A restore writes no block until it has found a root to rewind to and printed its list. If there's nothing to rewind, the most that it writes is the newest root, in its own slot.

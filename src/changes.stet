@@ -11,9 +11,19 @@ import ./ring { Generation, Root }
 import ./scan { Scan }
 import ./survey { verifies }
 
-// What a newer tree has at a path, in place of what the sound root has. It's none for a deletion.
-pub data Version { generation: Generation, file: Branch? }
-pub type Versions = List<Version> where it.size > 0  // The newest is first.
+// The oldest and the newest of the trees that share a folder. Those between them may not have it.
+pub data Span { oldest: Generation, newest: Generation }
+
+pub spec fn Span.covers(self, generation: Int) -> Bool { @oldest <= generation <= @newest }
+
+pub spec fn Span.ends_at(self, generation: Int) -> Bool {
+  generation == @oldest or generation == @newest
+}
+
+// What some newer trees have at a path, in place of what the sound root has. It's none for a
+// deletion.
+pub data Version { span: Span, file: Branch? }
+pub type Versions = List<Version> where it.size > 0
 
 // A folder with names that can't be read. Its path ends with a slash, or is empty for the top one.
 pub data UnreadableFolder { path: Text, generation: Generation }
@@ -55,12 +65,12 @@ pub spec fn is_change(scan: Scan, base: Root, roots: [Root], seen: Sighting) -> 
     }
 }
 
-// Whether the changes account for what was seen. If several trees share a folder, only the newest
-// of them is named.
+// Whether the changes account for what was seen. If several trees share a folder, only the oldest
+// and the newest of them are named, or just the newest if it's unreadable.
 pub spec fn Changes.tells_of(self, seen: Sighting) -> Bool {
   match seen.sight {
     :known(file) => @files.get(seen.path) is some(versions)
-      and any it in versions { it.file == file and it.generation >= seen.generation }
+      and any it in versions { it.file == file and it.span.covers(seen.generation) }
     :hidden => any it in @unreadable_folders {
       it.path.bytes.is_prefix_of(seen.path.bytes) and it.generation >= seen.generation
     }
@@ -71,16 +81,16 @@ pub spec fn Changes.tells_of(self, seen: Sighting) -> Bool {
 pub spec fn Changes.lists(self, seen: Sighting) -> Bool {
   match seen.sight {
     :known(file) => @files.get(seen.path) is some(versions)
-      and any it in versions { it.file == file and it.generation == seen.generation }
+      and any it in versions { it.file == file and it.span.ends_at(seen.generation) }
     :hidden => any it in @unreadable_folders {
       it.path == seen.path and it.generation == seen.generation
     }
   }
 }
 
-// One folder in the sound tree, and its other versions, each with the newest generation to have it.
+// One folder in the sound tree, and its other versions, each with the trees that have it.
 // A tree that has no such folder has an empty one here.
-type Comparison { path: Text, base: Branch, newer: Map<Branch, Generation> = Map() }
+type Comparison { path: Text, base: Branch, newer: Map<Branch, Span> = Map() }
 
 // `roots` are the ring's, with the newest first.
 pub fn since(scan: Scan, base: Root, roots: [Root]) -> Changes {
@@ -99,15 +109,20 @@ pub fn since(scan: Scan, base: Root, roots: [Root]) -> Changes {
   var top = Comparison { path: "", base: base.top }
   for at, root in roots {
     invariant every it in roots[..at] {
-      it.generation <= base.generation or it.top == base.top or top.has(it.top, it.generation)
+      it.generation <= base.generation
+        or it.top == base.top
+        or top.has(it.top, Span { oldest: it.generation, newest: it.generation })
     }
 
-    invariant every version, generation in top.newer {
-      generation > base.generation
-        and any it in roots { it.top == version and it.generation == generation }
+    invariant every version, span in top.newer {
+      base.generation < span.oldest <= span.newest
+        and (any it in roots { it.top == version and it.generation == span.oldest })
+        and any it in roots { it.top == version and it.generation == span.newest }
     }
 
-    if root.generation > base.generation { top.add(root.top, root.generation) }
+    if root.generation > base.generation {
+      top.add(root.top, Span { oldest: root.generation, newest: root.generation })
+    }
   }
 
   prove every seen: Sighting {
@@ -153,8 +168,13 @@ fn walk(scan: Scan, top: Comparison) -> Changes {
   changes
 }
 
-fn Comparison.add(edit self, version: Branch, generation: Generation) {
-  if version != @base and generation > (@newer.get(version) else 0) { @newer[version] = generation }
+fn Comparison.add(edit self, version: Branch, span: Span) {
+  if version == @base { return }
+  known = @newer.get(version) else span
+  @newer[version] = Span {
+    oldest: min(known.oldest, span.oldest),
+    newest: max(known.newest, span.newest),
+  }
 }
 
 // Records the files that differ in one folder, and returns the subfolders that differ.
@@ -177,12 +197,12 @@ fn Changes.compare(edit self, scan: Scan, folder: Comparison) -> List<Comparison
 
   base = Folder(scan, folder.base)
   var subfolders = Map<Text, Comparison>()
-  for version, generation in folder.newer {
+  for version, span in folder.newer {
     invariant if has_unique_names(scan) { are_subfolders(scan, folder, subfolders) }
     invariant every seen: Sighting { not (old self).tells_of(seen) or @tells_of(seen) }
     invariant if has_unique_names(scan) {
-      every done, its_generation in folder.newer {
-        _rest.has(done) or is_compared(scan, folder, done, its_generation, self, subfolders)
+      every done, its_span in folder.newer {
+        _rest.has(done) or is_compared(scan, folder, done, its_span, self, subfolders)
       }
     }
 
@@ -196,24 +216,24 @@ fn Changes.compare(edit self, scan: Scan, folder: Comparison) -> List<Comparison
 
     spec earlier = subfolders
     newer = Folder(scan, version)
-    if not newer.is_complete() { @add_unreadable(folder.path, generation) }
+    if not newer.is_complete() { @add_unreadable(folder.path, span.newest) }
 
     differences = folders.differences(scan, base, newer)
-    @add_files(folder.path, differences, generation)
-    add_subfolders(edit subfolders, folder.path, differences, generation)
+    @add_files(folder.path, differences, span)
+    add_subfolders(edit subfolders, folder.path, differences, span)
     proof if has_unique_names(scan) {
-      keeps_what_it_owes(scan, earlier, subfolders, folder.path, differences, generation)
+      keeps_what_it_owes(scan, earlier, subfolders, folder.path, differences, span)
       prove are_subfolders(scan, folder, subfolders)
       prove every seen: Sighting {
-        if seen.generation <= generation and folder.must_find(scan, version, seen) {
+        if span.covers(seen.generation) and folder.must_find(scan, version, seen) {
           @tells_of(seen) or any _, it in subfolders { it.owes(scan, seen) }
         }
       } by {
-        finds_the_change(scan, folder, version, differences, subfolders, seen)
+        finds_the_change(scan, folder, version, span, differences, subfolders, seen)
       }
 
-      lists_real_changes(scan, folder, version, generation, differences)
-      queues_real_changes(scan, folder, version, generation, differences, earlier, subfolders)
+      lists_real_changes(scan, folder, version, span, differences)
+      queues_real_changes(scan, folder, version, span, differences, earlier, subfolders)
     }
   }
 
@@ -241,10 +261,10 @@ fn Changes.add_unreadable(edit self, folder: Str, generation: Generation) {
   @unreadable_folders.push(UnreadableFolder { path: folder, generation })
 }
 
-fn Changes.add_files(edit self, folder: Str, differences: [Difference], generation: Generation) {
+fn Changes.add_files(edit self, folder: Str, differences: [Difference], span: Span) {
   claim every seen: Sighting { not (old self).tells_of(seen) or @tells_of(seen) }
   claim every seen: Sighting {
-    if seen.generation <= generation and any it in differences { changes_file(folder, it, seen) } {
+    if span.covers(seen.generation) and any it in differences { changes_file(folder, it, seen) } {
       @tells_of(seen)
     }
   }
@@ -252,7 +272,7 @@ fn Changes.add_files(edit self, folder: Str, differences: [Difference], generati
   claim every seen: Sighting {
     if @lists(seen) {
       (old self).lists(seen)
-        or (seen.generation == generation
+        or (span.ends_at(seen.generation)
           and any it in differences { changes_file(folder, it, seen) })
     }
   }
@@ -260,7 +280,7 @@ fn Changes.add_files(edit self, folder: Str, differences: [Difference], generati
   for difference in differences {
     file = file_of(difference.after)
     if file != file_of(difference.before) {
-      @add("{folder}{difference.name}", Version { generation, file })
+      @add("{folder}{difference.name}", Version { span, file })
     }
   }
 }
@@ -270,7 +290,7 @@ fn Changes.add(edit self, take path: Text, version: Version) {
   claim every seen: Sighting {
     if seen.path == old path
         and seen.sight == :known(version.file)
-        and seen.generation <= version.generation {
+        and version.span.covers(seen.generation) {
       @tells_of(seen)
     }
   }
@@ -280,7 +300,7 @@ fn Changes.add(edit self, take path: Text, version: Version) {
       (old self).lists(seen)
         or (seen.path == old path
           and seen.sight == :known(version.file)
-          and seen.generation == version.generation)
+          and version.span.ends_at(seen.generation))
     }
   }
 
@@ -296,14 +316,14 @@ fn add_subfolders(
   edit subfolders: Map<Text, Comparison>,
   folder: Str,
   differences: [Difference],
-  generation: Generation,
+  span: Span,
 ) {
-  claim grew_by(old subfolders, subfolders, folder, differences, generation)
-  claim grew_only_by(old subfolders, subfolders, differences, generation)
+  claim grew_by(old subfolders, subfolders, folder, differences, span)
+  claim grew_only_by(old subfolders, subfolders, differences, span)
 
   for at, difference in differences {
-    invariant grew_by(old subfolders, subfolders, folder, differences[..at], generation)
-    invariant grew_only_by(old subfolders, subfolders, differences, generation)
+    invariant grew_by(old subfolders, subfolders, folder, differences[..at], span)
+    invariant grew_only_by(old subfolders, subfolders, differences, span)
 
     base = folder_of(difference.before)
     newer = folder_of(difference.after)
@@ -313,7 +333,7 @@ fn add_subfolders(
           path: "{folder}{difference.name}/",
           base,
         })
-        .add(newer, generation)
+        .add(newer, span)
     }
   }
 }

@@ -14,10 +14,14 @@ fn changes_since(generation: Generation) -> List<Text> {
   changes = since(survey.scan, base, roots)
 
   files = changes.files.map((path, versions) => {
-    described = versions.map(version => match version.file {
-      some(file) if survey.damage_in(file) is none => "intact {version.generation}"
-      some(_) => "damaged {version.generation}"
-      none => "deleted {version.generation}"
+    described = versions.map(version => {
+      Span { oldest, newest } = version.span
+      trees = if oldest == newest { "{oldest}" } else { "{oldest} to {newest}" }
+      match version.file {
+        some(file) if survey.damage_in(file) is none => "intact {trees}"
+        some(_) => "damaged {trees}"
+        none => "deleted {trees}"
+      }
     })
 
     "{path}: {described.join(", ")}"
@@ -33,7 +37,7 @@ test "new, changed, damaged and deleted files are found, and no others" {
   put("d/changed", "6")
   lose_block(branch_at("d/changed").block)
   expect changes_since(2)
-    == ["d/changed: damaged 4, intact 3", "gone/deep/b: deleted 4", "new/empty: intact 4"]
+    == ["d/changed: damaged 4, intact 3", "gone/deep/b: deleted 3 to 4", "new/empty: intact 3 to 4"]
   expect changes_since(4) == []
 }
 
@@ -44,7 +48,7 @@ test "a file may become a folder, and a folder a file" {
   remove("a/b")
   put("a", "3")
   expect changes_since(2) == ["a/b: intact 3", "a: intact 5, deleted 4, deleted 3"]
-  expect changes_since(3) == ["a/b: deleted 5", "a: intact 5"]
+  expect changes_since(3) == ["a/b: deleted 4 to 5", "a: intact 5"]
 }
 
 test "a lost page hides its names without making them look deleted" {

@@ -123,7 +123,7 @@ const findings = """
     lost        alarms  (damaged in generation 10)
     salvaged    flow/tue  (from generation 7; a later version, in 10, is damaged)
     salvaged    flow/wed  (from generation 10)
-    lost        scratch  (only its deletion in generation 10: it comes back)
+    lost        scratch  (only its deletion in generation 9: it comes back)
     unreadable  ph/  (generation 10 may have other changes here)
   2 salvaged, 2 lost, 1 unreadable.
 

@@ -13,6 +13,7 @@ pub data Salvage {
 }
 
 // What's lost is either a version that doesn't verify, or the fact that the file was deleted.
+// Damage is put in the newest tree that has it, and a deletion in the oldest.
 pub type Loss = damaged(Generation) | deleted(Generation)
 pub type Fate = salvaged(Salvage) | lost(Loss)
 
@@ -31,8 +32,8 @@ spec fn is_damaged(scan: Scan, version: Version) -> Bool {
 }
 
 spec fn is_newest_damage(scan: Scan, versions: [Version], generation: Int) -> Bool {
-  (any it in versions { is_damaged(scan, it) and it.generation == generation })
-    and every it in versions { not is_damaged(scan, it) or it.generation <= generation }
+  (any it in versions { is_damaged(scan, it) and it.span.newest == generation })
+    and every it in versions { not is_damaged(scan, it) or it.span.newest <= generation }
 }
 
 // A file is salvaged from its newest version that verifies, and is lost only if none does. Each
@@ -41,22 +42,22 @@ spec fn is_right(scan: Scan, versions: [Version], fate: Fate) -> Bool {
   match fate {
     :salvaged(salvage) => verifies(scan, salvage.file)
       and (any it in versions {
-        it.generation == salvage.generation and it.file == salvage.file
+        it.span.newest == salvage.generation and it.file == salvage.file
       })
       and (every it in versions {
-        not is_intact(scan, it) or it.generation <= salvage.generation
+        not is_intact(scan, it) or it.span.newest <= salvage.generation
       })
       and if salvage.later_damage is some(later) {
         later > salvage.generation and is_newest_damage(scan, versions, later)
       } else {
         every it in versions {
-          not is_damaged(scan, it) or it.generation <= salvage.generation
+          not is_damaged(scan, it) or it.span.newest <= salvage.generation
         }
       }
     :lost(:damaged(generation)) => is_newest_damage(scan, versions, generation)
       and every it in versions { not is_intact(scan, it) }
-    :lost(:deleted(generation)) => (any it in versions { it.generation == generation })
-      and every it in versions { it.file is none }
+    :lost(:deleted(generation)) => (any it in versions { it.span.oldest == generation })
+      and every it in versions { it.file is none and it.span.oldest >= generation }
   }
 }
 
@@ -139,7 +140,17 @@ pub fn make(survey: Survey, roots: [Root]) -> Plan? {
   found = changes.since(survey.scan, chosen, roots)
   prove every path, versions in found.files {
     every it in versions {
-      found.lists(Sighting { path, generation: it.generation, sight: :known(it.file) })
+      found.lists(Sighting { path, generation: it.span.oldest, sight: :known(it.file) })
+        and found.lists(Sighting { path, generation: it.span.newest, sight: :known(it.file) })
+    }
+  }
+
+  prove if has_unique_names(survey.scan) {
+    every path, _ in found.files {
+      every root in roots {
+        seen = Sighting { path, generation: root.generation, sight: :known(none) }
+        not is_change(survey.scan, chosen, roots, seen) or found.tells_of(seen)
+      }
     }
   }
 
@@ -176,20 +187,21 @@ fn fate_of(survey: Survey, versions: Versions) -> Fate {
 
   intact = newest(versions, it => it.file is some(file) and survey.damage_in(file) is none)
   damaged = newest(versions, it => it.file is some(file) and survey.damage_in(file) is not none)
-  if intact is some(Version { generation, file: some(file) }) {
-    is_outdated = damaged is some(other) and other.generation > generation
+  if intact is some(Version { span, file: some(file) }) {
+    is_outdated = damaged is some(other) and other.span.newest > span.newest
     :salvaged(Salvage {
       file,
-      generation,
-      later_damage: if is_outdated { damaged?.generation } else { none },
+      generation: span.newest,
+      later_damage: if is_outdated { damaged?.span.newest } else { none },
     })
   } else if damaged is some(version) {
-    :lost(:damaged(version.generation))
+    :lost(:damaged(version.span.newest))
   } else {
-    :lost(:deleted(versions[0].generation))
+    first = versions.min_by(version => version.span.oldest) else panic("there's always a version")
+    :lost(:deleted(first.span.oldest))
   }
 }
 
 fn newest(versions: [Version], is_wanted: fn(Version) -> Bool) -> Version? {
-  versions.filter(is_wanted).max_by(version => version.generation)
+  versions.filter(is_wanted).max_by(version => version.span.newest)
 }

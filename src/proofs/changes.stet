@@ -2,8 +2,8 @@
 // subfolder, so none is missed. It records and passes on only what it offers, so none is made up.
 part of changes
 
-spec fn Comparison.has(self, version: Branch, generation: Int) -> Bool {
-  @newer.get(version) is some(newest) and newest >= generation
+spec fn Comparison.has(self, version: Branch, span: Span) -> Bool {
+  @newer.get(version) is some(known) and known.oldest <= span.oldest and span.newest <= known.newest
 }
 
 // Whether this version of the folder has what was seen, and that's a change from its base.
@@ -21,8 +21,8 @@ spec fn Comparison.must_find(self, scan: Scan, version: Branch, seen: Sighting) 
 spec fn Comparison.owes(self, scan: Scan, seen: Sighting) -> Bool {
   opaque
 
-  any version, generation in @newer {
-    generation >= seen.generation and @must_find(scan, version, seen)
+  any version, span in @newer {
+    span.covers(seen.generation) and @must_find(scan, version, seen)
   }
 }
 
@@ -30,8 +30,8 @@ spec fn Comparison.owes(self, scan: Scan, seen: Sighting) -> Bool {
 spec fn Comparison.offers(self, scan: Scan, seen: Sighting) -> Bool {
   opaque
 
-  any version, generation in @newer {
-    generation == seen.generation and @shows(scan, version, seen)
+  any version, span in @newer {
+    span.ends_at(seen.generation) and @shows(scan, version, seen)
   }
 }
 
@@ -45,9 +45,9 @@ spec fn is_queued(
   subfolders: Map<Text, Comparison>,
   name: Str,
   version: Branch,
-  generation: Int,
+  span: Span,
 ) -> Bool {
-  subfolders.get(name) is some(it) and (version == it.base or it.has(version, generation))
+  subfolders.get(name) is some(it) and (version == it.base or it.has(version, span))
 }
 
 // The subfolders keep what they had, and gain each one that differs.
@@ -56,13 +56,13 @@ spec fn grew_by(
   after: Map<Text, Comparison>,
   folder: Str,
   differences: [Difference],
-  generation: Int,
+  span: Span,
 ) -> Bool {
   (every name, it in before {
     after.get(name) is some(now)
       and now.path == it.path
       and now.base == it.base
-      and every version, newest in it.newer { now.has(version, newest) }
+      and every version, known in it.newer { now.has(version, known) }
   })
     and (every name, it in after {
       before.has(name)
@@ -72,7 +72,7 @@ spec fn grew_by(
     })
     and every it in differences {
       folder_of(it.after) == folder_of(it.before)
-        or is_queued(after, it.name, folder_of(it.after), generation)
+        or is_queued(after, it.name, folder_of(it.after), span)
     }
 }
 
@@ -88,14 +88,14 @@ spec fn is_compared(
   scan: Scan,
   folder: Comparison,
   version: Branch,
-  generation: Int,
+  span: Span,
   changes: Changes,
   subfolders: Map<Text, Comparison>,
 ) -> Bool {
   opaque
 
   every seen: Sighting {
-    if seen.generation <= generation and folder.must_find(scan, version, seen) {
+    if span.covers(seen.generation) and folder.must_find(scan, version, seen) {
       changes.tells_of(seen) or any _, it in subfolders { it.owes(scan, seen) }
     }
   }
@@ -107,8 +107,8 @@ proof fn passes_on_what_it_owes(
   changes: Changes,
   subfolders: Map<Text, Comparison>,
 ) {
-  require every version, generation in folder.newer {
-    is_compared(scan, folder, version, generation, changes, subfolders)
+  require every version, span in folder.newer {
+    is_compared(scan, folder, version, span, changes, subfolders)
   }
 
   claim every seen: Sighting {
@@ -134,6 +134,7 @@ proof fn finds_the_change(
   scan: Scan,
   folder: Comparison,
   version: Branch,
+  span: Span,
   differences: [Difference],
   subfolders: Map<Text, Comparison>,
   seen: Sighting,
@@ -142,10 +143,10 @@ proof fn finds_the_change(
     are_subfolders(scan, folder, subfolders)
   require every it in differences {
     folder_of(it.after) == folder_of(it.before)
-      or is_queued(subfolders, it.name, folder_of(it.after), seen.generation)
+      or is_queued(subfolders, it.name, folder_of(it.after), span)
   }
 
-  require folder.must_find(scan, version, seen)
+  require span.covers(seen.generation), folder.must_find(scan, version, seen)
   claim (seen.sight == :hidden and not is_readable(scan, version))
     or (any it in differences { changes_file(folder.path, it, seen) })
     or any _, it in subfolders { it.owes(scan, seen) }
@@ -172,9 +173,9 @@ proof fn keeps_what_it_owes(
   after: Map<Text, Comparison>,
   folder: Str,
   differences: [Difference],
-  generation: Int,
+  span: Span,
 ) {
-  require grew_by(before, after, folder, differences, generation)
+  require grew_by(before, after, folder, differences, span)
   claim every seen: Sighting {
     if any _, it in before { it.owes(scan, seen) } {
       any _, it in after { it.owes(scan, seen) }
@@ -187,13 +188,15 @@ spec fn grew_only_by(
   before: Map<Text, Comparison>,
   after: Map<Text, Comparison>,
   differences: [Difference],
-  generation: Int,
+  span: Span,
 ) -> Bool {
   every name, subfolder in after {
-    every version, newest in subfolder.newer {
-      (before.get(name) is some(was) and was.newer.get(version) == newest)
-        or (newest == generation
-          and any it in differences { it.name == name and folder_of(it.after) == version })
+    every version, known in subfolder.newer {
+      every end in [known.oldest, known.newest] {
+        (before.get(name) is some(was) and was.newer.get(version) is some(had) and had.ends_at(end))
+          or (span.ends_at(end)
+            and any it in differences { it.name == name and folder_of(it.after) == version })
+      }
     }
   }
 }
@@ -208,13 +211,13 @@ proof fn lists_real_changes(
   scan: Scan,
   folder: Comparison,
   version: Branch,
-  generation: Generation,
+  span: Span,
   differences: [Difference],
 ) {
   require are_differences(scan, folder.base, version, differences),
-    folder.newer.get(version) == generation
+    folder.newer.get(version) == span
   claim every seen: Sighting {
-    if seen.generation == generation
+    if span.ends_at(seen.generation)
         and seen.path == folder.path
         and seen.sight == :hidden
         and not is_readable(scan, version) {
@@ -224,7 +227,7 @@ proof fn lists_real_changes(
 
   claim every it in differences {
     every seen: Sighting {
-      if seen.generation == generation and changes_file(folder.path, it, seen) {
+      if span.ends_at(seen.generation) and changes_file(folder.path, it, seen) {
         folder.offers(scan, seen)
       }
     }
@@ -259,15 +262,15 @@ proof fn queues_real_changes(
   scan: Scan,
   folder: Comparison,
   version: Branch,
-  generation: Generation,
+  span: Span,
   differences: [Difference],
   before: Map<Text, Comparison>,
   after: Map<Text, Comparison>,
 ) {
   require are_differences(scan, folder.base, version, differences),
-    folder.newer.get(version) == generation
+    folder.newer.get(version) == span
   require are_subfolders(scan, folder, before), are_subfolders(scan, folder, after)
-  require grew_only_by(before, after, differences, generation), offer_no_more(scan, folder, before)
+  require grew_only_by(before, after, differences, span), offer_no_more(scan, folder, before)
   claim offer_no_more(scan, folder, after)
 
   prove every name, it in after {
