@@ -90,10 +90,24 @@ pub fn preview(volume_path: Path) {
   }
 }
 
+// Whether the newest root's top folder has been read, and has the name that a restore would give to
+// that generation's recovery folder. The format has no other sign of what made a root.
+spec fn has_found_own_recovery(disk: Volume) -> Bool {
+  disk.ring.roots.first() is some(newest) and any leaves.read_folder(_, folder) returned listing {
+    folder == newest.top
+      and any entry in listing.entries { entry.name == "recovered-{newest.generation}" }
+  }
+}
+
 // The findings are printed before anything is written, since a second run wouldn't repeat them.
 pub fn restore(volume_path: Path, force: Bool = false) {
-  // Nothing is written unless there's a sound root. If it's the newest, only that root is.
-  claim before io.File.write_at(_, _, _) { examine returned _ }
+  // Nothing is written unless there's a sound root. If it's the newest, only that root is, and only
+  // if a restore made it.
+  claim before io.File.write_at(_, _, _) {
+    last examine(examined) returned found
+      and (found is not none or has_found_own_recovery(examined))
+  }
+
   claim never uses io.File.write_at except [apply, Volume.rewrite_newest_root]
 
   // It has no other way to change a file, apart from taking back a write that failed.
@@ -213,6 +227,11 @@ fn apply(edit disk: Volume, rewind: Plan, now: Moment) -> Text {
   }
 
   for path, fate in rewind.fates {
+    // Each salvaged file so far has been attached once.
+    invariant Draft.attach.calls.size
+      == rewind.fates.entry_list()[..rewind.fates.size - _rest.size()]
+        .count(it => it.value is :salvaged(_))
+
     if fate is :salvaged(salvage) {
       new_path = tree.parse_path("{folder}/generation-{salvage.generation}/{path}")
       draft.attach(disk, new_path, salvage.file)

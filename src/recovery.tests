@@ -7,6 +7,7 @@ import ./leaves
 import ./ring { Root }
 import ./model { ModelRewind }
 import ./scan { blocks_per_job }
+import ./simulator
 import ./volume { Damage, NoRoots }
 
 with Fs, Disk, FileInfo, FileControl = FakeDisk.new(), Stdout, Console = FakeStdout.new()
@@ -260,6 +261,13 @@ test "a restore with nothing to rewind doesn't write a root that it couldn't mak
 
   earlier_writes = Disk.write_at.calls.size
   restore("v")
+  expect Disk.write_at.calls.size == earlier_writes
+}
+
+test "a restore doesn't write a sound logger's last hour again, even if it's forced" {
+  simulator.run("w", simulator.Options { hours: 2, loss: 0 })
+  earlier_writes = Disk.write_at.calls.size
+  restore("w", force: each(false, true))
   expect Disk.write_at.calls.size == earlier_writes
 }
 
