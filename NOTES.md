@@ -1,12 +1,5 @@
 # Notes
 
-## Open questions about the spec
-- **A file's newest version is damaged, but an earlier one that the rewind would also drop is intact.** It can't be listed as both. It's listed as salvaged, and its line says that a later version is damaged.
-- **A file was deleted after the chosen root.** It differs, and there's nothing to salvage, so it's listed as lost. Its line says that what's lost is the deletion: the file comes back.
-- **A newer tree is only partly readable.** Every file that can be reached in it is listed. A folder whose names can't all be read is listed as unreadable, and nothing is guessed about the files that it hides.
-- **A block can never be read,** as on a bad sector. A read error stops the command with exit code 2, and isn't taken for damage, since it may pass. So such a volume has to be copied first, by a tool that fills the gaps. Should an option treat read errors as damage?
-- **A volume is forged.** Checksums detect accidents, not forgery. A forged folder can have one name on two pages, and a restore may then swap which of the two files has that name. A few forged blocks can also name more paths than a command could ever get through. Does the program have to take volumes from people who aren't trusted?
-
 ## Rules that must always hold
 1. The volume is rewound to the newest root whose whole tree verifies. If there's none, I'm told so, and nothing is changed.
 2. Previewing writes nothing.
@@ -19,6 +12,11 @@
 9. If a file's line names a deletion, no older readable tree after the chosen one is known to lack that file. A tree in which damage hides the path doesn't count.
 
 ## Other rules
+- If a file's newest version is damaged, but an earlier one that the rewind would also drop is intact, it's listed as salvaged. Its line says that a later version is damaged.
+- A file that was deleted after the chosen root, and has no other newer version, is listed as lost. Its line says that what's lost is the deletion: the file comes back.
+- If a newer tree is only partly readable, every file that can be reached in it is listed. A folder whose names can't all be read is listed as unreadable, and nothing is guessed about the files that it hides.
+- A read error isn't damage, since it may pass. It stops the command with exit code 2, and no option changes that.
+- The program needn't withstand a forged volume.
 - A file differs if it leads to other blocks. So one that was deleted and written again with the same bytes is listed, but one that was just overwritten with them isn't.
 - Only a file's newest intact version is salvaged, and only whole. It's salvaged even if a still newer tree deleted it.
 - If the newest readable root is sound, a restore changes no byte. If an earlier restore made that root, it's written again, in case its sync failed. Should a power cut garble it then, restore once more.

@@ -40,6 +40,10 @@ After a restore, every path is as the chosen root had it, even if a later versio
 
 The exit code is 0 for success, even if files are lost. It's 1 if no root is sound, or damage is in a command's way, and 2 for any other failure.
 
+## Limits
+- **Bad sectors.** A read error isn't taken for damage, and stops the command with exit code 2. If your disk has bad sectors, first copy the volume to another disk, by a tool that fills the gaps with zeros, such as `dd if=log.vol of=copy.vol bs=4096 conv=noerror,sync`. Then recover the copy.
+- **Forged volumes.** Checksums detect accidents, not forgery, so don't give the program a volume from someone you don't trust. A forged one can make a restore swap two files that have one name, or keep a command busy without end.
+
 ## How it works
 Blocks are 4 KiB, and each pointer has the xxHash64 of its block. The format is at the top of src/layout.stet and src/ring.stet. src/scan.stet reads all the trees at once, survey.stet judges them, changes.stet and folders.stet compare them, and plan.stet decides each file's fate.
 
