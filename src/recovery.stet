@@ -192,6 +192,11 @@ fn apply(edit disk: Volume, rewind: Plan, now: Moment) -> Text {
     }
   }
 
+  // If it does take such a root's place, the warning foresaw that.
+  claim before Volume.write_slot(_, slot, _) {
+    if salvages_from(rewind, slot) { source_at_risk(old disk, rewind) is not none }
+  }
+
   // Apart from that root, which fits in a sector, it writes only past the blocks that were there.
   claim before io.File.write_at(_, at, bytes) {
     at >= old disk.block_count * 4096 or (at < 16 * 4096 and at % 4096 == 0 and bytes.size <= 512)
