@@ -67,7 +67,7 @@ The first four suppose that no folder has the same name twice. That the program 
 - The printed list has a line for each of those files and folders, and a file's line has the right label and its path. How a path is made safe to show, the rest of the wording, with the numbers in it, the order, the totals and the verdicts printed for the roots are only tested.
 
 **Writing**
-- The `preview` command can only read files. A restore writes no block until it has found a root to rewind to and printed its list. If there's nothing to rewind, it writes nothing, unless the newest root's top folder has the name `recovered-N` for that root's own generation, as a restore's root does. It then writes just that root, in its own slot. Reading that folder's names is only tested.
+- The `preview` command can only read files. A restore writes no block until it has found a root to rewind to and printed its list. If there's nothing to rewind, it writes nothing, unless the newest root's top folder has the name `recovered-N` for that root's own generation, as a restore's root does. Even then, the most that it writes is that root, in its own slot. Reading that folder's names is only tested.
 - A restore starts from the chosen tree, and before it commits, it attaches each salvaged file and no other, with as many attachments as files. That they land at the right paths, and that the new folders keep all their entries, is only tested.
 - Apart from the new root's slot, a restore writes only past the volume's end. That root follows a sync of its blocks, and has been written and synced when a commit succeeds. Cutting the volume back after a failed write is only tested.
 - The new root never takes the chosen root's slot. It takes that of a root that a file is salvaged from only with `--force`, and only if there's no other. The slot that's picked then is the oldest's.
