@@ -1,5 +1,9 @@
 # Notes
 
+## Open questions
+- What should a rescue do if FOLDER exists and no root is readable either? For now it says that FOLDER exists, and exits with 2.
+- What if a block verifies when the trees are checked, but not when a rescue reads it again to copy it? For now that counts as a read error: it stops with 2 and leaves no report.txt, and another rescue can be run.
+
 ## Rules that must always hold
 1. The volume is rewound to the newest root whose whole tree verifies. If there's none, I'm told so, and nothing is changed.
 2. Previewing writes nothing.
@@ -10,6 +14,9 @@
 7. Unless I give `--force`, a restore never replaces a root that it salvages a file from.
 8. A restore that refuses changes no byte, and `preview` warns of it just when it would refuse.
 9. If a file's line names a deletion, no older readable tree after the chosen one is known to lack that file. A tree in which damage hides the path doesn't count.
+10. Every whole copy that a rescue makes is byte for byte the version named. Every byte of a partial copy either verified at that place in the version named, or is a zero in a range listed as missing. No byte that verifies is listed as missing.
+11. A rescue never changes the volume, overwrites nothing, and writes nothing outside FOLDER, whatever names the volume holds.
+12. If a rescue's report.txt is there, even after a power cut, so is every copy that it lists, complete.
 
 ## Other rules
 - If a file's newest version is damaged, but an earlier one that the rewind would also drop is intact, it's listed as salvaged. Its line says that a later version is damaged.
@@ -18,7 +25,7 @@
 - A read error isn't damage, since it may pass. It stops the command with exit code 2, and no option changes that.
 - The program needn't withstand a forged volume.
 - A file differs if it leads to other blocks. So one that was deleted and written again with the same bytes is listed, but one that was just overwritten with them isn't.
-- Only a file's newest intact version is salvaged, and only whole. It's salvaged even if a still newer tree deleted it.
+- A restore salvages only a file's newest intact version, and only whole. It's salvaged even if a still newer tree deleted it.
 - If the newest readable root is sound, a restore changes no byte. If an earlier restore made that root, it's written again, in case its sync failed. Should a power cut garble it then, restore once more.
 - A root counts as a restore's if its top folder has the name `recovered-N` for its own generation N, since the format has no other sign. So don't give your own files or folders such names.
 - A garbled slot in the ring is pointed out, and so is a blank one that the generations have reached. Otherwise a root whose write was lost leaves no trace.
@@ -26,8 +33,14 @@
 - A restore that was itself damaged uses up a spare root, so repeating it on a disk that still lies can leave the ring with none.
 - The recovery folder is `recovered-N`, for the new generation N, with `-2`, `-3` and so on if that name is taken.
 - A restore prints its findings before it writes, and changes nothing if they can't be printed. If only its last line can't be, it exits with 2 though the volume is restored.
+- A rescue uses the chosen root and every newer readable one, or all readable roots if none is sound. Every file that it can reach there gets one line, even if it's unchanged or was later deleted. Each unreadable folder gets one too, with the newest generation in which it's unreadable.
+- In a rescue, a version's generation is the newest of those trees that has it, but the chosen root's versions have the chosen generation. The whole copy is the newest intact version.
+- The partial copy is of the damaged version with the most bytes that verify, the newest in a tie, among those newer than the whole copy. There's none if no byte verifies. Versions are never mixed, and all that's below a damaged index is missing.
+- A copy goes in `whole-G/` or `partial-G/` only if another copy of the same kind needs its path for a folder. Like `whole/` and `partial/`, these are made only if they get a file.
+- A rescue makes FOLDER, but not the folders above it. It prints the roots before it copies, and the list after it has saved report.txt. So if only the list can't be printed, it exits with 2 though the folder is finished.
+- A rescue that stops leaves its unfinished folder, and never resumes it.
 - A name is 1 to 255 bytes of UTF-8, other than `.` and `..`, with no slash or ASCII control character. A byte on the command line that isn't UTF-8 is stored as a private-use character, which counts as four. A folder exists only while it has a file below it.
-- In a report or a listing, a direction mark, a control character, a byte that isn't UTF-8 or U+FFFD is shown as U+FFFD followed by its bytes in hex, as in `M�[fc]ller`. `get` takes the bytes themselves.
+- In a report or a listing, a direction mark, a control character, a byte that isn't UTF-8 or U+FFFD is shown as U+FFFD followed by its bytes in hex, as in `M�[fc]ller`. `get` takes the bytes themselves, and a rescue names its copies with them.
 - `put` and `remove` refuse to change a folder that's damaged. Writers wait for each other, and readers never wait.
 - Blocks are never reused, so a volume only grows. A new version of a file shares the blocks whose bytes are the same and haven't moved.
 - `put` reads a redirected file up to the size that it had, and fails if it shrinks meanwhile.
