@@ -56,10 +56,15 @@ pub spec fn look(scan: Scan, folder: Branch, path: [u8]) -> Sight {
   }
 }
 
+// Having no base is like having an empty tree that's older than any root.
+fn top_of(base: Root?) -> Branch { base?.top else Branch.empty(:folder) }
+
+pub fn generation_of(base: Root?) -> Int { base?.generation else 0 }
+
 // Whether a root that's newer than `base` hides the path, or has something else there.
-pub spec fn is_change(scan: Scan, base: Root, roots: [Root], seen: Sighting) -> Bool {
-  seen.generation > base.generation
-    and (seen.sight == :hidden or look(scan, base.top, seen.path.bytes) != seen.sight)
+pub spec fn is_change(scan: Scan, base: Root?, roots: [Root], seen: Sighting) -> Bool {
+  seen.generation > generation_of(base)
+    and (seen.sight == :hidden or look(scan, top_of(base), seen.path.bytes) != seen.sight)
     and any root in roots {
       root.generation == seen.generation and look(scan, root.top, seen.path.bytes) == seen.sight
     }
@@ -92,10 +97,10 @@ pub spec fn Changes.lists(self, seen: Sighting) -> Bool {
 // A tree that has no such folder has an empty one here.
 type Comparison { path: Text, base: Branch, newer: Map<Branch, Span> = Map() }
 
-// `roots` are the ring's, with the newest first.
-pub fn since(scan: Scan, base: Root, roots: [Root]) -> Changes {
+// `roots` are the ring's, with the newest first. With no base, all of their files are new.
+pub fn since(scan: Scan, base: Root?, roots: [Root]) -> Changes {
   // No change is missed.
-  claim if has_unique_names(scan) and verifies(scan, base.top) {
+  claim if has_unique_names(scan) and verifies(scan, top_of(base)) {
     every seen: Sighting {
       not is_change(scan, base, roots, seen) or result.tells_of(seen)
     }
@@ -106,29 +111,29 @@ pub fn since(scan: Scan, base: Root, roots: [Root]) -> Changes {
     every seen: Sighting { not result.lists(seen) or is_change(scan, base, roots, seen) }
   }
 
-  var top = Comparison { path: "", base: base.top }
+  var top = Comparison { path: "", base: top_of(base) }
   for at, root in roots {
     invariant every it in roots[..at] {
-      it.generation <= base.generation
-        or it.top == base.top
+      it.generation <= generation_of(base)
+        or it.top == top_of(base)
         or top.has(it.top, Span { oldest: it.generation, newest: it.generation })
     }
 
     invariant every version, span in top.newer {
-      base.generation < span.oldest <= span.newest
+      generation_of(base) < span.oldest <= span.newest
         and (any it in roots { it.top == version and it.generation == span.oldest })
         and any it in roots { it.top == version and it.generation == span.newest }
     }
 
-    if root.generation > base.generation {
+    if root.generation > generation_of(base) {
       top.add(root.top, Span { oldest: root.generation, newest: root.generation })
     }
   }
 
   prove every seen: Sighting {
-    if verifies(scan, base.top) and is_change(scan, base, roots, seen) { top.owes(scan, seen) }
+    if verifies(scan, top_of(base)) and is_change(scan, base, roots, seen) { top.owes(scan, seen) }
   } by {
-    sound_tree_hides_nothing(scan, base.top, seen.path.bytes)
+    sound_tree_hides_nothing(scan, top_of(base), seen.path.bytes)
   }
 
   walk(scan, top)

@@ -6,10 +6,11 @@ import ./volume
 with Fs, Disk, FileInfo, FileControl = FakeDisk.new()
 
 // Describes the changes since a generation, which needn't be the newest sound one.
-fn changes_since(generation: Generation) -> List<Text> {
+fn changes_since(generation: Generation?) -> List<Text> {
   disk = volume.open_to_read("v")
   roots = disk.ring.roots
-  base = roots.first_where(root => root.generation == generation) else panic("it's in the ring")
+  base = roots.first_where(root => root.generation == generation)
+  expect base?.generation == generation
   survey = Survey(Scan(disk, roots.map(root => root.top)))
   changes = since(survey.scan, base, roots)
 
@@ -39,6 +40,14 @@ test "new, changed, damaged and deleted files are found, and no others" {
   expect changes_since(2)
     == ["d/changed: damaged 4, intact 3", "gone/deep/b: deleted 3 to 4", "new/empty: intact 3 to 4"]
   expect changes_since(4) == []
+}
+
+test "with no base, every file that can be reached is found, and none is deleted" {
+  _ = new_volume()
+  commit([("same/a", "1"), ("gone", "2")])
+  commit([("gone", none), ("d/b", "3")])
+  lose_block(branch_at("d/b").block + 1)
+  expect changes_since(none) == ["gone: intact 2", "same/a: intact 2 to 3", "d/? 3"]
 }
 
 test "a file may become a folder, and a folder a file" {
