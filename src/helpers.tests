@@ -64,6 +64,13 @@ pub fn commit(changes: [(Str, Str?)]) {
 
 pub fn put(path: Str, contents: Str) { commit([(path, contents)]) }
 
+// Commits a file of so many full blocks, none of which is shared, and then loses some of them.
+pub fn put_damaged(path: Str, blocks: Size, lost: [Int]) {
+  first = volume.open_to_read("v").block_count
+  put(path, List.filled_by(blocks, n => "{first + n}".pad_end(block_size, '.')).join(""))
+  for n in lost { lose_block(first + n) }
+}
+
 pub fn remove(path: Str) { commit([(path, none)]) }
 
 // Finds a file in the newest tree.

@@ -182,7 +182,7 @@ fn fates_of(survey: Survey, files: Map<Text, Versions>) -> Map<Text, Fate> {
   fates
 }
 
-fn fate_of(survey: Survey, versions: Versions) -> Fate {
+pub fn fate_of(survey: Survey, versions: Versions) -> Fate {
   claim is_right(survey.scan, versions, result)
 
   intact = newest(versions, it => it.file is some(file) and survey.damage_in(file) is none)
