@@ -1,5 +1,5 @@
 // Decides which versions of each file a rescue copies, and where it puts them.
-import ./changes { UnreadableFolder, Versions }
+import ./changes { UnreadableFolder, Version, Versions }
 import ./layout { Branch }
 import ./pieces { ByteRange }
 import ./plan { Fate }
@@ -13,6 +13,7 @@ pub data Partial { file: Branch, generation: Generation, missing: List<ByteRange
 // salvaged just if it has a whole copy.
 pub data Finding { fate: Fate, partial: Partial? }
 
+pub type Outcome = whole | partial | lost
 pub type CopyKind = whole | partial
 pub data FileCopy { kind: CopyKind, file: Branch, generation: Generation }
 
@@ -27,10 +28,10 @@ pub fn make(survey: Survey, chosen: Root?, roots: [Root]) -> Inventory {
   var found = changes.since(survey.scan, chosen, roots)
   if chosen is some(root) {
     for path, versions in changes.since(survey.scan, none, [root]).files {
-      found.files[path] = if found.files.get(path) is some(newer) {
-        newer + versions
+      if edit found.files.get(path) is some(newer) {
+        newer.extend(versions)
       } else {
-        versions
+        found.files[path] = versions
       }
     }
   }
@@ -48,20 +49,31 @@ pub fn make(survey: Survey, chosen: Root?, roots: [Root]) -> Inventory {
 fn finding_of(survey: Survey, versions: Versions) -> Finding {
   fate = plan.fate_of(survey, versions)
   whole_generation = if fate is :salvaged(whole) { whole.generation } else { 0 }
+  Finding { fate, partial: best_partial(survey, versions, whole_generation) }
+}
 
-  var candidates = List<Partial>()
+// Considers the versions that are newer than generation `after`, none of which is intact.
+fn best_partial(survey: Survey, versions: [Version], after: Int) -> Partial? {
+  var best: Partial? = none
   for version in versions {
-    generation = version.span.newest
-    if generation > whole_generation and version.file is some(file) {
-      candidates.push(Partial { file, generation, missing: pieces.missing(survey, file) })
+    file = version.file else continue
+    if version.span.newest <= after { continue }
+
+    partial = Partial {
+      file,
+      generation: version.span.newest,
+      missing: pieces.missing(survey, file),
     }
+
+    if partial.verified_size() == 0 { continue }
+    if best is some(other) and other.rank() >= partial.rank() { continue }
+    best = partial
   }
 
-  partial = candidates
-    .filter(it => it.verified_size() > 0)
-    .max_by(it => (it.verified_size(), it.generation))
-  Finding { fate, partial }
+  best
 }
+
+fn Partial.rank(self) -> (Int, Int) { (@verified_size(), @generation) }
 
 fn Partial.verified_size(self) -> Int {
   @file.size - @missing.sum(range => range.end - range.start)
@@ -74,6 +86,10 @@ fn newest_of_each(folders: [UnreadableFolder]) -> Map<Text, Generation> {
   }
 
   newest
+}
+
+pub fn Finding.outcome(self) -> Outcome {
+  if @partial is not none { :partial } else if @fate is :salvaged(_) { :whole } else { :lost }
 }
 
 // The whole copy is first.

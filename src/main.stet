@@ -3,6 +3,7 @@ import io
 import system
 import ./file_commands
 import ./recovery { NoSoundRoot, NoSpareRoot }
+import ./rescue { UnsteadyRead }
 import ./simulator
 import ./tree { PathProblem }
 import ./volume { Damage, NoRoots }
@@ -12,6 +13,8 @@ type Command =
   | preview(volume: cli.File)  // test the roots, and list what a rewind would salvage and lose
   // rewind, and attach the salvaged files in a recovery folder
   | restore(volume: cli.File, recovery.Options)
+  // copy every file that can be reached, even a damaged one, into a new folder
+  | rescue(volume: cli.File, folder: cli.File)
   | simulate(volume: cli.File, simulator.Options)  // make a damaged volume to practice on
   | create(volume: cli.File)                       // make an empty volume
   | put(volume: cli.File, path: Text)              // save standard input as a file
@@ -33,6 +36,9 @@ fn run(command: Command) {
     command is :restore(_, options) and force == options.force
   }
 
+  // Only a rescue makes a folder of copies.
+  claim before rescue.run(_, _) { command is :rescue(_, _) }
+
   claim never uses files except [
     files.read,
     io.open_to_write,
@@ -41,11 +47,13 @@ fn run(command: Command) {
     io.File.write_at,
     io.File.sync,
     volume.Volume.cut_back_and_reopen,
+    rescue.run,
   ]
 
   match command {
     :preview(file) => recovery.preview(file.path())
     :restore(file, options) => recovery.restore(file.path(), options.force)
+    :rescue(file, folder) => rescue.run(file.path(), folder.path())
     :simulate(file, options) => simulator.run(file.path(), options)
     :create(file) => volume.create(file.path(), Clock.now())
     :put(file, path) => file_commands.put(file.path(), tree.parse_path(path))
@@ -70,6 +78,10 @@ fn main() -> u8 {
       NoSpareRoot(_) => report(
         error_exit_code,
         "the ring has no root to spare; nothing was changed. Copy the volume, and then use --force",
+      )
+      UnsteadyRead(unsteady) => report(
+        error_exit_code,
+        "block {unsteady.block} read differently the second time; the rescue is unfinished",
       )
       PathProblem(problem) => report(error_exit_code, problem.description)
       io.Error(error) => report(error_exit_code, "{error}")

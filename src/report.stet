@@ -1,5 +1,6 @@
 // Words the results for the operator.
 import ./changes { UnreadableFolder }
+import ./inventory { Finding, Inventory, Outcome }
 import ./plan { Fate, Plan }
 import ./ring { Generation, Ring, Root }
 import ./survey { Survey }
@@ -91,4 +92,39 @@ fn explanation(fate: Fate) -> Text {
     :lost(:damaged(generation)) => "damaged in generation {generation}"
     :lost(:deleted(generation)) => "only its deletion in generation {generation}: it comes back"
   }
+}
+
+// Lists what a rescue copies.
+pub fn rescued(found: Inventory) -> Text { rescue_lines(found).join("") }
+
+fn rescue_lines(found: Inventory) -> List<Text> {
+  var files = found.files.map((path, finding) => (path[..], finding))
+  files.sort_by(((path, _)) => path)
+  var folders =
+    found.unreadable_folders.map((path, generation) => UnreadableFolder { path, generation })
+  folders.sort_by(folder => folder.path[..])
+  totals =
+    Outcome.all.map(outcome => "{files.count(((_, it)) => it.outcome() == outcome)} {outcome.name}")
+
+  var lines = files.map(((path, finding)) => rescue_line(found, path, finding))
+  lines.append(folders.map(folder => folder_line(folder)))
+  lines.push("{totals.join(", ")}, {folders.size} unreadable.\n")
+  lines
+}
+
+fn rescue_line(found: Inventory, path: Str, finding: Finding) -> Text {
+  var details = explanation(finding.fate)
+  if finding.partial is some(partial) {
+    ranges = partial.missing.map(range => "{range.start}-{range.end - 1}")
+    details = "from generation {partial.generation}; missing bytes {ranges.join(", ")}"
+    if finding.fate is :salvaged(whole) {
+      details.add("; whole from generation {whole.generation}")
+    }
+  }
+
+  for file_copy in finding.copies() {
+    if found.side_folder(path, file_copy) is some(folder) { details.add("; see {folder}/") }
+  }
+
+  "  {finding.outcome().name.pad_end(10)}  {tree.show_path(path)}  ({details})\n"
 }
