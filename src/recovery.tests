@@ -2,7 +2,8 @@
 import random
 import system { FakeDisk, FakeStdout }
 import ./helpers { blocks_read_by, commit, flip_bit, lose_block, new_volume, put, skip_to_block }
-import ./layout { Branch, block_size, fanout, ring_slots }
+import ./histories { add_wide_folder, any_block, change_a_few_files, damage_block, damage_volume }
+import ./layout { Branch, block_size, fanout }
 import ./leaves
 import ./ring { Root }
 import ./model { ModelRewind }
@@ -11,63 +12,6 @@ import ./simulator
 import ./volume { Damage, NoRoots }
 
 with Fs, Disk, FileInfo, FileControl = FakeDisk.new(), Stdout, Console = FakeStdout.new()
-
-// Some of these are folders of others. The long ones take several pages of one folder.
-fn any_path(edit rng: random.Rng) -> Text {
-  if rng.below(3) == 0 { return wide_path(rng.below(40)) }
-  ["a", "b", "c", "a/x", "a/y", "b/x", "a/x/z", "d/e/f", "d/e/g"][rng.below(9)]
-}
-
-fn wide_path(n: Int) -> Text { "wide/{n}{"w".repeat(240)}" }
-
-fn change_a_few_files(edit rng: random.Rng, step: Int) {
-  changes = List.filled_by(1 + rng.below(2), _ => {
-    contents = "{step},".repeat([0, 1, 1, 1, 3000][rng.below(5)])
-    (any_path(edit rng), if rng.below(4) == 0 { none } else { some(contents) })
-  })
-
-  // The file system refuses some changes, and then commits nothing.
-  commit(changes.map(((path, contents)) => (path[..], contents.map(text => text[..])))) catch e {
-    if e is io.Error(error) { fail error }
-  }
-}
-
-fn add_wide_folder() {
-  commit(List.filled_by(30, n => wide_path(n)).map(path => (path[..], some(""))))
-}
-
-// Most damage is recent, but some is anywhere, even in the ring.
-fn any_block(edit rng: random.Rng) -> Int {
-  end = io.open("v").size().ceil_div(block_size)
-  if rng.below(6) == 0 { rng.below(end) } else { end - 1 - rng.below(min(end, 30)) }
-}
-
-// Zeroes a block, flips one of its bits, or puts the bytes of a nearby block in its place.
-fn damage_block(edit rng: random.Rng, block: Int) {
-  match rng.below(4) {
-    0 => lose_block(block)
-    1 => flip_bit(block, rng.below(8 * block_size))
-    2 => flip_bit(block, rng.below(8 * 56))  // A root, or a short file, ends before the rest.
-    else => {
-      file = io.open_to_write("v")
-      if file.read_exact(max(block + rng.below(7) - 3, 0) * block_size, block_size) is some(other) {
-        file.write_at(block * block_size, other)
-      }
-    }
-  }
-}
-
-// `old_ring` has the ring's bytes from some commits ago.
-fn damage_volume(edit rng: random.Rng, old_ring: [u8]) {
-  file = io.open_to_write("v")
-  slot = rng.below(ring_slots)
-  match rng.below(10) {
-    0 => file.resize(max(file.size() - rng.below(8 * block_size), ring.ring_size))
-    1 => file.write_at(slot * block_size, old_ring[slot * block_size..][..block_size])
-    2 => damage_block(edit rng, slot)
-    else => damage_block(edit rng, any_block(edit rng))
-  }
-}
 
 fn take_output() -> Text { replace(edit Stdout.out, []).utf8_lossy() }
 
