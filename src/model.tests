@@ -1,6 +1,6 @@
-// A slow, plain reading of a volume's image, and of what a rewind should do with it. It's written
-// from the format's description and NOTES.md, reads every tree in full, and calls none of the
-// program's code.
+// A slow, plain reading of a volume's image, and of what a rewind or a rescue should do with it.
+// It's written from the format's description and NOTES.md, reads every tree in full, and calls none
+// of the program's code.
 import xxh
 
 type Pointer = (Int, Int, u64)  // A size, an address and a checksum.
@@ -285,4 +285,140 @@ pub fn ModelRewind.warning(self) -> Text {
   "The ring has no root to spare, so a restore needs --force, and replaces generation {oldest}."
     + " If the disk fails that restore, the files salvaged from there may be lost."
     + " Copy the volume to another disk.\n"
+}
+
+// What a rescue should do: its list, and each file that it saves besides report.txt.
+pub data ModelRescue { list: Text = "", files: Map<Text, List<u8>> = Map() }
+
+// Each of the version's bytes is none if it doesn't verify.
+data ModelVersion { generation: Int, bytes: List<u8?> }
+
+data ModelCopies { whole: ModelVersion?, partial: ModelVersion?, newest_damage: Int? }
+
+fn verified_bytes(image: [u8], pointer: Pointer) -> List<u8?> {
+  (size, address, checksum) = pointer
+  if size == 0 { return [] }
+  block = block_at(image, address)
+  if address * 4096 >= image.size or xxh.xxh64(block) != checksum { return List.filled(size, none) }
+  if size <= 4096 { return block[..size].map(byte => some(byte)) }
+  children(block, size).flat_map(child => verified_bytes(image, child))
+}
+
+fn ModelVersion.verified_count(self) -> Int { @bytes.count(byte => byte is not none) }
+
+fn ModelVersion.missing_ranges(self) -> Text {
+  var ranges = List<Text>(), first = 0
+  for at, byte in @bytes {
+    if byte is not none {
+      first = at + 1
+    } else if at + 1 == @bytes.size or @bytes[at + 1] is not none {
+      ranges.push("{first}-{at}")
+    }
+  }
+
+  ranges.join(", ")
+}
+
+// Returns the trees that a rescue uses, with the newest first. Only the last can be sound.
+fn ModelVolume.rescued_trees(self) -> [ModelTree] {
+  if @trees.find_where(tree => tree.first_damage is none) is some(at) {
+    @trees[..at + 1]
+  } else {
+    @trees
+  }
+}
+
+fn ModelVolume.copies(self, image: [u8], path: Str) -> ModelCopies {
+  var generations = Map<Pointer, Int>()
+  for tree in @rescued_trees() {
+    file = tree.files.get(path) else continue
+    if tree.first_damage is none or not generations.has(file.pointer) {
+      generations[file.pointer] = tree.generation
+    }
+  }
+
+  var versions = generations.map((pointer, generation) => {
+    ModelVersion { generation, bytes: verified_bytes(image, pointer) }
+  })
+
+  versions.sort_by(version => -version.generation)
+  var copies = ModelCopies { whole: none, partial: none, newest_damage: none }
+  for version in versions {
+    if version.verified_count() == version.bytes.size {
+      copies.whole = version
+      break
+    }
+
+    copies.newest_damage = copies.newest_damage else version.generation
+    if version.verified_count() > (copies.partial?.verified_count() else 0) {
+      copies.partial = version
+    }
+  }
+
+  copies
+}
+
+// Returns what's added to the file's line.
+fn ModelRescue.save(
+  edit self,
+  kind: Str,
+  path: Str,
+  version: ModelVersion,
+  is_needed: Bool,
+) -> Text {
+  folder = if is_needed { "{kind}-{version.generation}" } else { "{kind}" }
+  @files["{folder}/{path}"] = version.bytes.map(byte => byte else 0)
+  if is_needed { "; see {folder}/" } else { "" }
+}
+
+fn ModelCopies.line(self, path: Str) -> Text {
+  match (@whole?.generation, @partial, @newest_damage) {
+    (whole, some(partial), _) => "partial     {path}  (from generation {partial.generation};"
+      + " missing bytes {partial.missing_ranges()}"
+      + if whole is some(from) { "; whole from generation {from}" } else { "" }
+    (some(from), none, some(later)) =>
+      "whole       {path}  (from generation {from}; a later version, in {later}, is damaged"
+    (some(from), none, none) => "whole       {path}  (from generation {from}"
+    (none, none, damaged) => "lost        {path}  (damaged in generation {damaged else 0}"
+  }
+}
+
+pub fn ModelVolume.rescue(self, image: [u8]) -> ModelRescue {
+  paths = Set.of(@rescued_trees().flat_map(tree => tree.files.keys())).keys().sorted()
+  all = Map.of(paths, path => (path, @copies(image, path)))
+
+  var rescue = ModelRescue {}
+  for path, copies in all {
+    var line = copies.line(path)
+    if copies.whole is some(version) {
+      is_needed = all.any((other, it) => other.starts_with("{path}/") and it.whole is not none)
+      line.add(rescue.save("whole", path, version, is_needed))
+    }
+
+    if copies.partial is some(version) {
+      is_needed = all.any((other, it) => other.starts_with("{path}/") and it.partial is not none)
+      line.add(rescue.save("partial", path, version, is_needed))
+    }
+
+    rescue.list.add("  {line})\n")
+  }
+
+  var unreadable = Map<Text, Int>()
+  for tree in reverse @rescued_trees() {
+    for path, _ in tree.unreadable_folders { unreadable[path] = tree.generation }
+  }
+
+  for path in unreadable.keys().sorted() {
+    shown = if path == "" { "./" } else { path }
+    rescue.list.add(
+      "  unreadable  {shown}  (generation {unreadable[path]} may have other changes here)\n"
+    )
+  }
+
+  partial = all.count((_, it) => it.partial is not none)
+  lost = all.count((_, it) => it.partial is none and it.whole is none)
+  rescue.list.add(
+    "{all.size - partial - lost} whole, {partial} partial, {lost} lost, {unreadable.size} unreadable.\n"
+  )
+  rescue
 }
