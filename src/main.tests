@@ -565,3 +565,53 @@ test "a rescue creates nothing if no root is readable" with scenarios {
     expect not scenarios.main_host().edit_disk(disk => disk.is_folder("out"))
   })
 }
+
+test "a rescue shows a name as a preview does, and gives its copy the name itself" with scenarios {
+  with_volume(() => {
+    name = system.decode_file_name([0xfc, 'l'])
+    _ = put(name, "1")
+    expect run_command("rescue v out").stdout.contains("  whole       \u{fffd}[fc]l  (")
+    expect read_file("out/whole/{name}") == "1"
+  })
+}
+
+test "a block that's lost while a rescue runs stops it, and is never copied" with scenarios {
+  with_volume(() => {
+    block = put("a", "1")
+
+    // The rescue has scanned the volume by the time that it waits for its first sync.
+    scenarios.set_disk_fault(:slow(10s))
+    process = scenarios.start_command("rescue v out")
+    scenarios.wait(5s)
+    lose_block(block)
+    scenarios.set_disk_fault(:ok)
+
+    expect process.wait_for_exit(60s) == 2
+    expect process.stderr()
+      == "rewind: block 16 read differently the second time; the rescue is unfinished\n"
+    expect read_file("out/report.txt") is none
+  })
+}
+
+test "a full disk stops a rescue" with scenarios {
+  with_volume(() => {
+    _ = put("a", "1".repeat(10_000))
+    scenarios.main_host().edit_disk(disk => { disk.free_bytes = 5000 })
+    expect run_command("rescue v out").exit_code == 2
+    expect read_file("out/report.txt") is none
+  })
+}
+
+test "a rescue can run beside a writer, and two can't share a folder" with scenarios {
+  (first, second) = each(
+    ("rescue v out", "rescue v out"),
+    ("rescue v out", "put v b"),
+    ("restore v", "rescue v out"),
+  )
+
+  with_volume(() => {
+    lose_block(put("a", "1"))
+    _ = put("b", "2")
+    check_concurrent(first, second)
+  })
+}

@@ -1,3 +1,4 @@
+import file_details
 import random
 import system { FakeDisk, FakeStdout }
 import ./helpers { branch_at, commit, new_volume, put, put_damaged, remove }
@@ -124,4 +125,125 @@ test "a line points to both copies if both had to give way" {
     "  partial     a  (from generation 4; missing bytes 4096-8191; whole from generation 2;"
       + " see whole-2/; see partial-4/)\n"
   )
+}
+
+// Beyond 32 files and folders, the copies are synced in another way.
+fn damage_a_volume(other_files: Size) -> Map<Text, List<u8>> {
+  _ = new_volume()
+  commit(List.filled_by(other_files, n => "other/{n}").map(path => (path[..], some(path[..]))))
+  commit([("a", "intact"), ("d/e/empty", "")])
+  put_damaged("d/log", blocks: 3, lost: [0, 2])
+  commit([("a", none), ("a/b", "intact".repeat(1000))])
+  io.sync("v")
+  expected_files(io.read("v"))
+}
+
+fn is_rescued() -> Bool {
+  run("v", "out") catch io.Error(_) { return false }
+  true
+}
+
+test "if report.txt is there after a power cut or a failed write, so is every copy" {
+  set_time_limit(120s)
+  expected = damage_a_volume(other_files: each(0, 33))
+  is_power_cut = each(true, false)
+  survivors = each(0..4)
+
+  // Each of a rescue's changes goes wrong in turn, until it has made them all.
+  for changes_before_fault in 0..1000 {
+    changes_before = Fs.changes_tried
+    if is_power_cut {
+      Disk.power_loss_after = changes_before_fault
+    } else {
+      Fs.failing_changes = [changes_before_fault]
+    }
+
+    is_finished = is_rescued()
+    has_met_fault = Fs.changes_tried > changes_before + changes_before_fault
+    Fs.failing_changes = []
+    Disk.restart(survivors * changes_before_fault)
+
+    if is_finished or Fs.files.has("out/report.txt") {
+      for path, bytes in expected { expect Fs.files.get(path) == bytes }
+    }
+
+    expect Fs.files.filter((path, _) => not path.starts_with("out/")).keys() == ["v"]
+    expect Fs.files["v"] == expected["v"]
+    if is_finished and not has_met_fault {
+      expect changes_before_fault > expected.size
+      return
+    }
+
+    io.remove_tree("out")
+  }
+
+  panic("it never finished")
+}
+
+test "a read error stops a rescue, and is never taken for missing bytes" {
+  set_time_limit(120s)
+  expected = damage_a_volume(other_files: 0)
+  for calls_before_fault in 0..1000 {
+    Fs.failing_calls = [calls_before_fault]
+    is_finished = is_rescued()
+    has_met_fault = Fs.failing_calls.is_empty()
+    Fs.failing_calls = []
+    if is_finished or Fs.files.has("out/report.txt") { expect Fs.files == expected }
+    if not has_met_fault {
+      expect is_finished
+      return
+    }
+
+    io.remove_tree("out")
+  }
+
+  panic("it never finished")
+}
+
+test "a rescue whose list can't be printed has still finished" {
+  expected = damage_a_volume(other_files: 0)
+  Stdout.write_unbuffered.answer_next(:done)
+  Stdout.write_unbuffered.answer_next(:failed(:full))
+  expect run("v", "out") fails io.Error { reason: :full, .. }
+  expect Fs.files == expected
+}
+
+test "a rescue changes nothing if anything is at its folder's path" {
+  _ = damage_a_volume(other_files: 0)
+  io.make_folders("empty")
+  io.save("file", "mine")
+  file_details.make_symlink("nowhere", "link")
+
+  files_before = copy Fs.files
+  folder: Path = each("empty", "file", "link", "v", ".", "empty/", "file/", "link/")
+  expect run("v", folder) fails io.Error { reason: :exists, .. }
+  expect take_output() == "" and Fs.files == files_before and not io.exists("nowhere")
+}
+
+test "a rescue doesn't make the folders above its own" {
+  _ = damage_a_volume(other_files: 0)
+  expect run("v", "a/out") fails io.Error { reason: :missing, .. }
+  expect not io.exists("a")
+}
+
+test "no name leads out of the folder, or takes the place of the rescue's own" {
+  _ = new_volume()
+  paths: List<Text> = ["report.txt", "whole/v", "partial", "v", "...", "..\\v", "~/-rf", " "]
+    + ["x".repeat(255), "{"y".repeat(255)}/".repeat(20) + "deep"]
+    + ["\u{10fe2e}\u{10fe2e}/\u{10fe2e}\u{10fe2e}\u{10fe2f}v"]  // These only look like escapes.
+  commit(paths.map(path => (path[..], some(path[..]))))
+  expected = expected_files(io.read("v"))
+  run("v", "out")
+  expect Fs.files.size == expected.size and Fs.files["v"] == expected["v"]
+  for path in paths {
+    expect io.Folder.open_to_read("out").read_text("whole/{path}") == path
+  }
+}
+
+test "a disk that takes two names for one stops a rescue, rather than have a copy overwritten" {
+  _ = new_volume()
+  commit([("a", "lower"), ("A", "upper")])
+  Fs.ignores_case = true
+  expect run("v", "out") fails io.Error { reason: :exists, .. }
+  expect not io.exists("out/report.txt")
 }
