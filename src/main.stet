@@ -73,8 +73,10 @@ fn main() -> u8 {
     return match e {
       Damage(damage) => report(damaged_exit_code, "the volume is damaged: {damage}")
       NoRoots(_) => report(damaged_exit_code, "no root is readable, or this isn't a volume")
-      NoSoundRoot(_) =>
-        report(damaged_exit_code, "no root's whole tree verifies; nothing was changed")
+      NoSoundRoot(_) => report(
+        damaged_exit_code,
+        "no root's whole tree verifies; nothing was changed. Use rescue to copy what's left",
+      )
       NoSpareRoot(_) => report(
         error_exit_code,
         "the ring has no root to spare; nothing was changed. Copy the volume, and then use --force",

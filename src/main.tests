@@ -248,7 +248,10 @@ test "it says so if no root is sound" with scenarios {
     lose_block(1)
     before = image()
     expect run_without_times(each("preview v", "restore v")) == CommandResult {
-      ..failure(1, "no root's whole tree verifies; nothing was changed"),
+      ..failure(
+        1,
+        "no root's whole tree verifies; nothing was changed. Use rescue to copy what's left",
+      ),
       stdout: """
         Checked 1 root by reading 2 blocks.
           generation 2  damaged: block 16 doesn't match its checksum
@@ -382,7 +385,10 @@ test "--force doesn't change a volume that's sound, or one that has no sound roo
       == CommandResult { stdout: "Logged 50 hours. The disk lost 43 of the last 267 blocks.\n" }
     hopeless = image()
     expect run_command("restore --force v") == CommandResult {
-      ..failure(1, "no root's whole tree verifies; nothing was changed"),
+      ..failure(
+        1,
+        "no root's whole tree verifies; nothing was changed. Use rescue to copy what's left",
+      ),
       stdout: model.read(hopeless).verdicts(),
     }
 
