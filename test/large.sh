@@ -1,5 +1,6 @@
 #!/bin/sh
-# Recovers a file that needs three levels of index, and then a volume with thousands of folders.
+# Rescues and restores a file that needs three levels of index, and then a volume with thousands of
+# folders.
 set -eu
 
 readings() { seq 32000000; }  # 277 MB
@@ -40,12 +41,33 @@ do
   flip_bit "$block"
 done
 
+"$PROGRAM" rescue v intact > out
+readings | cmp - intact/whole/flow/readings
+
+# Without one leaf and the second of the lowest indexes, a rescue has all the rest of the file.
+for block in $((first_leaf + 65536)) $((last_leaf + 2)); do flip_bit "$block"; done
+"$PROGRAM" rescue v damaged > out
+cmp out damaged/report.txt
+ranges='1048576-2097151, 268435456-268439551'
+grep -qx "  partial     flow/readings  (from generation 4; missing bytes $ranges)" out
+dd if=/dev/zero of=intact/whole/flow/readings bs=4096 seek=256 count=256 conv=notrunc 2> /dev/null
+dd if=/dev/zero of=intact/whole/flow/readings bs=4096 seek=65536 count=1 conv=notrunc 2> /dev/null
+cmp intact/whole/flow/readings damaged/partial/flow/readings
+for block in $((first_leaf + 65536)) $((last_leaf + 2)); do flip_bit "$block"; done
+[ "$(cksum < v)" = "$before" ]
+rm -r intact damaged
+
 "$PROGRAM" restore v > out
 [ "$("$PROGRAM" get v alarms)" = first ]
 [ "$("$PROGRAM" get v recovered-5/generation-4/flow/readings | cksum)" = "$(readings | cksum)" ]
 rm v
 
 "$PROGRAM" simulate v --stations 12000 --hours 8 --lying-hours 6 --loss 1 > out
+"$PROGRAM" rescue v stations > out
+[ "$(grep -c -e '^  whole ' -e '^  partial ' out)" = 12000 ]
+[ "$(ls stations/whole | wc -l)" = 12000 ]
+[ "$(ls stations/partial | wc -l)" = "$(grep -c '^  partial ' out)" ]
+
 "$PROGRAM" restore v > out
 salvaged=$(grep -c '^  salvaged ' out)
 lost=$(grep -c '^  lost ' out)

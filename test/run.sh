@@ -33,6 +33,21 @@ cp v before
 expect_exit 0 "$PROGRAM" get v itself
 cmp before out
 
+# A rescue gives a copy its name's own bytes, and can make a path that's too long to open at once.
+latin=$(printf 'M\374ller')
+echo 1 | "$PROGRAM" put v "$latin"
+echo 2 | "$PROGRAM" put v "$(printf '%0255d/' $(seq 20))deep"
+expect_exit 0 "$PROGRAM" rescue v rescued
+expect_text out '5 whole, 0 partial, 0 lost, 0 unreadable.'
+cmp out rescued/report.txt
+cmp readings rescued/whole/flow/readings
+expect_text "rescued/whole/$latin" 1
+rm -r rescued
+
+ln -s nowhere link
+expect_exit 2 "$PROGRAM" rescue v link
+expect_text err exists
+
 expect_exit 2 "$PROGRAM" list missing
 expect_text err 'no such file or folder'
 
