@@ -20,7 +20,7 @@ pub data FileCopy { kind: CopyKind, file: Branch, generation: Generation }
 pub data Inventory {
   files: Map<Text, Finding>,                  // By path, so that no file can have two.
   unreadable_folders: Map<Text, Generation>,  // Each has the newest tree in which it's unreadable.
-  needed_folders: Set<(CopyKind, Text)>,      // The paths that have a copy below them.
+  needed_folders: Set<(CopyKind, Text)>,      // The files' paths that have a copy below them.
 }
 
 // `chosen` is the newest sound root, if there is one.
@@ -111,7 +111,7 @@ fn needed_folders(files: Map<Text, Finding>) -> Set<(CopyKind, Text)> {
   for path, finding in files {
     for file_copy in finding.copies() {
       for at, byte in path.bytes {
-        if byte == '/' { folders.add((file_copy.kind, path[..at])) }
+        if byte == '/' and files.has(path[..at]) { folders.add((file_copy.kind, path[..at])) }
       }
     }
   }

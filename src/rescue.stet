@@ -45,8 +45,7 @@ fn save_copies(disk: Volume, survey: Survey, found: Inventory, folder: io.Folder
 
 // Writes the bytes that verify into a new file of zeros. It isn't synced.
 fn save_copy(disk: Volume, survey: Survey, file: Branch, folder: io.Folder, destination: Str) {
-  folder.make_folders(destination.cut_last('/').0, durable: false)
-  output = folder.create_new(destination, replacing: none)
+  output = create_file(folder, destination)
   output.resize(file.size)
   for piece in pieces.of(survey.scan, file) {
     if survey.damage_in(piece.branch) is not none { continue }
@@ -58,4 +57,17 @@ fn save_copy(disk: Volume, survey: Survey, file: Branch, folder: io.Folder, dest
   }
 
   output.close()
+}
+
+// Goes down a name at a time, since making thousands of levels in one call takes minutes.
+fn create_file(folder: io.Folder, path: Str) -> io.File {
+  names = path.split('/').list()
+  var parent = make_subfolder(folder, names[0])
+  for name in names[1..names.size - 1] { parent = make_subfolder(parent, name) }
+  parent.create_new(names[names.size - 1], replacing: none)
+}
+
+fn make_subfolder(parent: io.Folder, name: Str) -> io.Folder {
+  parent.make_folders(name, durable: false)
+  parent.subfolder(name)
 }

@@ -33,12 +33,13 @@ cp v before
 expect_exit 0 "$PROGRAM" get v itself
 cmp before out
 
-# A rescue gives a copy its name's own bytes, and can make a path that's too long to open at once.
+# A rescue gives a copy its name's own bytes, and can make paths that are too long to open at once.
 latin=$(printf 'M\374ller')
 echo 1 | "$PROGRAM" put v "$latin"
 echo 2 | "$PROGRAM" put v "$(printf '%0255d/' $(seq 20))deep"
-expect_exit 0 "$PROGRAM" rescue v rescued
-expect_text out '5 whole, 0 partial, 0 lost, 0 unreadable.'
+echo 3 | "$PROGRAM" put v "$(printf 'd/%.0s' $(seq 5000))deep"
+expect_exit 0 timeout 60 "$PROGRAM" rescue v rescued
+expect_text out '6 whole, 0 partial, 0 lost, 0 unreadable.'
 cmp out rescued/report.txt
 cmp readings rescued/whole/flow/readings
 expect_text "rescued/whole/$latin" 1
