@@ -316,6 +316,42 @@ fn Changes.add(edit self, take path: Text, version: Version) {
   }
 }
 
+// Adds the versions of files that another comparison found.
+pub fn Changes.add_versions(edit self, other: Changes) {
+  claim every seen: Sighting {
+    if (old self).tells_of(seen) or (other.tells_of(seen) and seen.sight != :hidden) {
+      @tells_of(seen)
+    }
+  }
+
+  claim every seen: Sighting {
+    not @lists(seen) or (old self).lists(seen) or other.lists(seen)
+  }
+
+  for path, versions in other.files {
+    invariant every seen: Sighting {
+      if (old self).tells_of(seen)
+          or (other.tells_of(seen) and seen.sight != :hidden and not _rest.has(seen.path)) {
+        @tells_of(seen)
+      }
+    }
+
+    spec earlier = self
+    for at, version in versions {
+      invariant every seen: Sighting {
+        if earlier.tells_of(seen)
+            or (seen.path == path and any it in versions[..at] {
+              seen.sight == :known(it.file) and it.span.covers(seen.generation)
+            }) {
+          @tells_of(seen)
+        }
+      }
+
+      @add(path, version)
+    }
+  }
+}
+
 // Notes each subfolder that differs, to be compared once all of its versions are known.
 fn add_subfolders(
   edit subfolders: Map<Text, Comparison>,

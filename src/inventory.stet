@@ -1,10 +1,12 @@
 // Decides which versions of each file a rescue copies, and where it puts them.
-import ./changes { UnreadableFolder, Version, Versions }
+import ./changes { Changes, Sighting, UnreadableFolder, Version, Versions, is_change }
+import ./folders { has_unique_names }
 import ./layout { Branch }
 import ./pieces { ByteRange }
 import ./plan { Fate }
 import ./ring { Generation, Root }
-import ./survey { Survey }
+import ./scan { Scan }
+import ./survey { Survey, verifies }
 
 // A damaged version that has some bytes that verify.
 pub data Partial { file: Branch, generation: Generation, missing: List<ByteRange> }
@@ -23,21 +25,87 @@ pub data Inventory {
   needed_folders: Set<(CopyKind, Text)>,      // The files' paths that have a copy below them.
 }
 
+// Whether the chosen tree has a file, or a newer one has something else than it does.
+spec fn is_rescued(scan: Scan, chosen: Root?, roots: [Root], seen: Sighting) -> Bool {
+  is_change(scan, chosen, roots, seen)
+    or (chosen is some(root) and is_change(scan, none, [root], seen))
+}
+
+// Whether one of the roots has this generation, and this file at this path.
+spec fn is_in_tree(scan: Scan, roots: [Root], path: Text, generation: Int, file: Branch) -> Bool {
+  any root in roots {
+    root.generation == generation and changes.look(scan, root.top, path.bytes) == :known(file)
+  }
+}
+
+spec fn Finding.whole_generation(self) -> Int {
+  if @fate is :salvaged(whole) { whole.generation } else { 0 }
+}
+
+// The rule for a partial copy, apart from which is best.
+spec fn is_candidate(survey: Survey, versions: [Version], after: Int, partial: Partial) -> Bool {
+  partial.generation > after
+    and (any it in versions {
+      it.file == partial.file and it.span.newest == partial.generation
+    })
+    and lists_missing(survey.scan, partial)
+}
+
+spec fn lists_missing(scan: Scan, partial: Partial) -> Bool {
+  every at: Int {
+    pieces.is_in(partial.missing, at)
+      == (0 <= at < partial.file.size and not pieces.verifies_at(scan, partial.file, at))
+  }
+}
+
+spec fn is_right(survey: Survey, versions: [Version], finding: Finding) -> Bool {
+  plan.is_right(survey.scan, versions, finding.fate)
+    and if finding.partial is some(partial) {
+      is_candidate(survey, versions, finding.whole_generation(), partial)
+    }
+}
+
 // `chosen` is the newest sound root, if there is one.
 pub fn make(survey: Survey, chosen: Root?, roots: [Root]) -> Inventory {
-  var found = changes.since(survey.scan, chosen, roots)
-  if chosen is some(root) {
-    for path, versions in changes.since(survey.scan, none, [root]).files {
-      if edit found.files.get(path) is some(newer) {
-        newer.extend(versions)
-      } else {
-        found.files[path] = versions
+  proved require if chosen is some(root) { roots.has(root) and verifies(survey.scan, root.top) }
+
+  // A whole copy verifies. A partial one is newer, and lists just the bytes that don't.
+  claim every _, finding in result.files {
+    (if finding.fate is :salvaged(whole) { verifies(survey.scan, whole.file) })
+      and if finding.partial is some(partial) {
+        lists_missing(survey.scan, partial) and partial.generation > finding.whole_generation()
+      }
+  }
+
+  // Each copy is of what the generation that it names has at that path.
+  claim if has_unique_names(survey.scan) {
+    every path, finding in result.files {
+      (if finding.fate is :salvaged(it) {
+        is_in_tree(survey.scan, roots, path, it.generation, it.file)
+      })
+        and if finding.partial is some(it) {
+          is_in_tree(survey.scan, roots, path, it.generation, it.file)
+        }
+    }
+  }
+
+  // No file that can be reached is left out, and none that's intact goes without a whole copy.
+  claim if has_unique_names(survey.scan) {
+    every seen: Sighting {
+      if is_rescued(survey.scan, chosen, roots, seen) and seen.sight is :known(some(file)) {
+        result.files.get(seen.path) is some(finding)
+          and (not verifies(survey.scan, file) or finding.whole_generation() >= seen.generation)
       }
     }
   }
 
-  var files = Map<Text, Finding>()
-  for path, versions in found.files { files[path] = finding_of(survey, versions) }
+  found = all_versions(survey.scan, chosen, roots)
+  files = findings_of(survey, found.files)
+  prove every path, versions in found.files {
+    every it in versions {
+      found.lists(Sighting { path, generation: it.span.newest, sight: :known(it.file) })
+    }
+  }
 
   Inventory {
     needed_folders: needed_folders(files),
@@ -46,14 +114,64 @@ pub fn make(survey: Survey, chosen: Root?, roots: [Root]) -> Inventory {
   }
 }
 
+// Returns the changes since the chosen root, together with that root's own files.
+fn all_versions(scan: Scan, chosen: Root?, roots: [Root]) -> Changes {
+  proved require if chosen is some(root) { verifies(scan, root.top) }
+  claim if has_unique_names(scan) {
+    every seen: Sighting {
+      if is_rescued(scan, chosen, roots, seen) and seen.sight != :hidden { result.tells_of(seen) }
+    }
+  }
+
+  claim if has_unique_names(scan) {
+    every seen: Sighting {
+      not result.lists(seen) or is_rescued(scan, chosen, roots, seen)
+    }
+  }
+
+  var found = changes.since(scan, chosen, roots)
+  if chosen is some(root) { found.add_versions(changes.since(scan, none, [root])) }
+  found
+}
+
+fn findings_of(survey: Survey, files: Map<Text, Versions>) -> Map<Text, Finding> {
+  claim every path, _ in files { result.has(path) }
+  claim every path, finding in result {
+    files.get(path) is some(versions) and is_right(survey, versions, finding)
+  }
+
+  var findings = Map<Text, Finding>()
+  for path, versions in files { findings[path] = finding_of(survey, versions) }
+  findings
+}
+
 fn finding_of(survey: Survey, versions: Versions) -> Finding {
+  claim is_right(survey, versions, result)
+
   fate = plan.fate_of(survey, versions)
   whole_generation = if fate is :salvaged(whole) { whole.generation } else { 0 }
   Finding { fate, partial: best_partial(survey, versions, whole_generation) }
 }
 
+spec fn size_of(ranges: [ByteRange]) -> Int { ranges.sum(range => range.end - range.start) }
+
 // Considers the versions that are newer than generation `after`, none of which is intact.
 fn best_partial(survey: Survey, versions: [Version], after: Int) -> Partial? {
+  claim if result is some(partial) { is_candidate(survey, versions, after, partial) }
+
+  // No such version has more bytes that verify, or as many and a newer generation.
+  claim if result is some(best) { best.file.size > size_of(best.missing) }
+  claim every it in versions {
+    if it.span.newest > after and it.file is some(file) {
+      verified = file.size - size_of(pieces.missing(survey, file))
+      if result is some(best) {
+        (verified, it.span.newest) <= (best.file.size - size_of(best.missing), best.generation)
+      } else {
+        verified <= 0
+      }
+    }
+  }
+
   var best: Partial? = none
   for version in versions {
     file = version.file else continue
@@ -65,7 +183,7 @@ fn best_partial(survey: Survey, versions: [Version], after: Int) -> Partial? {
       missing: pieces.missing(survey, file),
     }
 
-    if partial.verified_size() == 0 { continue }
+    if partial.verified_size() <= 0 { continue }
     if best is some(other) and other.rank() >= partial.rank() { continue }
     best = partial
   }
@@ -80,6 +198,12 @@ fn Partial.verified_size(self) -> Int {
 }
 
 fn newest_of_each(folders: [UnreadableFolder]) -> Map<Text, Generation> {
+  claim every it in folders {
+    result.get(it.path) is some(newest) and newest >= it.generation
+  }
+
+  claim every path, generation in result { folders.has(UnreadableFolder { path, generation }) }
+
   var newest = Map<Text, Generation>()
   for folder in folders {
     newest[folder.path] = max(newest.get(folder.path) else folder.generation, folder.generation)

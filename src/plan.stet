@@ -38,7 +38,7 @@ spec fn is_newest_damage(scan: Scan, versions: [Version], generation: Int) -> Bo
 
 // A file is salvaged from its newest version that verifies, and is lost only if none does. Each
 // generation that a fate names had such a version.
-spec fn is_right(scan: Scan, versions: [Version], fate: Fate) -> Bool {
+pub spec fn is_right(scan: Scan, versions: [Version], fate: Fate) -> Bool {
   match fate {
     :salvaged(salvage) => verifies(scan, salvage.file)
       and (any it in versions {
