@@ -98,6 +98,13 @@ fn explanation(fate: Fate) -> Text {
 pub fn rescued(found: Inventory) -> Text { rescue_lines(found).join("") }
 
 fn rescue_lines(found: Inventory) -> List<Text> {
+  // Before the totals, each file and each unreadable folder has one line.
+  claim result.size == 1 + found.files.size + found.unreadable_folders.size
+  claim every path, finding in found.files { result.has(rescue_line(found, path, finding)) }
+  claim every path, generation in found.unreadable_folders {
+    result.has(folder_line(UnreadableFolder { path, generation }))
+  }
+
   var files = found.files.map((path, finding) => (path[..], finding))
   files.sort_by(((path, _)) => path)
   var folders =
