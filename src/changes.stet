@@ -336,19 +336,7 @@ pub fn Changes.add_versions(edit self, other: Changes) {
       }
     }
 
-    spec earlier = self
-    for at, version in versions {
-      invariant every seen: Sighting {
-        if earlier.tells_of(seen)
-            or (seen.path == path and any it in versions[..at] {
-              seen.sight == :known(it.file) and it.span.covers(seen.generation)
-            }) {
-          @tells_of(seen)
-        }
-      }
-
-      @add(path, version)
-    }
+    for version in versions { @add(path, version) }
   }
 }
 

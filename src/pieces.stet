@@ -76,7 +76,6 @@ fn add_pieces(edit found: List<Piece>, scan: Scan, part: Piece) {
       var start = part.start
       for at, child in children {
         invariant start == part.start + children[..at].sum(it => it.size) and start >= 0
-        invariant fill(found, start)
         invariant every piece: Piece {
           found.has(piece)
             == ((old found).has(piece) or any i in 0..at {
