@@ -218,6 +218,16 @@ pub fn Finding.outcome(self) -> Outcome {
 
 // The whole copy is first.
 pub fn Finding.copies(self) -> List<FileCopy> {
+  claim every it: FileCopy {
+    result.has(it) == match it.kind {
+      :whole =>
+        @fate is :salvaged(whole) and whole.file == it.file and whole.generation == it.generation
+      :partial => @partial is some(partial)
+        and partial.file == it.file
+        and partial.generation == it.generation
+    }
+  }
+
   var copies = List<FileCopy>()
   if @fate is :salvaged(it) {
     copies.push(FileCopy { kind: :whole, file: it.file, generation: it.generation })
