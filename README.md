@@ -1,6 +1,6 @@
 # rewind
 
-Recovers a copy-on-write volume whose disk claimed to save blocks that it lost. It tests the trees of the last 16 roots, rewinds to the newest one that's wholly intact, and attaches the later files that still verify in a recovery folder.
+Recovers a copy-on-write volume whose disk claimed to save blocks that it lost. It tests the trees of the last 16 roots, rewinds to the newest one that's wholly intact, and attaches the later files that still verify in a recovery folder. It can also copy the files, even damaged ones, to an ordinary folder.
 
 A volume is one ordinary file, in a simulated file system that this program also provides. A device or a pipe is refused.
 
@@ -28,6 +28,9 @@ Rewinding to generation 48 affects these files:
 This was a preview, and nothing was written.
 ```
 
+**Rescue the files to another disk before you restore.** Afterwards the newest root is sound, so a rescue would no longer look at the damaged ones.
+
+    tmp/rewind rescue tmp/log.vol tmp/rescued    # for real, a new folder on another disk
     tmp/rewind restore tmp/log.vol
     tmp/rewind list tmp/log.vol
     tmp/rewind get tmp/log.vol recovered-52/generation-51/station-1/2027-01-03.csv
@@ -38,16 +41,39 @@ After a restore, every path is as the chosen root had it, even if a later versio
 
 `create`, `put` and `remove` make and change a volume of your own, and `--help` describes each command. **Stop writing to a damaged volume until it's restored,** since each change pushes an older root off the ring.
 
-The exit code is 0 for success, even if files are lost. It's 1 if no root is sound, or damage is in a command's way, and 2 for any other failure.
+The exit code is 0 for success, even if files are lost. It's 1 if no root is sound, or damage is in a command's way, and 2 for any other failure. A rescue needs no sound root, and exits with 1 only if none is readable.
+
+## Rescuing files
+`rescue VOLUME FOLDER` only reads the volume. FOLDER mustn't exist yet, and the folder above it must. It copies every file that it can reach from the chosen root and the newer ones, even if it's unchanged or was later deleted. If no root is sound, it uses all that are readable.
+
+| In FOLDER | What it is |
+|-|-|
+| `whole/PATH` | The version that a restore would salvage, or else the chosen root's. With no sound root, it's the newest intact one. |
+| `partial/PATH` | Of the damaged versions newer than that, the one with the most bytes that verify. It has its full size, with zeros for the rest. |
+| `whole-G/PATH`, `partial-G/PATH` | A copy from generation G, whose path was needed for a folder. Its line says so. |
+| `report.txt` | All that was printed. It's saved last, so **a folder without it is unfinished:** rescue again, into a new one. |
+
+After the verdicts on the roots, each file has one line. Byte ranges count from 0 and include both ends.
+
+```
+  whole       a.csv  (from generation 48)
+  whole       b.csv  (from generation 48; a later version, in 51, is damaged)
+  partial     c.csv  (from generation 50; missing bytes 0-8191, 20480-20999; whole from generation 48)
+  partial     d.csv  (from generation 51; missing bytes 4096-8191)
+  lost        e.csv  (damaged in generation 51)
+  unreadable  logs/  (generation 51 may have other changes here)
+2 whole, 2 partial, 1 lost, 1 unreadable.
+```
 
 ## Limits
 - **Bad sectors.** A read error isn't taken for damage, and stops the command with exit code 2. If your disk has bad sectors, first copy the volume to another disk, by a tool that fills the gaps with zeros, such as `dd if=log.vol of=copy.vol bs=4096 conv=noerror,sync`. Then recover the copy.
+- **Names that the other disk can't hold.** A rescue stops with exit code 2 if that disk refuses a name, or takes two files' names for one, as a disk that ignores case may. Use a disk with a Linux file system then.
 - **Forged volumes.** Checksums detect accidents, not forgery, so don't give the program a volume from someone you don't trust. A forged one can make a restore swap two files that have one name, or keep a command busy without end.
 
 ## How it works
-Blocks are 4 KiB, and each pointer has the xxHash64 of its block. The format is at the top of src/layout.stet and src/ring.stet. src/scan.stet reads all the trees at once, survey.stet judges them, changes.stet and folders.stet compare them, and plan.stet decides each file's fate.
+Blocks are 4 KiB, and each pointer has the xxHash64 of its block. The format is at the top of src/layout.stet and src/ring.stet. src/scan.stet reads all the trees at once, survey.stet judges them, changes.stet and folders.stet compare them, and plan.stet decides each file's fate. For a rescue, inventory.stet picks the versions, pieces.stet finds which of their bytes verify, and rescue.stet copies them.
 
-On four cores, with the volume in the page cache, a preview of 16 roots that share a 4 GiB file takes 0.4 s and 40 MB. One of a 6.5 GB volume, in which every root rewrote 30,000 folders, takes 2.7 s and 340 MB.
+On four cores, with the volume in the page cache, a preview of 16 roots that share a 4 GiB file takes 0.4 s and 40 MB. One of a 6.5 GB volume, in which every root rewrote 30,000 folders, takes 2.7 s and 340 MB. A rescue of a 4 GiB file takes about 8 s and 85 MB, and one of 65,535 stations from a 13 GB volume takes 15 s and 490 MB.
 
 ## What's proved
 **Choosing a root**
@@ -73,10 +99,22 @@ The first four suppose that no folder has the same name twice. That the program 
 - The new root never takes the chosen root's slot. It takes that of a root that a file is salvaged from only with `--force`, and only if there's no other. The slot that's picked then is the oldest's.
 - A restore refuses only if it isn't forced and the ring has no root to spare, and it then writes nothing. `preview` and `restore` get their warning from one function, which prints it just when a restore would need `--force`. The wording and the exit codes are only tested.
 
+**Rescuing**
+
+The first two suppose that no folder has the same name twice.
+- Every file that can be reached in the trees that a rescue uses is listed. If any of its versions there is intact, it gets a whole copy, of the newest such version.
+- Each copy is of the version that the generation named has at that path. A whole copy's version verifies, and a partial copy's is newer.
+- A byte is listed as missing just if it's in the file and doesn't verify, and no two ranges touch. Among the versions that were found for a file, none that's newer than the whole copy has more bytes that verify than the partial copy, or as many and a newer generation.
+- Each copy is a new file of its version's full size. Every block that verifies is written at its own place, just after it has verified again, and nothing else is written.
+- The only files that a rescue writes are ones that it creates, below the folder that it has just made, so it can't change the volume or overwrite anything. That no name leads out of that folder rests on Stet's library, and is tested.
+- report.txt is saved only after every copy has been written and the folder has been synced.
+- The wording and order of the list, the numbers as they're printed, which folders are listed as unreadable, the path that each copy gets, the text of report.txt and the exit codes are only tested.
+
 The proofs are about calls that end without a panic, and take a parallel map to give a plain loop's result. Those that say when the ring has no root to spare suppose that the generation numbers, which go up to 2^63, haven't run out.
 
 ## What's checked as it runs
 - `get` checks each block against its checksum, and stops at the first that doesn't match. It's proved to read the volume in no other way, apart from its ring.
+- A rescue checks each block again as it copies it. If one no longer matches, it stops with exit code 2 and saves no report.
 - If a verdict or a comparison needed a block that the scan hadn't reached, the command would panic before it wrote anything.
 
 ## What's tested
@@ -88,4 +126,6 @@ The proofs are about calls that end without a panic, and take a parallel map to 
 - The warning that the ring has no root to spare is printed just when that's so, and a restore then refuses unless it's forced.
 - No two paths are shown alike, and the unchanged parts of a file keep their blocks.
 - A read error, or findings that can't be printed, stop a restore before it writes.
-- The built program recovers a 277 MB file, and a volume with 12,000 changed files in as many folders.
+- Rescues of random histories are compared with the model too: all that's printed, and every file on the disk afterwards. Some have no sound root, and in some, files and folders take each other's paths.
+- If report.txt is there after a power cut or a disk error at any step of a rescue, so is every copy. A rescue changes nothing if anything is at FOLDER, and can run beside other commands.
+- The built program rescues and restores a 277 MB file, and a volume with 12,000 changed files in as many folders.
