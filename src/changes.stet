@@ -56,15 +56,11 @@ pub spec fn look(scan: Scan, folder: Branch, path: [u8]) -> Sight {
   }
 }
 
-// Having no base is like having an empty tree that's older than any root.
-fn top_of(base: Root?) -> Branch { base?.top else Branch.empty(:folder) }
-
-pub fn generation_of(base: Root?) -> Int { base?.generation else 0 }
-
 // Whether a root that's newer than `base` hides the path, or has something else there.
 pub spec fn is_change(scan: Scan, base: Root?, roots: [Root], seen: Sighting) -> Bool {
-  seen.generation > generation_of(base)
-    and (seen.sight == :hidden or look(scan, top_of(base), seen.path.bytes) != seen.sight)
+  seen.generation > (base?.generation else 0)
+    and (seen.sight == :hidden
+      or look(scan, base?.top else Branch.empty(:folder), seen.path.bytes) != seen.sight)
     and any root in roots {
       root.generation == seen.generation and look(scan, root.top, seen.path.bytes) == seen.sight
     }
@@ -97,10 +93,15 @@ pub spec fn Changes.lists(self, seen: Sighting) -> Bool {
 // A tree that has no such folder has an empty one here.
 type Comparison { path: Text, base: Branch, newer: Map<Branch, Span> = Map() }
 
+// Having no base is like having an empty tree that's older than any root.
+fn top_of(base: Root?) -> Branch { base?.top else Branch.empty(:folder) }
+
+fn generation_of(base: Root?) -> Int { base?.generation else 0 }
+
 // `roots` are the ring's, with the newest first. With no base, all of their files are new.
 pub fn since(scan: Scan, base: Root?, roots: [Root]) -> Changes {
   // No change is missed.
-  claim if has_unique_names(scan) and verifies(scan, top_of(base)) {
+  claim if has_unique_names(scan) and verifies(scan, base?.top else Branch.empty(:folder)) {
     every seen: Sighting {
       not is_change(scan, base, roots, seen) or result.tells_of(seen)
     }
