@@ -1,8 +1,8 @@
 # Notes
 
 ## Open questions
-- What should a rescue do if FOLDER exists and no root is readable either? For now it says that FOLDER exists, and exits with 2.
-- What if a block verifies when the trees are checked, but not when a rescue reads it again to copy it? For now that counts as a read error: it stops with 2 and leaves no report.txt, and another rescue can be run.
+- What should `restore --in-place` do if a salvaged file's path is needed as a folder, or a folder on its path as a file? For now a file that's listed as lost keeps its place, and of two salvaged files the one from the newer generation gets it. The other goes in `recovered-N/generation-G/PATH`, as in a plain restore, and the last line doesn't count it.
+- What if a file that's put in place has the recovery folder's name at the start of its path? For now that name counts as taken, so the folder gets `-2`, though a plain restore's wouldn't.
 
 ## Rules that must always hold
 1. The volume is rewound to the newest root whose whole tree verifies. If there's none, I'm told so, and nothing is changed.
@@ -17,6 +17,9 @@
 10. Every whole copy that a rescue makes is byte for byte the version named. Every byte of a partial copy either verified at that place in the version named, or is a zero in a range listed as missing. No byte that verifies is listed as missing.
 11. A rescue never changes the volume, overwrites nothing, and writes nothing outside FOLDER, whatever names the volume holds.
 12. If a rescue's report.txt is there, even after a power cut, so is every copy that it lists, complete.
+13. An in-place restore is one change to the volume, which happens completely or not at all.
+14. Each file that an in-place restore's last line counts can then be read at its own path, byte for byte the version that the findings name.
+15. Only with `--in-place` does a restore change a path that the chosen root has. Even then, a file that's listed as lost stays as the chosen root had it.
 
 ## Other rules
 - If a file's newest version is damaged, but an earlier one that the rewind would also drop is intact, it's listed as salvaged. Its line says that a later version is damaged.
@@ -32,12 +35,15 @@
 - A restore adds a root in the ring's next slot, but skips generation numbers so as not to replace the chosen root, or one that it salvages a file from. Later changes carry on from there, so for one lap the root that they replace may not be the oldest.
 - A restore that was itself damaged uses up a spare root, so repeating it on a disk that still lies can leave the ring with none.
 - The recovery folder is `recovered-N`, for the new generation N, with `-2`, `-3` and so on if that name is taken.
+- An in-place restore leaves a salvaged file out of place only if a file that ends up in the tree is in its way. Either way, the chosen root's version of it moves to the recovery folder.
 - A restore prints its findings before it writes, and changes nothing if they can't be printed. If only its last line can't be, it exits with 2 though the volume is restored.
 - A rescue uses the chosen root and every newer readable one, or all readable roots if none is sound. Every file that it can reach there gets one line, even if it's unchanged or was later deleted. Each unreadable folder gets one too, with the newest generation in which it's unreadable.
 - In a rescue, a version's generation is the newest of those trees that has it, but the chosen root's versions have the chosen generation. The whole copy is the newest intact version.
 - The partial copy is of the damaged version with the most bytes that verify, the newest in a tie, among those newer than the whole copy. There's none if no byte verifies. Versions are never mixed, and all that's below a damaged index is missing.
 - A copy goes in `whole-G/` or `partial-G/` only if another copy of the same kind needs its path for a folder. Like `whole/` and `partial/`, these are made only if they get a file.
 - A rescue makes FOLDER, but not the folders above it. It prints the roots before it copies, and the list after it has saved report.txt. So if only the list can't be printed, it exits with 2 though the folder is finished.
+- If FOLDER exists, a rescue says so and exits with 2, even if no root is readable either.
+- If a block verifies when the trees are checked, but not when a rescue reads it again to copy it, the rescue stops with 2 and leaves no report.txt.
 - A rescue that stops leaves its unfinished folder, and never resumes it.
 - A name is 1 to 255 bytes of UTF-8, other than `.` and `..`, with no slash or ASCII control character. A byte on the command line that isn't UTF-8 is stored as a private-use character, which counts as four. A folder exists only while it has a file below it.
 - In a report or a listing, a direction mark, a control character, a byte that isn't UTF-8 or U+FFFD is shown as U+FFFD followed by its bytes in hex, as in `M�[fc]ller`. `get` takes the bytes themselves, and a rescue names its copies with them.
