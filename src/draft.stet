@@ -8,6 +8,7 @@ import ./volume { Volume }
 
 type OpenFolder {
   old_version: Branch,
+  parent: Size?,  // Its position in the draft. The top folder has none.
   entries: Map<Name, Branch>,
   open_subfolders: Map<Name, Size> = Map(),  // Their positions in the draft.
 }
@@ -18,11 +19,12 @@ pub type Draft {
 }
 
 // A damaged folder is never opened, since its next version would silently drop the hidden names.
-fn open_folder(volume: Volume, folder: Branch) -> OpenFolder {
+fn open_folder(volume: Volume, folder: Branch, parent: Size?) -> OpenFolder {
   listing = leaves.read_folder(volume, folder)
   if listing.damage is some(damage) { fail damage }
   OpenFolder {
     old_version: folder,
+    parent,
     entries: Map.of(listing.entries, entry => (entry.name, entry.branch)),
   }
 }
@@ -31,7 +33,7 @@ fn open_folder(volume: Volume, folder: Branch) -> OpenFolder {
 pub fn Draft.new(volume: Volume, base: Root, sources: [Generation] = []) -> Draft {
   Draft {
     generation: volume.next_generation(base, sources),
-    folders: [open_folder(volume, base.top)],
+    folders: [open_folder(volume, base.top, none)],
   }
 }
 
@@ -42,7 +44,7 @@ fn Draft.open_parent(edit self, volume: Volume, path: FilePath) -> Size {
     if not @folders[parent].open_subfolders.has(name) {
       folder = @folders[parent].entries.get_or_insert(name, Branch.empty(:folder))
       if folder.kind == :file { fail PathProblem.below_file }
-      @folders.push(open_folder(volume, folder))
+      @folders.push(open_folder(volume, folder, parent))
       @folders[parent].open_subfolders[name] = @folders.size - 1
     }
 
@@ -87,11 +89,22 @@ pub fn Draft.attach(edit self, volume: Volume, path: FilePath, file: Branch) {
 
 pub fn Draft.has_top_entry(self, name: Str) -> Bool { @folders[0].entries.has(name) }
 
-pub fn Draft.remove(edit self, volume: Volume, path: FilePath) {
-  parent = @open_parent(volume, path)
-  name = path[path.size - 1]
-  if @folders[parent].file(name) is none { fail PathProblem.missing }
-  _ = @folders[parent].entries.swap_remove(name)
+// Takes a file out of the tree, and returns it. A folder that's left empty goes too, so that a file
+// can have its name.
+pub fn Draft.remove(edit self, volume: Volume, path: FilePath) -> Branch {
+  var position = @open_parent(volume, path)
+  file = @folders[position].file(path[path.size - 1])
+
+  // If the file is missing, this takes back the folders that were just added on the way to it.
+  for name in reverse path {
+    edit folder = @folders[position]
+    _ = folder.entries.swap_remove(name)
+    _ = folder.open_subfolders.swap_remove(name)
+    if not folder.entries.is_empty() { break }
+    position = folder.parent else break
+  }
+
+  file else fail PathProblem.missing
 }
 
 pub fn Draft.commit(take self, edit volume: Volume, now: Moment) {

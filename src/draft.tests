@@ -17,6 +17,32 @@ test "folders come and go with their files" {
   expect volume.open_to_read("v").ring.roots[0].top.is_empty()
 }
 
+test "a file can take the name of a folder that the same draft has emptied" {
+  _ = new_volume()
+  commit([("a/b/c", "1"), ("a/d", "2"), ("e/f", "3"), ("e/g", "4")])
+  commit([("a/b/c", none), ("a/d", none), ("a", "5"), ("e/f", none)])
+  expect newest_files() == ["a=5", "e/g=4"]
+
+  expect commit([("a", none), ("a/b", "6"), ("a", "7")]) fails PathProblem.is_folder
+  commit([("e/g", none), ("e/h", "8")])
+  expect newest_files() == ["a=5", "e/h=8"]
+}
+
+test "a removal returns the file, and one that fails leaves no folder in the way" {
+  _ = new_volume()
+  put("a/b", "1")
+  file = branch_at("a/b")
+
+  var disk = volume.open_to_write("v")
+  var draft = Draft(disk, disk.newest_root())
+  expect draft.remove(disk, ["x", "y", "z"]) fails PathProblem.missing
+  expect draft.remove(disk, ["a", "c"]) fails PathProblem.missing
+  expect draft.remove(disk, ["a", "b"]) == file
+  draft.attach(disk, ["x"], file)
+  draft.commit(edit disk, Moment.epoch())
+  expect newest_files() == ["x=1"]
+}
+
 test "a commit writes only the file and the folders above it" {
   _ = new_volume()
   commit([("a/b", "1"), ("c/d", "2")])

@@ -19,7 +19,7 @@ pub fn put(volume_path: Path, path: FilePath) {
 pub fn remove(volume_path: Path, path: FilePath) {
   var disk = volume.open_to_write(volume_path)
   var draft = Draft(disk, disk.newest_root())
-  draft.remove(disk, path)
+  _ = draft.remove(disk, path)
   draft.commit(edit disk, Clock.now())
 }
 

@@ -55,7 +55,7 @@ pub fn commit(changes: [(Str, Str?)]) {
     if contents is some(text) {
       draft.write_bytes(edit disk, tree.parse_path(path), copy text.bytes)
     } else {
-      draft.remove(disk, tree.parse_path(path))
+      _ = draft.remove(disk, tree.parse_path(path))
     }
   }
 
