@@ -11,7 +11,7 @@ import ./volume { Damage, NoRoots }
 // Rewinds a damaged copy-on-write volume to its newest sound root, and salvages later files.
 type Command =
   | preview(volume: cli.File)  // test the roots, and list what a rewind would salvage and lose
-  // rewind, and attach the salvaged files in a recovery folder
+  // rewind, and put salvaged files in a recovery folder, or with --in-place at their own paths
   | restore(volume: cli.File, recovery.Options)
   // copy every file that can be reached, even a damaged one, into a new folder
   | rescue(volume: cli.File, folder: cli.File)
@@ -31,9 +31,9 @@ fn run(command: Command) {
   // Asking for a preview runs nothing that can write.
   claim if command is :preview(_) { io.open_to_write never called and io.save_new never called }
 
-  // A restore is forced only if that was asked for.
-  claim before recovery.restore(_, force) {
-    command is :restore(_, options) and force == options.force
+  // A restore is forced, or in place, just if that was asked for.
+  claim before recovery.restore(_, force, in_place) {
+    command is :restore(_, options) and force == options.force and in_place == options.in_place
   }
 
   // Only a rescue makes a folder of copies.
@@ -52,7 +52,7 @@ fn run(command: Command) {
 
   match command {
     :preview(file) => recovery.preview(file.path())
-    :restore(file, options) => recovery.restore(file.path(), options.force)
+    :restore(file, options) => recovery.restore(file.path(), options.force, options.in_place)
     :rescue(file, folder) => rescue.run(file.path(), folder.path())
     :simulate(file, options) => simulator.run(file.path(), options)
     :create(file) => volume.create(file.path(), Clock.now())

@@ -439,6 +439,114 @@ test "a restore takes turns with other writers" with scenarios {
   })
 }
 
+test "an in-place restore puts salvaged files at their own paths, and keeps the old versions"
+    with scenarios {
+  scenarios.run(main, autostart: false, () => {
+    expect run_command("simulate a")
+      == CommandResult { stdout: "Logged 50 hours. The disk lost 1 of the last 24 blocks.\n" }
+    expect run_command("restore --in-place a") == CommandResult {
+      stdout: """
+        Checked 16 roots by reading 225 blocks.
+          generation 51  2027-01-03T02:00:00.000Z  damaged: block 545 doesn't match its checksum
+          generation 50  2027-01-03T01:00:00.000Z  damaged: block 545 doesn't match its checksum
+          generation 49  2027-01-03T00:00:00.000Z  damaged: block 545 doesn't match its checksum
+          generation 48  2027-01-02T23:00:00.000Z  sound, and chosen
+          generation 47  2027-01-02T22:00:00.000Z  sound
+          generation 46  2027-01-02T21:00:00.000Z  sound
+          generation 45  2027-01-02T20:00:00.000Z  sound
+          generation 44  2027-01-02T19:00:00.000Z  sound
+          generation 43  2027-01-02T18:00:00.000Z  sound
+          generation 42  2027-01-02T17:00:00.000Z  sound
+          generation 41  2027-01-02T16:00:00.000Z  sound
+          generation 40  2027-01-02T15:00:00.000Z  sound
+          generation 39  2027-01-02T14:00:00.000Z  sound
+          generation 38  2027-01-02T13:00:00.000Z  sound
+          generation 37  2027-01-02T12:00:00.000Z  sound
+          generation 36  2027-01-02T11:00:00.000Z  sound
+        Rewinding to generation 48 affects these files:
+          salvaged    station-1/2027-01-02.csv  (from generation 51)
+          salvaged    station-1/2027-01-03.csv  (from generation 51)
+          salvaged    station-2/2027-01-02.csv  (from generation 51)
+          salvaged    station-2/2027-01-03.csv  (from generation 51)
+          lost        station-3/2027-01-02.csv  (damaged in generation 51)
+          salvaged    station-3/2027-01-03.csv  (from generation 51)
+        5 salvaged, 1 lost, 0 unreadable.
+        Restored generation 48 as generation 52, with 5 files put in place. The other versions and this list are in recovered-52/.
+
+        """,
+    }
+
+    expect run_command("list a").stdout.lines() == [
+      "       45566  recovered-52/generation-48/station-1/2027-01-02.csv",
+      "       45566  recovered-52/generation-48/station-2/2027-01-02.csv",
+      "         454  recovered-52/report.txt",
+      "       47546  station-1/2027-01-01.csv",
+      "       47546  station-1/2027-01-02.csv",
+      "        3986  station-1/2027-01-03.csv",
+      "       47546  station-2/2027-01-01.csv",
+      "       47546  station-2/2027-01-02.csv",
+      "        3986  station-2/2027-01-03.csv",
+      "       47546  station-3/2027-01-01.csv",
+      "       45566  station-3/2027-01-02.csv",
+      "        3986  station-3/2027-01-03.csv",
+    ]
+  })
+}
+
+test "an in-place restore can be forced, and counts a single file" with scenarios {
+  scenarios.run(main, autostart: false, () => {
+    expect run_command("simulate b --stations 2 --hours 4 --lying-hours 2 --loss 30 --seed 7")
+      == CommandResult { stdout: "Logged 4 hours. The disk lost 4 of the last 16 blocks.\n" }
+    expect run_command("restore --in-place --force b") == CommandResult {
+      stdout: """
+        Checked 5 roots by reading 24 blocks.
+          generation 5  2027-01-01T04:00:00.000Z  damaged: block 36 doesn't match its checksum
+          generation 4  2027-01-01T03:00:00.000Z  damaged: block 27 doesn't match its checksum
+          generation 3  2027-01-01T02:00:00.000Z  sound, and chosen
+          generation 2  2027-01-01T01:00:00.000Z  sound
+          generation 1  2027-01-01T00:00:00.000Z  sound
+        Rewinding to generation 3 affects these files:
+          lost        station-1/2027-01-01.csv  (damaged in generation 5)
+          salvaged    station-2/2027-01-01.csv  (from generation 4; a later version, in 5, is damaged)
+        1 salvaged, 1 lost, 0 unreadable.
+        Restored generation 3 as generation 6, with 1 file put in place. The other versions and this list are in recovered-6/.
+
+        """,
+    }
+
+    expect run_command("list b").stdout.lines() == [
+      "        3986  recovered-6/generation-3/station-2/2027-01-01.csv",
+      "         242  recovered-6/report.txt",
+      "        3986  station-1/2027-01-01.csv",
+      "        5966  station-2/2027-01-01.csv",
+    ]
+  })
+}
+
+test "an in-place restore of a sound volume has nothing to rewind" with scenarios {
+  scenarios.run(main, autostart: false, () => {
+    expect run_command("simulate c --hours 2 --loss 0")
+      == CommandResult { stdout: "Logged 2 hours. The disk lost 0 of the last 14 blocks.\n" }
+    expect run_command("restore --in-place c") == CommandResult {
+      stdout: """
+        Checked 3 roots by reading 14 blocks.
+          generation 3  2027-01-01T02:00:00.000Z  sound, and chosen
+          generation 2  2027-01-01T01:00:00.000Z  sound
+          generation 1  2027-01-01T00:00:00.000Z  sound
+        The newest root is sound, so there's nothing to rewind.
+
+        """,
+    }
+  })
+}
+
+test "the help describes --in-place" with scenarios {
+  with_volume(() => {
+    expect run_command(each("--help", "restore --help")).stdout.contains("at their own paths")
+    expect run_command("restore --help").stdout.contains("\n  --in-place  ")
+  })
+}
+
 test "the simulator's disk loses only the blocks of its last hours" with scenarios {
   with_volume(() => {
     expect run_command("simulate honest --hours 4 --loss 0").exit_code == 0

@@ -3,19 +3,21 @@ import cli
 import io
 import ./draft { Draft }
 import ./leaves
+import ./placement { Placement }
 import ./plan { Plan }
 import ./report
 import ./ring { Generation }
 import ./scan { Scan }
 import ./survey { Survey }
-import ./tree
+import ./tree { FilePath }
 import ./volume { Volume }
 
 pub data NoSoundRoot {}
 pub data NoSpareRoot {}
 
 pub data Options {
-  force: Bool,  // go ahead even if the ring has no root to spare
+  force: Bool,     // go ahead even if the ring has no root to spare
+  in_place: Bool,  // put salvaged files at their own paths, and the old versions in the folder
 }
 
 pub Options is cli.Cli
@@ -100,7 +102,7 @@ spec fn has_found_own_recovery(disk: Volume) -> Bool {
 }
 
 // The findings are printed before anything is written, since a second run wouldn't repeat them.
-pub fn restore(volume_path: Path, force: Bool = false) {
+pub fn restore(volume_path: Path, force: Bool = false, in_place: Bool = false) {
   // Nothing is written unless there's a sound root. If it's the newest, only that root is, and only
   // if a restore made it.
   claim before io.File.write_at(_, _, _) {
@@ -136,9 +138,9 @@ pub fn restore(volume_path: Path, force: Bool = false) {
       and Volume.cut_back_and_reopen never called
   }
 
-  // What's restored is what was printed.
-  claim before apply(_, rewind, _) {
-    last examine returned found and identical(found, some(rewind))
+  // What's restored is what was printed, in the way that was asked for.
+  claim before apply(_, rewind, _, is_in_place) {
+    is_in_place == in_place and last examine returned found and identical(found, some(rewind))
   }
 
   claim if succeeds {
@@ -149,14 +151,22 @@ pub fn restore(volume_path: Path, force: Bool = false) {
   rewind = examine(disk) else return confirm_newest_root(disk)
   if not force and source_at_risk(disk, rewind) is not none { fail NoSpareRoot {} }
 
-  folder = apply(edit disk, rewind, Clock.now())
+  (folder, placed) = apply(edit disk, rewind, Clock.now(), in_place)
   io.write_stdout(
-    "Restored generation {rewind.chosen.generation} as generation {disk.newest_root().generation}."
-      + " The salvaged files and this list are in {folder}/.\n"
+    report.restored(
+      rewind,
+      disk.newest_root().generation,
+      folder,
+      if in_place { placed } else { none },
+    )
   )
 }
 
 fn recovery_folder(generation: Generation) -> Text { "recovered-{generation}" }
+
+fn recovery_path(folder: Str, generation: Generation, path: Str) -> FilePath {
+  tree.parse_path("{folder}/generation-{generation}/{path}")
+}
 
 // The newest root may be that of a restore that couldn't sync it, so a restore's root is written
 // again. No other is, since a power cut could garble it, and only a restore can be repeated.
@@ -176,9 +186,10 @@ spec fn salvages_from(rewind: Plan, slot: Int) -> Bool {
   }
 }
 
-// Commits a new root that has the chosen tree and a recovery folder, and returns the folder's name.
-// Each generation's files get a subfolder, since a file in one may be a folder in another.
-fn apply(edit disk: Volume, rewind: Plan, now: Moment) -> Text {
+// Commits a new root that has the chosen tree and a recovery folder. Returns the folder's name, and
+// how many files were put in place. In the folder, each generation's files get a subfolder, since a
+// file in one may be a folder in another.
+fn apply(edit disk: Volume, rewind: Plan, now: Moment, in_place: Bool = false) -> (Text, Size) {
   // The new root never takes the chosen one's place in the ring.
   claim before Volume.write_slot(_, slot, _) { slot != rewind.chosen.generation % 16 }
 
@@ -202,11 +213,13 @@ fn apply(edit disk: Volume, rewind: Plan, now: Moment) -> Text {
     at >= old disk.block_count * 4096 or (at < 16 * 4096 and at % 4096 == 0 and bytes.size <= 512)
   }
 
-  // It starts from the chosen tree, and attaches each salvaged file and no other.
+  // It starts from the chosen tree, and attaches each salvaged file. The only others that it
+  // attaches are those that it took out, which it does only if it's in place.
   claim before Draft.new(_, base, _) { base == rewind.chosen }
-  claim Draft.remove never called
+  claim if not in_place { Draft.remove never called }
   claim before Draft.attach(_, _, _, file) {
-    any _, fate in rewind.fates { fate is :salvaged(salvage) and salvage.file == file }
+    (any _, fate in rewind.fates { fate is :salvaged(salvage) and salvage.file == file })
+      or any Draft.remove(_, _, _) returned removed { removed == file }
   }
 
   claim before Draft.commit(_, _, _) {
@@ -219,12 +232,15 @@ fn apply(edit disk: Volume, rewind: Plan, now: Moment) -> Text {
 
   // Two files may have the same blocks, as empty ones do, and each needs a name of its own.
   claim before Draft.commit(_, _, _) {
-    Draft.attach.calls.size == rewind.fates.count((_, fate) => fate is :salvaged(_))
+    in_place or Draft.attach.calls.size == rewind.fates.count((_, fate) => fate is :salvaged(_))
   }
 
   claim if succeeds { Draft.commit returned _ }
 
   var draft = Draft(disk, rewind.chosen, rewind.sources())
+  moved = if in_place { placement.put_in_place(edit draft, disk, rewind) } else { Placement {} }
+
+  // A file that was just put in place may have taken the name.
   var folder = recovery_folder(draft.generation), attempt = 1
   while draft.has_top_entry(folder) {
     attempt += 1
@@ -233,18 +249,22 @@ fn apply(edit disk: Volume, rewind: Plan, now: Moment) -> Text {
 
   for path, fate in rewind.fates {
     // Each salvaged file so far has been attached once.
-    invariant Draft.attach.calls.size
-      == rewind.fates.entry_list()[..rewind.fates.size - _rest.size()]
-        .count(it => it.value is :salvaged(_))
+    invariant in_place
+      or Draft.attach.calls.size
+        == rewind.fates.entry_list()[..rewind.fates.size - _rest.size()]
+          .count(it => it.value is :salvaged(_))
 
-    if fate is :salvaged(salvage) {
-      new_path = tree.parse_path("{folder}/generation-{salvage.generation}/{path}")
-      draft.attach(disk, new_path, salvage.file)
+    if fate is :salvaged(salvage) and not moved.placed.has(path) {
+      draft.attach(disk, recovery_path(folder, salvage.generation, path), salvage.file)
     }
+  }
+
+  for path, file in moved.taken_out {
+    draft.attach(disk, recovery_path(folder, rewind.chosen.generation, path), file)
   }
 
   list = report.losses(rewind).into_bytes()
   draft.write_bytes(edit disk, tree.parse_path("{folder}/report.txt"), list)
   draft.commit(edit disk, now)
-  folder
+  (folder, moved.placed.size)
 }

@@ -34,6 +34,14 @@ pub fn no_spare_root(replaced: Generation) -> Text {
     + " Copy the volume to another disk.\n"
 }
 
+// Returns a restore's last line. `placed` is none unless it was in place.
+pub fn restored(plan: Plan, generation: Generation, folder: Str, placed: Size?) -> Text {
+  start = "Restored generation {plan.chosen.generation} as generation {generation}"
+  count = placed else return "{start}. The salvaged files and this list are in {folder}/.\n"
+  "{start}, with {count.with_noun("file", "files")} put in place."
+    + " The other versions and this list are in {folder}/.\n"
+}
+
 pub fn losses(plan: Plan) -> Text {
   claim every path, fate in plan.fates { result.contains(file_line(path, fate)) }
   claim every folder in plan.unreadable_folders { result.contains(folder_line(folder)) }
