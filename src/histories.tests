@@ -4,6 +4,8 @@ import random
 import ./helpers { commit, flip_bit, lose_block }
 import ./layout { block_size, ring_slots }
 import ./ring
+import ./tree
+import ./volume { Damage }
 
 // Some of these are folders of others. The long ones take several pages of one folder.
 fn any_path(edit rng: random.Rng) -> Text {
@@ -23,6 +25,21 @@ pub fn change_a_few_files(edit rng: random.Rng, step: Int) {
   commit(changes.map(((path, contents)) => (path[..], contents.map(text => text[..])))) catch e {
     if e is io.Error(error) { fail error }
   }
+}
+
+// Replaces a file with one above or below it, or just changes one, among a few paths.
+pub fn swap_files_and_folders(edit rng: random.Rng, step: Int) {
+  path = List.filled_by(1 + rng.below(3), _ => ["p", "pp"][rng.below(2)]).join("/")
+  disk = volume.open_to_read("v")
+  files = tree.contents(disk, disk.newest_root().top).files
+  var changes = List<(Str, Str?)>()
+  for (other, _) in files {
+    if other.starts_with("{path}/") or path.starts_with("{other}/") { changes.push((other, none)) }
+  }
+
+  contents = "{step}"
+  changes.push((path, contents))
+  commit(changes) catch Damage(_) {}
 }
 
 pub fn add_wide_folder() {

@@ -246,13 +246,40 @@ pub fn ModelRewind.losses(self) -> Text {
   text + "{salvaged} salvaged, {histories.size - salvaged} lost, {unreadable.size} unreadable.\n"
 }
 
+// Returns the paths at which an in-place restore puts salvaged files. The chosen root's other files
+// stay, and then each generation, from the newest, gets the paths that are still free.
+pub fn ModelRewind.placed_paths(self) -> List<Text> {
+  sources = Map.of_pairs(@histories().filter_map((path, it) => (path, (try it.intact).0)))
+  staying = @base.files.keys().filter(path => not sources.has(path))
+  var placed = List<Text>()
+  for tree in @newer {
+    for path, generation in sources {
+      is_free = (staying + placed).all(other => {
+        not other.starts_with("{path}/") and not path.starts_with("{other}/")
+      })
+
+      if generation == tree.generation and is_free { placed.push(path) }
+    }
+  }
+
+  placed
+}
+
 // Returns the files that a restore should leave, apart from its report.
-pub fn ModelRewind.restored_files(self, folder: Str) -> Map<Text, ModelFile> {
+pub fn ModelRewind.restored_files(
+  self,
+  folder: Str,
+  in_place: Bool = false,
+) -> Map<Text, ModelFile> {
+  placed: List<Text> = if in_place { @placed_paths() } else { [] }
   var files = copy @base.files
   for path, history in @histories() {
-    if history.intact is some((generation, file)) {
-      files["{folder}/generation-{generation}/{path}"] = file
+    (generation, file) = history.intact else continue
+    if in_place and files.swap_remove(path) is some(replaced) {
+      files["{folder}/generation-{@base.generation}/{path}"] = replaced
     }
+
+    files[if placed.has(path) { path } else { "{folder}/generation-{generation}/{path}" }] = file
   }
 
   files

@@ -2,7 +2,10 @@
 import random
 import system { FakeDisk, FakeStdout }
 import ./helpers { blocks_read_by, commit, flip_bit, lose_block, new_volume, put, skip_to_block }
-import ./histories { add_wide_folder, any_block, change_a_few_files, damage_block, damage_volume }
+import ./histories {
+  add_wide_folder, any_block, change_a_few_files, damage_block, damage_volume,
+  swap_files_and_folders,
+}
 import ./layout { Branch, block_size, fanout }
 import ./leaves
 import ./ring { Root }
@@ -17,19 +20,22 @@ fn take_output() -> Text { replace(edit Stdout.out, []).utf8_lossy() }
 
 // Runs a preview and then a restore, and compares all that they print and save with the model. A
 // restore that's refused is run again with force.
-fn check_a_restore(force: Bool = false) {
+fn check_a_restore(force: Bool = false, in_place: Bool = false) {
   image = io.read("v")
   before = model.read(image)
   if before.trees.is_empty() {
     expect preview("v") fails NoRoots {}
-    for is_forced in [false, true] { expect restore("v", is_forced) fails NoRoots {} }
+    for is_forced in [false, true] { expect restore("v", is_forced, in_place) fails NoRoots {} }
     expect io.read("v") == image
     return
   }
 
   rewind = before.rewind() else {
     expect preview("v") fails NoSoundRoot {}
-    for is_forced in [false, true] { expect restore("v", is_forced) fails NoSoundRoot {} }
+    for is_forced in [false, true] {
+      expect restore("v", is_forced, in_place) fails NoSoundRoot {}
+    }
+
     expect take_output() == before.verdicts().repeat(3)
     expect io.read("v") == image
     return
@@ -42,12 +48,12 @@ fn check_a_restore(force: Bool = false) {
 
   findings = before.verdicts() + rewind.losses() + rewind.warning()
   if rewind.needs_force() {
-    expect restore("v") fails NoSpareRoot {}
+    expect restore("v", false, in_place) fails NoSpareRoot {}
     expect take_output() == findings
     expect io.read("v") == image
   }
 
-  restore("v", force or rewind.needs_force())
+  restore("v", force or rewind.needs_force(), in_place)
   restored = take_output()
   if rewind.newer.is_empty() {
     expect previewed
@@ -62,20 +68,23 @@ fn check_a_restore(force: Bool = false) {
   base = rewind.base.generation
   generation = rewind.new_generation()
   folder = "recovered-{generation}"
-  expect restored
-    == findings
-      + "Restored generation {base} as generation {generation}."
-      + " The salvaged files and this list are in {folder}/.\n"
+  ending = if in_place {
+    ", with {rewind.placed_paths().size.with_noun("file", "files")} put in place."
+      + " The other versions and this list are in {folder}/.\n"
+  } else {
+    ". The salvaged files and this list are in {folder}/.\n"
+  }
 
-  check_restored_tree(rewind, generation)
+  expect restored == "{findings}Restored generation {base} as generation {generation}{ending}"
+  check_restored_tree(rewind, generation, in_place)
 }
 
-fn check_restored_tree(rewind: ModelRewind, generation: Int) {
+fn check_restored_tree(rewind: ModelRewind, generation: Int, in_place: Bool = false) {
   folder = "recovered-{generation}"
   var after = copy model.read(io.read("v")).trees[0]
   expect after.generation == generation and after.first_damage is none
   expect after.files.swap_remove("{folder}/report.txt")?.bytes == rewind.losses().into_bytes()
-  expect after.files == rewind.restored_files(folder)
+  expect after.files == rewind.restored_files(folder, in_place)
 }
 
 test "restores agree with the plain model" {
@@ -102,6 +111,35 @@ test "they agree after flipped bits, misplaced blocks, lost roots and a volume t
     for step in 0..rng.below(20) { change_a_few_files(edit rng, step) }
     for _ in 0..1 + rng.below(6) { damage_volume(edit rng, old_ring) }
     check_a_restore()
+  }
+}
+
+test "in-place restores agree too, after any kind of damage and after other restores" {
+  set_time_limit(120s)
+  var rng = random.new(each(200..260))
+  _ = new_volume()
+  add_wide_folder()
+
+  for round in 0..3 {
+    old_ring = io.open("v").read_exact(0, ring.ring_size) else panic("the ring is never cut")
+    for step in 0..rng.below(20) { change_a_few_files(edit rng, step) }
+    for _ in 0..1 + rng.below(6) { damage_volume(edit rng, old_ring) }
+    check_a_restore(in_place: round == 2 or rng.below(3) > 0)
+  }
+}
+
+test "they agree when files and folders keep taking each other's paths" {
+  set_time_limit(120s)
+  var rng = random.new(each(0..100))
+  _ = new_volume()
+
+  for _ in 0..2 {
+    for step in 0..rng.below(5) { swap_files_and_folders(edit rng, step) }
+    put("lost", "damaged")
+    lose_block(helpers.branch_at("lost").block)
+    for step in 10..10 + rng.below(10) { swap_files_and_folders(edit rng, step) }
+    for _ in 0..rng.below(3) { lose_block(any_block(edit rng)) }
+    check_a_restore(in_place: true)
   }
 }
 
@@ -235,7 +273,7 @@ test "there's a warning, and force matters, just if the ring has no root to spar
   expect take_output()
       .contains("no root to spare, so a restore needs --force, and replaces generation 3.")
     == (spare is none)
-  check_a_restore(force: each(false, true))
+  check_a_restore(force: each(false, true), in_place: each(false, true))
 }
 
 test "a second restore that has no root to spare replaces the oldest, and not the logger's newest" {
