@@ -430,6 +430,9 @@ test "a restore takes turns with other writers" with scenarios {
     ("restore v", "put v c"),
     ("put v c", "restore v"),
     ("list v", "restore v"),
+    ("restore --in-place v", "restore v"),
+    ("restore --in-place v", "put v b"),
+    ("list v", "restore --in-place v"),
   )
 
   with_volume(() => {
@@ -537,6 +540,35 @@ test "an in-place restore of a sound volume has nothing to rewind" with scenario
 
         """,
     }
+  })
+}
+
+test "with no sound root or none to spare, --in-place changes nothing about a refusal"
+    with scenarios {
+  scenarios.run(main, autostart: false, () => {
+    if each(true, false) {
+      _ = simulate_no_spare_root()
+    } else {
+      expect run_command("simulate v --lying-hours 24").exit_code == 0
+    }
+
+    before = image()
+    refusal = run_command("restore v")
+    expect refusal.exit_code != 0
+    expect run_command("restore --in-place v") == refusal
+    expect image() == before
+  })
+}
+
+test "an in-place restore happens completely or not at all" with scenarios {
+  set_time_limit(120s)
+  with_volume(() => {
+    suffer_lost_writes()
+    check_all_or_nothing("restore --in-place v", reads: [
+      "list v",
+      "get v flow/tue",
+      "get v recovered-11/generation-4/flow/tue",
+    ])
   })
 }
 

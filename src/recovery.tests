@@ -188,6 +188,7 @@ fn damage_a_full_ring(spare: Int? = none) -> ModelRewind {
 
 test "a restore that's cut short has finished, or else leaves all that it could have salvaged" {
   rewind = damage_a_full_ring()
+  in_place = each(false, true)
   changes_before_fault = each(0..5)
   if each(true, false) {
     Disk.power_loss_after = changes_before_fault
@@ -196,7 +197,7 @@ test "a restore that's cut short has finished, or else leaves all that it could 
   }
 
   is_finished = {
-    restore("v", force: true)
+    restore("v", force: true, in_place: in_place)
     true
   } catch io.Error(_) {
     false
@@ -210,10 +211,10 @@ test "a restore that's cut short has finished, or else leaves all that it could 
   now = model.read(io.read("v"))
   if not is_finished and now.trees[0].generation == 17 {
     expect now.rewind()?.losses() == rewind.losses()
-    check_a_restore()
+    check_a_restore(in_place: in_place)
   }
 
-  check_restored_tree(rewind, 19)
+  check_restored_tree(rewind, 19, in_place)
 }
 
 test "a restore that succeeds outlasts a power cut, whichever of an earlier one's changes failed" {
@@ -224,12 +225,13 @@ test "a restore that succeeds outlasts a power cut, whichever of an earlier one'
 
   // A write or a sync fails, and so may each step of taking it back.
   Fs.failing_changes = [each(0..5), each(0..5), each(0..3)]
-  restore("v") catch io.Error(_) {}
+  in_place = each(false, true)
+  restore("v", in_place: in_place) catch io.Error(_) {}
   Fs.failing_changes = []
 
-  restore("v")
+  restore("v", in_place: in_place)
   restored = helpers.newest_files()
-  expect restored.has("recovered-3/generation-2/a=intact")
+  expect restored.has(if in_place { "a=intact" } else { "recovered-3/generation-2/a=intact" })
   Disk.restart(each(0..3))
   expect helpers.newest_files() == restored
 }
