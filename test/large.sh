@@ -12,6 +12,10 @@ flip_bit() {
   printf "\\$(printf %o $((byte ^ 1)))" | dd of=v bs=1 seek="$at" conv=notrunc 2> /dev/null
 }
 
+# Since no block is reused, putting back the old ring undoes a restore.
+save_ring() { dd if=v of=ring bs=4096 count=16 2> /dev/null; }
+undo_restore() { dd if=ring of=v conv=notrunc 2> /dev/null; }
+
 "$PROGRAM" create v
 echo first | "$PROGRAM" put v alarms
 lost_block=$(($(wc -c < v) / 4096))
@@ -57,6 +61,12 @@ for block in $((first_leaf + 65536)) $((last_leaf + 2)); do flip_bit "$block"; d
 [ "$(cksum < v)" = "$before" ]
 rm -r intact damaged
 
+save_ring
+"$PROGRAM" restore --in-place v > out
+[ "$("$PROGRAM" get v alarms)" = first ]
+[ "$("$PROGRAM" get v flow/readings | cksum)" = "$(readings | cksum)" ]
+undo_restore
+
 "$PROGRAM" restore v > out
 [ "$("$PROGRAM" get v alarms)" = first ]
 [ "$("$PROGRAM" get v recovered-5/generation-4/flow/readings | cksum)" = "$(readings | cksum)" ]
@@ -67,6 +77,16 @@ rm v
 [ "$(grep -c -e '^  whole ' -e '^  partial ' out)" = 12000 ]
 [ "$(ls stations/whole | wc -l)" = 12000 ]
 [ "$(ls stations/partial | wc -l)" = "$(grep -c '^  partial ' out)" ]
+
+# A rescue's whole copy of a station's log is the version that an in-place restore should leave.
+save_ring
+"$PROGRAM" restore --in-place v > out
+placed=$(sed -n 's/^Restored .*, with \([0-9]*\),\([0-9]*\) files put in place.*/\1\2/p' out)
+[ "$placed" = "$(grep -c '^  salvaged ' out)" ]
+"$PROGRAM" rescue v restored > out
+[ "$(ls restored/whole/recovered-10/generation-3 | wc -l)" = "$placed" ]
+diff -r -x recovered-10 stations/whole restored/whole
+undo_restore
 
 "$PROGRAM" restore v > out
 salvaged=$(grep -c '^  salvaged ' out)

@@ -45,6 +45,22 @@ cmp readings rescued/whole/flow/readings
 expect_text "rescued/whole/$latin" 1
 rm -r rescued
 
+# An in-place restore can replace a folder that's as deep as that with a file.
+"$PROGRAM" create deep
+path=$(printf 'd/%.0s' $(seq 5000))deep
+echo old | "$PROGRAM" put deep "$path"
+lost_block=$(($(wc -c < deep) / 4096))
+echo lost | "$PROGRAM" put deep alarms
+echo changed | "$PROGRAM" put deep "$path"
+"$PROGRAM" remove deep "$path"
+echo new | "$PROGRAM" put deep d
+dd if=/dev/zero of=deep bs=4096 seek="$lost_block" count=1 conv=notrunc 2> /dev/null
+expect_exit 0 timeout 60 "$PROGRAM" restore --in-place deep
+expect_text out 'with 1 file put in place'
+[ "$("$PROGRAM" get deep d)" = new ]
+[ "$("$PROGRAM" get deep "recovered-7/generation-2/$path")" = old ]
+[ "$("$PROGRAM" get deep "recovered-7/generation-4/$path")" = changed ]
+
 ln -s nowhere link
 expect_exit 2 "$PROGRAM" rescue v link
 expect_text err exists
