@@ -2,8 +2,9 @@
 import cli
 import io
 import ./draft { Draft }
+import ./layout { Branch }
 import ./leaves
-import ./placement { Placement }
+import ./placement { Placement, leads_to }
 import ./plan { Plan }
 import ./report
 import ./ring { Generation }
@@ -143,6 +144,14 @@ pub fn restore(volume_path: Path, force: Bool = false, in_place: Bool = false) {
     is_in_place == in_place and last examine returned found and identical(found, some(rewind))
   }
 
+  // It's restored once, and the last line is given that restore's folder and count.
+  claim apply.calls.size <= 1
+  claim before report.restored(_, _, folder, count) {
+    last apply returned applied
+      and folder == applied.0
+      and if in_place { count == applied.1 } else { count is none }
+  }
+
   claim if succeeds {
     after examine(_) returned some(_) { apply returned _ }
   }
@@ -183,6 +192,12 @@ fn confirm_newest_root(disk: Volume) {
 spec fn salvages_from(rewind: Plan, slot: Int) -> Bool {
   any _, fate in rewind.fates {
     fate is :salvaged(salvage) and salvage.generation % 16 == slot
+  }
+}
+
+spec fn is_attached_in(folder: Str, generation: Generation, path: Str, file: Branch) -> Bool {
+  any Draft.attach(_, _, names, attached) returned _ {
+    attached == file and recovery_path(folder, generation, path) returns wanted and wanted == names
   }
 }
 
@@ -235,6 +250,39 @@ fn apply(edit disk: Volume, rewind: Plan, now: Moment, in_place: Bool = false) -
     in_place or Draft.attach.calls.size == rewind.fates.count((_, fate) => fate is :salvaged(_))
   }
 
+  // It takes out no file but one that's salvaged, and keeps each under the chosen generation.
+  claim before Draft.remove(_, _, names) {
+    any path, fate in rewind.fates { fate is :salvaged(_) and leads_to(names, path) }
+  }
+
+  claim if succeeds {
+    after Draft.remove(_, _, names) returned file {
+      any path: Text {
+        leads_to(names, path) and is_attached_in(result.0, rewind.chosen.generation, path, file)
+      }
+    }
+  }
+
+  // Each salvaged file that isn't put in place is attached under its own generation.
+  claim if succeeds {
+    every path, fate in rewind.fates {
+      if fate is :salvaged(salvage) {
+        is_attached_in(result.0, salvage.generation, path, salvage.file)
+          or (last placement.put_in_place returned moved and moved.placed.has(path))
+      }
+    }
+  }
+
+  // Files are put in place just if that was asked for, and those are the ones that are counted.
+  claim before placement.put_in_place(_, _, given) { in_place and identical(given, rewind) }
+  claim if succeeds and in_place {
+    last placement.put_in_place returned moved and result.1 == moved.placed.size
+  }
+
+  // It's all one change, in which nothing that's been attached is taken out again.
+  claim before Draft.remove(_, _, _) { Draft.attach never called }
+  claim Volume.commit.calls.size <= 1
+  claim before Draft.attach(_, _, _, _) { Draft.commit never called }
   claim if succeeds { Draft.commit returned _ }
 
   var draft = Draft(disk, rewind.chosen, rewind.sources())
@@ -247,12 +295,40 @@ fn apply(edit disk: Volume, rewind: Plan, now: Moment, in_place: Bool = false) -
     folder = "{recovery_folder(draft.generation)}-{attempt}"
   }
 
+  attach_the_rest(edit draft, disk, rewind, moved, folder)
+  list = report.losses(rewind).into_bytes()
+  draft.write_bytes(edit disk, tree.parse_path("{folder}/report.txt"), list)
+  draft.commit(edit disk, now)
+  (folder, moved.placed.size)
+}
+
+// Attaches, in the recovery folder, each version that isn't at its own path.
+fn attach_the_rest(edit draft: Draft, disk: Volume, rewind: Plan, moved: Placement, folder: Str) {
+  claim if succeeds {
+    every path, fate in rewind.fates {
+      if fate is :salvaged(salvage) and not moved.placed.has(path) {
+        is_attached_in(folder, salvage.generation, path, salvage.file)
+      }
+    }
+  }
+
+  claim if succeeds {
+    every path, file in moved.taken_out {
+      is_attached_in(folder, rewind.chosen.generation, path, file)
+    }
+  }
+
+  claim if succeeds and moved.placed.is_empty() and moved.taken_out.is_empty() {
+    Draft.attach.calls.size == rewind.fates.count((_, fate) => fate is :salvaged(_))
+  }
+
   for path, fate in rewind.fates {
     // Each salvaged file so far has been attached once.
-    invariant in_place
-      or Draft.attach.calls.size
+    invariant if moved.placed.is_empty() {
+      Draft.attach.calls.size
         == rewind.fates.entry_list()[..rewind.fates.size - _rest.size()]
           .count(it => it.value is :salvaged(_))
+    }
 
     if fate is :salvaged(salvage) and not moved.placed.has(path) {
       draft.attach(disk, recovery_path(folder, salvage.generation, path), salvage.file)
@@ -262,9 +338,4 @@ fn apply(edit disk: Volume, rewind: Plan, now: Moment, in_place: Bool = false) -
   for path, file in moved.taken_out {
     draft.attach(disk, recovery_path(folder, rewind.chosen.generation, path), file)
   }
-
-  list = report.losses(rewind).into_bytes()
-  draft.write_bytes(edit disk, tree.parse_path("{folder}/report.txt"), list)
-  draft.commit(edit disk, now)
-  (folder, moved.placed.size)
 }
