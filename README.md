@@ -1,6 +1,6 @@
 # rewind
 
-Recovers a copy-on-write volume whose disk claimed to save blocks that it lost. It tests the trees of the last 16 roots, rewinds to the newest one that's wholly intact, and attaches the later files that still verify in a recovery folder. It can also copy the files, even damaged ones, to an ordinary folder.
+Recovers a copy-on-write volume whose disk claimed to save blocks that it lost. It tests the trees of the last 16 roots, rewinds to the newest one that's wholly intact, and attaches the later files that still verify, in a recovery folder or at their own paths. It can also copy the files, even damaged ones, to an ordinary folder.
 
 A volume is one ordinary file, in a simulated file system that this program also provides. A device or a pipe is refused.
 
@@ -35,13 +35,29 @@ This was a preview, and nothing was written.
     tmp/rewind list tmp/log.vol
     tmp/rewind get tmp/log.vol recovered-52/generation-51/station-1/2027-01-03.csv
 
-After a restore, every path is as the chosen root had it, even if a later version was lost. The recovery folder has each salvaged file under the generation that it came from, and the list above in report.txt.
+After a plain restore, every path is as the chosen root had it, even if a later version was lost. The recovery folder has each salvaged file under the generation that it came from, and the list above in report.txt.
 
 **The ring has no root to spare** if a file is salvaged from each of the 15 roots besides the chosen one. A restore would have to replace one of them, and if the disk failed that restore, the files from there could be lost. So `preview` warns of it, and `restore` prints the same findings and warning, changes nothing and exits with 2. Copy the volume to another disk, and then run `restore --force VOLUME`, which replaces the oldest of the 15. On any other volume, `--force` makes no difference.
 
 `create`, `put` and `remove` make and change a volume of your own, and `--help` describes each command. **Stop writing to a damaged volume until it's restored,** since each change pushes an older root off the ring.
 
 The exit code is 0 for success, even if files are lost. It's 1 if no root is sound, or damage is in a command's way, and 2 for any other failure. A rescue needs no sound root, and exits with 1 only if none is readable.
+
+## Restoring in place
+`restore --in-place VOLUME` lets a logger carry on from its newest intact logs. It chooses the same root and prints the same findings as `restore`, but puts each salvaged file at its own path, all in one change. It can be given with `--force`. With no sound root, nothing to rewind or no root to spare, it does just what `restore` does.
+
+```
+Restored generation 48 as generation 52, with 5 files put in place. The other versions and this list are in recovered-52/.
+```
+
+| Afterwards | What it is |
+|-|-|
+| `PATH` | The salvaged version, even of a file that was later deleted. A file that's listed as lost stays as the chosen root had it. |
+| `recovered-52/generation-48/PATH` | The chosen root's version of a salvaged file, if it had one. |
+| `recovered-52/generation-G/PATH` | A salvaged file that couldn't be put in place. |
+| `recovered-52/report.txt` | The same list as after a plain restore. |
+
+A file can't be put in place if one name would have to be both a file and a folder, as with `a` and `a/b`. A lost file then keeps its place, and of two salvaged files the newer gets it. The last line counts only those that are in place, so if that's fewer than were salvaged, `list` shows the rest in the recovery folder.
 
 ## Rescuing files
 `rescue VOLUME FOLDER` only reads the volume. FOLDER mustn't exist yet, and the folder above it must. It copies every file that it can reach from the chosen root and the newer ones, even if it's unchanged or was later deleted. If no root is sound, it uses all that are readable.
@@ -71,9 +87,9 @@ After the verdicts on the roots, each file has one line. Byte ranges count from 
 - **Forged volumes.** Checksums detect accidents, not forgery, so don't give the program a volume from someone you don't trust. A forged one can make a restore swap two files that have one name, or keep a command busy without end.
 
 ## How it works
-Blocks are 4 KiB, and each pointer has the xxHash64 of its block. The format is at the top of src/layout.stet and src/ring.stet. src/scan.stet reads all the trees at once, survey.stet judges them, changes.stet and folders.stet compare them, and plan.stet decides each file's fate. For a rescue, inventory.stet picks the versions, pieces.stet finds which of their bytes verify, and rescue.stet copies them.
+Blocks are 4 KiB, and each pointer has the xxHash64 of its block. The format is at the top of src/layout.stet and src/ring.stet. src/scan.stet reads all the trees at once, survey.stet judges them, changes.stet and folders.stet compare them, and plan.stet decides each file's fate. placement.stet puts files in place. For a rescue, inventory.stet picks the versions, pieces.stet finds which of their bytes verify, and rescue.stet copies them.
 
-On four cores, with the volume in the page cache, a preview of 16 roots that share a 4 GiB file takes 0.4 s and 40 MB. One of a 6.5 GB volume, in which every root rewrote 30,000 folders, takes 2.7 s and 340 MB. A rescue of a 4 GiB file takes about 8 s and 85 MB, and one of 65,535 stations from a 13 GB volume takes 15 s and 490 MB.
+On four cores, with the volume in the page cache, a preview of 16 roots that share a 4 GiB file takes 0.4 s and 40 MB. One of a 6.5 GB volume, in which every root rewrote 30,000 folders, takes 2.7 s and 340 MB. A rescue of a 4 GiB file takes about 8 s and 85 MB, and one of 65,535 stations from a 13 GB volume takes 15 s and 490 MB. An in-place restore of 65,535 stations on a 6.7 GB volume takes about 2 s and 340 MB.
 
 ## What's proved
 **Choosing a root**
@@ -94,7 +110,9 @@ The first four suppose that no folder has the same name twice. That the program 
 
 **Writing**
 - The `preview` command can only read files. A restore writes no block until it has found a root to rewind to and printed its list. If there's nothing to rewind, it writes nothing, unless the newest root's top folder has the name `recovered-N` for that root's own generation, as a restore's root does. Even then, the most that it writes is that root, in its own slot. Reading that folder's names is only tested.
-- A restore starts from the chosen tree, and before it commits, it attaches each salvaged file and no other, with as many attachments as files. That they land at the right paths, and that the new folders keep all their entries, is only tested.
+- A restore starts from the chosen tree, and before it commits, it attaches each salvaged file. Without `--in-place`, it takes no file out and attaches no other, with as many attachments as files. Either way it commits one root at most.
+- An in-place restore takes out only files at the paths of salvaged ones, so never one that's listed as lost, and attaches each again for the chosen generation's subfolder. Each file that it counts has been attached for its own path, in the salvaged version, and isn't taken out again. Every other salvaged file is attached for its own generation's subfolder.
+- Those two are about what a restore asks of the file system. That the files land at the right paths, that the new folders keep all their entries, that a file is put in place whenever nothing is in its way, and the last line's wording are only tested.
 - Apart from the new root's slot, a restore writes only past the volume's end. That root follows a sync of its blocks, and has been written and synced when a commit succeeds. Cutting the volume back after a failed write is only tested.
 - The new root never takes the chosen root's slot. It takes that of a root that a file is salvaged from only with `--force`, and only if there's no other. The slot that's picked then is the oldest's.
 - A restore refuses only if it isn't forced and the ring has no root to spare, and it then writes nothing. `preview` and `restore` get their warning from one function, which prints it just when a restore would need `--force`. The wording and the exit codes are only tested.
@@ -118,14 +136,14 @@ The proofs are about calls that end without a panic, and take a parallel map to 
 - If a verdict or a comparison needed a block that the scan hadn't reached, the command would panic before it wrote anything.
 
 ## What's tested
-- Random histories of changes, damage and restores are compared with a plain model that reads the raw image: all that `preview` and `restore` print, report.txt and every restored file. The damage is zeroed blocks, flipped bits, misplaced blocks, lost roots and a volume that's cut short. Some files have two levels of index.
+- Random histories of changes, damage and restores are compared with a plain model that reads the raw image: all that `preview` and `restore` print, report.txt and every restored file, with and without `--in-place`. In some, files and folders keep taking each other's paths. The damage is zeroed blocks, flipped bits, misplaced blocks, lost roots and a volume that's cut short. Some files have two levels of index.
 - Each shared block is read once, in those histories and in a file of 2^60 bytes that has just seven blocks.
 - Damage is found at the edges of the scan's reads and jobs, and at every level of a file's index.
-- A restore or a put happens completely or not at all, under kills, power cuts and disk errors, and commands that run at once take turns. A restore that was cut short can still salvage the same files, unless it was forced to replace a root that it salvages from.
+- A restore, in place or not, or a put happens completely or not at all, under kills, power cuts and disk errors, and commands that run at once take turns. A restore that was cut short can still salvage the same files, unless it was forced to replace a root that it salvages from.
 - A restore that succeeds outlasts a power cut, even if an earlier one couldn't sync its root.
 - The warning that the ring has no root to spare is printed just when that's so, and a restore then refuses unless it's forced.
 - No two paths are shown alike, and the unchanged parts of a file keep their blocks.
 - A read error, or findings that can't be printed, stop a restore before it writes.
 - Rescues of random histories are compared with the model too: all that's printed, and every file on the disk afterwards. Some have no sound root, and in some, files and folders take each other's paths.
 - If report.txt is there after a power cut or a disk error at any step of a rescue, so is every copy. A rescue changes nothing if anything is at FOLDER, and can run beside other commands.
-- The built program rescues and restores a 277 MB file, and a volume with 12,000 changed files in as many folders.
+- The built program rescues and restores a 277 MB file, and a volume with 12,000 changed files in as many folders. It restores both in place too.
