@@ -94,41 +94,49 @@ On four cores, with the volume in the page cache, a preview of 16 roots that sha
 ## What's proved
 **Choosing a root**
 - The chosen root is the newest readable one whose whole tree verifies, and a command says that there's none only if none does. Remembering shared branches gives the same verdicts as walking each tree in full.
-- Each slot that the generations have reached has a readable root, or is noted as unreadable.
-- The scan judges each block by its own bytes, wherever it lies in the parallel jobs. That supposes that a block reads the same each time, and leaves out any that the volume's end cuts off.
+- Each slot of the ring that should have been used by now has a readable root, or is noted as unreadable. That root may be an old one, so a new root that the disk never saved can go unnoticed.
+- Each block is judged by its own bytes. The proof supposes that a block reads the same each time, and leaves out any that the volume's end cuts off.
 - No bytes can make the decoders of roots, indexes and folder pages panic. That they and the hash follow the format, and that the ring is decoded from the volume's first blocks, is only tested.
 
 **Listing the changes**
-
-The first four suppose that no folder has the same name twice. That the program never writes such a folder is only tested, and nothing checks for a forged one.
-- Every file that's known to differ in a newer tree gets one fate, salvaged or lost. If a damaged page hides a path, a folder above it is listed as unreadable.
-- A file is salvaged from its newest differing version that verifies, and is lost only if none does.
+- Every file that's known to differ in a newer tree is either salvaged or lost. If damage hides a path, a folder above it is listed as unreadable.
+- Of a file's versions that differ from the chosen root's, the newest that verifies is salvaged. The file is lost only if none does.
 - No other file is listed, and the generation that a file is salvaged from or lost in has that version at that path.
-- A deletion is put in the oldest of the newer trees that's known to lack the file.
-- A later version is said to be damaged just when one that was found is.
-- The printed list has a line for each of those files and folders, and a file's line has the right label and its path. How a path is made safe to show, the rest of the wording, with the numbers in it, the order, the totals and the verdicts printed for the roots are only tested.
+- A deletion is dated by the oldest of the newer trees that's known to lack the file.
+- A later version is said to be damaged just when a damaged later version was found.
+- The printed list has a line for each of those files and folders, and a file's line has the right label and its path. How a path is made safe to show is only tested. So are the rest of the wording, the numbers, the order, the totals and the verdicts printed for the roots.
 
 **Writing**
-- The `preview` command can only read files. A restore writes no block until it has found a root to rewind to and printed its list. If there's nothing to rewind, it writes nothing, unless the newest root's top folder has the name `recovered-N` for that root's own generation, as a restore's root does. Even then, the most that it writes is that root, in its own slot. Reading that folder's names is only tested.
-- A restore starts from the chosen tree, and before it commits, it attaches each salvaged file. Without `--in-place`, it takes no file out and attaches no other, with as many attachments as files. Either way it commits one root at most.
-- An in-place restore takes out only files at the paths of salvaged ones, so never one that's listed as lost, and attaches each again for the chosen generation's subfolder. Each file that it counts has been attached for its own path, in the salvaged version, and isn't taken out again. Every other salvaged file is attached for its own generation's subfolder.
-- Those two are about what a restore asks of the file system. That the files land at the right paths, that the new folders keep all their entries, that a file is put in place whenever nothing is in its way, and the last line's wording are only tested.
-- Apart from the new root's slot, a restore writes only past the volume's end. That root follows a sync of its blocks, and has been written and synced when a commit succeeds. Cutting the volume back after a failed write is only tested.
-- The new root never takes the chosen root's slot. It takes that of a root that a file is salvaged from only with `--force`, and only if there's no other. The slot that's picked then is the oldest's.
-- A restore refuses only if it isn't forced and the ring has no root to spare, and it then writes nothing. `preview` and `restore` get their warning from one function, which prints it just when a restore would need `--force`. The wording and the exit codes are only tested.
+- `preview` can only read.
+- A restore writes no block until it has found a root to rewind to and printed its list.
+- If there's nothing to rewind, a restore writes nothing, with one exception: it may write the newest root again, in its own slot, if a restore made that root. It tells that by the name `recovered-N` in the top folder of generation N. Reading that folder's names is only tested.
+- A restore adds one root at most. Apart from that root's slot, it writes only past the volume's end. The root is written after its blocks are synced, and is synced itself before the restore succeeds. Cutting the volume back after a failed write is only tested.
+- The new root never replaces the chosen one. It replaces a root that a file is salvaged from only with `--force`, and only if the ring has none to spare. It then replaces the oldest of them.
+- A restore asks for `--force` only if the ring has no root to spare, and it then writes nothing. `preview` and `restore` both warn just when `--force` is needed. The wording and the exit codes are only tested.
+
+**What a restore keeps**
+- It starts from the chosen tree, and adds each salvaged file.
+- Without `--in-place`, it removes no file, and adds no other file from the volume.
+- With `--in-place`, it moves only the chosen root's versions of salvaged files, which go to the recovery folder. So it never moves a file that's listed as lost.
+- Each file that an in-place restore counts is added at its own path, in the salvaged version, and isn't removed again. Every other salvaged file goes to the recovery folder.
+
+Those four are proved of the steps that a restore asks the file system to take. **The tree that results is only tested:** that each file reads back at the right path, and that the chosen root's other files stay as they were. So are report.txt, the last line as it's printed, and that a file is put in place whenever nothing is in its way.
 
 **Rescuing**
-
-The first two suppose that no folder has the same name twice.
-- Every file that can be reached in the trees that a rescue uses is listed. If any of its versions there is intact, it gets a whole copy, of the newest such version.
+- Every file that can be reached in the trees that a rescue uses is found. If any of its versions there is intact, it gets a whole copy: the newest intact version that differs from the chosen root's, or else the chosen root's.
 - Each copy is of the version that the generation named has at that path. A whole copy's version verifies, and a partial copy's is newer.
-- A byte is listed as missing just if it's in the file and doesn't verify, and no two ranges touch. Among the versions that were found for a file, none that's newer than the whole copy has more bytes that verify than the partial copy, or as many and a newer generation.
+- A byte is listed as missing just if it's in the file and doesn't verify, and no two ranges touch.
+- The partial copy is of the version with the most bytes that verify, the newest in a tie, among those newer than the whole copy. The function that picks it is proved. That every file gets the partial copy that it should is only tested.
 - Each copy is a new file of its version's full size. Every block that verifies is written at its own place, just after it has verified again, and nothing else is written.
 - The only files that a rescue writes are ones that it creates, below the folder that it has just made, so it can't change the volume or overwrite anything. That no name leads out of that folder rests on Stet's library, and is tested.
 - report.txt is saved only after every copy has been written and the folder has been synced.
-- The wording and order of the list, the numbers as they're printed, which folders are listed as unreadable, the path that each copy gets, the text of report.txt and the exit codes are only tested.
 
-The proofs are about calls that end without a panic, and take a parallel map to give a plain loop's result. Those that say when the ring has no root to spare suppose that the generation numbers, which go up to 2^63, haven't run out.
+**The list, as it's printed and saved in report.txt, is only tested:** that it's complete, its wording, order and numbers, and which folders it calls unreadable. So are the path that each copy gets, and the exit codes.
+
+**What the proofs leave out**
+- A salvaged file or a whole copy isn't always the newest intact version. If a file changed and then went back to the chosen root's version, as an empty file does when it's filled and emptied again, you get the version in between. REVIEWS.md lists this as a bug.
+- The rules about which files and versions are found suppose that no folder has the same name twice. That the program never writes such a folder is only tested, and nothing checks for a forged one.
+- The proofs are about calls that end without a panic, and take a parallel map to give a plain loop's result. Those about a root to spare suppose that the generation numbers, which go up to 2^63, haven't run out.
 
 ## What's checked as it runs
 - `get` checks each block against its checksum, and stops at the first that doesn't match. It's proved to read the volume in no other way, apart from its ring.
