@@ -45,3 +45,31 @@ In a scratch copy, `stet prove` still passed with these three slips in it. READM
 - A restore writes its list to report.txt in the top folder, where it would overwrite a user's file.
 
 README.md also called it proved that a rescue's whole copy is of the newest intact version. The claim leaves out the bug's case, and README.md now says so.
+
+## 2027-01-09, second review, at 7b85218
+
+No new bug was found. This review looked where the first didn't: at a disk that goes on lying after a restore, at real system calls that fail, and at the edges of the format. Below, "lose block N" means `dd if=/dev/zero of=v bs=4096 seek=N count=1 conv=notrunc`.
+
+The first review's bug is still there, and has one more form. If the empty outbox is removed in generation 4 and put back empty in 5, it's listed as `lost  outbox  (only its deletion in generation 4: it comes back)`, though the newest root has it and nothing is lost.
+
+### For the owner to decide
+Each of these was seen. None is clearly ruled out by README.md or NOTES.md, but each could hurt a user. The worst is first.
+
+1. **If a restore's recovery folder is lost and the logger carries on, the salvaged readings are dropped, though they're intact.** Run `simulate v` and `restore v`, add a line to station-1/2027-01-02.csv by `get` and `put`, and lose block 569. A rescue and a second restore both keep only generation 53's version, which grew from the stale log. Generation 51's has 60 more readings, and is still in the ring, but no command reaches it. The only sign is `unreadable  recovered-52/`. This follows from salvaging only a file's newest intact version.
+2. **An in-place restore that the disk damages hides an earlier loss.** On a new volume, put `other`, then `seq 2000` as `log`, then `seq 9000` as `log`, and lose blocks 16 and 25. `restore --in-place` says that a later version of `log` is damaged, and a rescue before it gives a partial copy that lacks one block. Now lose block 34, which is the restore's report.txt. A second restore says just `salvaged  log  (from generation 5)`, and a rescue calls the short log `whole`, with no remark and no partial copy. So no file records the loss.
+3. **A restore can overwrite the only root that has a partial copy, with no warning and no `--force`.** I made generation 2 the only sound one of 2 to 17, with a `log` that lacks one block in 3, and is replaced by a wholly lost one in 4. A rescue gave a partial copy from 3. The restore took generation 3's slot, and once its report.txt was lost too, a rescue gave no copy. Zeroing that slot, as if a power cut had garbled it, does the same. NOTES.md's rule 5, "leaves the volume no worse", names only a forced restore as its exception.
+4. **If the newest root's slot is blanked, `get` gives the version before, and exits with 0.** After 20 puts of one file, lose block 5: `get` prints the 19th, with no warning. `preview` does point out the slot, but the next `put` fills it without a word, and then no sign is left.
+5. **An in-place restore brings back a file that was made and then deleted, and its line doesn't say so.** Put `other`, put `outbox/1`, remove `outbox/1`, and lose block 16. The line is `salvaged  outbox/1  (from generation 3)`, and the file is back at its path, so a logger would send it again. README.md gives the rule, but the list doesn't show which files it applies to.
+6. **A change can be reported as failed, and yet be there.** If the root's sync fails with EIO or ENOSPC, and so does every later one, `put`, `remove` and `restore` exit with 2, but the change reads back in full. A logger that then repeats an append would record the reading twice.
+7. **Each plain restore that the disk damages doubles the list,** since it salvages the earlier recovery folders too. With only report.txt lost each time, the sample's 5 salvaged files became 40 at the fourth restore, and 20,480 at the thirteenth. A rescue after ten took 134 MB, where the first took 324 KB.
+8. **`cat v | rewind put v f` keeps growing the volume,** here from 3 MB to the 500 MB limit that I'd set. The volume was then cut back to its old size. `put v f < v` is safe.
+9. **If `cp` overwrites a volume while a `put` waits for its input,** the `put` writes over three of the new volume's blocks and exits with 0, and its file isn't there. A volume that's replaced by `mv` rightly stops it with 2.
+10. **A rescue's copies can be read by everyone,** under the usual umask, even if the volume's mode is 0600.
+
+### What else was tried, with no fault found
+- 1,267 runs of the built `restore`, `restore --in-place`, `put`, `remove`, `rescue` and `preview`, each with an error, an interruption or a kill injected at a system call. The volume was always as before or as after, exit code 0 always meant that the job was done, and a report.txt always had all of its copies.
+- A volume of 13 generations, cut at 401 places, on and between block boundaries, and then restored in place. The root and its files were right each time.
+- 14 file sizes at the edges of a leaf and of one, two and three levels of index, with leaves and indexes lost. The missing ranges and the partial copies' bytes were right in all 53 rescues. So were the findings for a folder of 258 pages, with each index or an end page lost.
+- Eight writers making 1,200 puts, beside 2,300 runs of `preview`, `list` and `restore`. No put was lost, and no reader saw damage.
+- 65,535 hours of logs, on a 2.6 GB volume: a preview, a rescue and an in-place restore each took under a second. The edges of `simulate`'s other options.
+- About 50 more names, such as ones that look like Stet's temporary files, or like the escapes for bytes that aren't UTF-8. Misspelt options, a closed or unreadable standard input, /dev/stdin as the volume, `..` after a link, `restore v >> v`, one core, and low limits on file size and on open files.
