@@ -761,3 +761,40 @@ test "a rescue can run beside a writer, and two can't share a folder" with scena
     check_concurrent(first, second)
   })
 }
+
+test "a damaged log isn't replaced, but it can be removed, and other files can be put"
+    with scenarios {
+  scenarios.run(main, autostart: false, () => {
+    log = "station-3/2027-01-02.csv"
+    expect run_command("simulate v")
+      == CommandResult { stdout: "Logged 50 hours. The disk lost 1 of the last 24 blocks.\n" }
+    before = image()
+    for input in ["reading\n", ""] {
+      expect run_command("put v {log}", input: input)
+        == failure(1, "the volume is damaged: block 545 doesn't match its checksum")
+    }
+
+    expect image() == before
+    expect run_command("preview v").stdout.ends_with(
+      "  lost        {log}  (damaged in generation 51)\n"
+        + "  salvaged    station-3/2027-01-03.csv  (from generation 51)\n"
+        + "5 salvaged, 1 lost, 0 unreadable.\n"
+        + "This was a preview, and nothing was written.\n"
+    )
+
+    _ = put("station-3/2027-01-03.csv", "reading\n")
+    expect run_command("remove v {log}") == CommandResult {}
+    _ = put(log, "reading\n")
+    expect run_command("list v").stdout.lines() == [
+      "       47546  station-1/2027-01-01.csv",
+      "       47546  station-1/2027-01-02.csv",
+      "        3986  station-1/2027-01-03.csv",
+      "       47546  station-2/2027-01-01.csv",
+      "       47546  station-2/2027-01-02.csv",
+      "        3986  station-2/2027-01-03.csv",
+      "       47546  station-3/2027-01-01.csv",
+      "           8  station-3/2027-01-02.csv",
+      "           8  station-3/2027-01-03.csv",
+    ]
+  })
+}
