@@ -7,6 +7,18 @@ import ./tree { FilePath }
 import ./volume { Volume }
 
 pub fn put(volume_path: Path, path: FilePath) {
+  // Nothing is written until the file that's at this path, if there's one, has been read in full.
+  claim before Draft.write(_, _, written, _) {
+    written == path and tree.find called and every tree.find(_, top, sought) returned file {
+      sought == path
+        and (any Draft.new(_, base, _) returned _ { base.top == top })
+        and any leaves.read_file(_, verified, _) returned _ { verified == file }
+    }
+  }
+
+  claim never uses io.File.write_at except [Draft.write, Draft.commit]
+  claim before Draft.commit(_, _, _) { Draft.write returned _ }
+
   var disk = volume.open_to_write(volume_path)
   var draft = Draft(disk, disk.newest_root())
 

@@ -798,3 +798,26 @@ test "a damaged log isn't replaced, but it can be removed, and other files can b
     ]
   })
 }
+
+test "whichever block is lost, put refuses a file that get can't read, and in the same words"
+    with scenarios {
+  set_time_limit(120s)
+  contents = "7.2\n".repeat(each(1, 1024, 2500))
+  input = each("", "reading\n", contents)
+  with_volume(() => {
+    first_block = put("flow/log", contents)
+    sound = image()
+    for block in first_block..sound.size / block_size {
+      lose_block(block)
+      damaged = image()
+      read = run_command("get v flow/log")
+      expect read.exit_code == 1
+      expect run_command("put v flow/log", input: input) == CommandResult { ..read, stdout: "" }
+      expect image() == damaged
+      write_file("v", sound)
+    }
+
+    _ = put("flow/log", input)
+    expect run_command("get v flow/log") == CommandResult { stdout: input }
+  })
+}
