@@ -20,6 +20,7 @@
 13. An in-place restore is one change to the volume, which happens completely or not at all.
 14. Each file that an in-place restore's last line counts can then be read at its own path, byte for byte the version that the findings name.
 15. Only with `--in-place` does a restore change a path that the chosen root has. Even then, a file that's listed as lost stays as the chosen root had it.
+16. `put` never replaces a damaged file.
 
 ## Other rules
 - If a file's newest version is damaged, but an earlier one that the rewind would also drop is intact, it's listed as salvaged. Its line says that a later version is damaged.
@@ -47,6 +48,7 @@
 - A rescue that stops leaves its unfinished folder, and never resumes it.
 - A name is 1 to 255 bytes of UTF-8, other than `.` and `..`, with no slash or ASCII control character. A byte on the command line that isn't UTF-8 is stored as a private-use character, which counts as four. A folder exists only while it has a file below it.
 - In a report or a listing, a direction mark, a control character, a byte that isn't UTF-8 or U+FFFD is shown as U+FFFD followed by its bytes in hex, as in `M�[fc]ller`. `get` takes the bytes themselves, and a rescue names its copies with them.
+- `put` refuses a file whose present version doesn't wholly verify before it reads its input, even if that has the file's right bytes. `remove` still deletes such a file.
 - `put` and `remove` refuse to change a folder that's damaged. Writers wait for each other, and readers never wait.
 - Blocks are never reused, so a volume only grows. A new version of a file shares the blocks whose bytes are the same and haven't moved.
 - `put` reads a redirected file up to the size that it had, and fails if it shrinks meanwhile.

@@ -3,8 +3,9 @@
 import io
 import ./draft { Draft }
 import ./leaves
-import ./tree { FilePath }
-import ./volume { Volume }
+import ./ring { Root }
+import ./tree { FilePath, PathProblem }
+import ./volume { Damage, Volume }
 
 pub fn put(volume_path: Path, path: FilePath) {
   // Nothing is written until the file that's at this path, if there's one, has been read in full.
@@ -20,12 +21,21 @@ pub fn put(volume_path: Path, path: FilePath) {
   claim before Draft.commit(_, _, _) { Draft.write returned _ }
 
   var disk = volume.open_to_write(volume_path)
-  var draft = Draft(disk, disk.newest_root())
+  root = disk.newest_root()
+  refuse_damaged_file(disk, root, path)
+  var draft = Draft(disk, root)
 
   // A Reader stops at the size that a file had, even if it's this volume, which is about to grow.
   var input = io.stdin()
   draft.write(edit disk, path, () => input.next())
   draft.commit(edit disk, Clock.now())
+}
+
+// Replacing a damaged file could make the newest root sound, and then no restore or rescue would
+// look for its intact versions.
+fn refuse_damaged_file(disk: Volume, root: Root, path: FilePath) {
+  file = tree.find(disk, root.top, path) catch PathProblem(_) { return }
+  leaves.read_file(disk, file, _ => {})
 }
 
 pub fn remove(volume_path: Path, path: FilePath) {
