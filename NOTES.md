@@ -1,8 +1,7 @@
 # Notes
 
 ## Open questions
-- What should `restore --in-place` do if a salvaged file's path is needed as a folder, or a folder on its path as a file? For now a file that's listed as lost keeps its place, and of two salvaged files the one from the newer generation gets it. The other goes in `recovered-N/generation-G/PATH`, as in a plain restore, and the last line doesn't count it.
-- What if a file that's put in place has the recovery folder's name at the start of its path? For now that name counts as taken, so the folder gets `-2`, though a plain restore's wouldn't.
+None.
 
 ## Rules that must always hold
 1. The volume is rewound to the newest root whose whole tree verifies. If there's none, I'm told so, and nothing is changed.
@@ -35,7 +34,7 @@
 - A garbled slot in the ring is pointed out, and so is a blank one that the generations have reached. Otherwise a root whose write was lost leaves no trace.
 - A restore adds a root in the ring's next slot, but skips generation numbers so as not to replace the chosen root, or one that it salvages a file from. Later changes carry on from there, so for one lap the root that they replace may not be the oldest.
 - A restore that was itself damaged uses up a spare root, so repeating it on a disk that still lies can leave the ring with none.
-- The recovery folder is `recovered-N`, for the new generation N, with `-2`, `-3` and so on if that name is taken.
+- The recovery folder is `recovered-N`, for the new generation N, with `-2`, `-3` and so on if that name is taken, even by a file that the same restore puts in place.
 - An in-place restore leaves a salvaged file out of place only if a file that ends up in the tree is in its way. Either way, the chosen root's version of it moves to the recovery folder.
 - A restore prints its findings before it writes, and changes nothing if they can't be printed. If only its last line can't be, it exits with 2 though the volume is restored.
 - A rescue uses the chosen root and every newer readable one, or all readable roots if none is sound. Every file that it can reach there gets one line, even if it's unchanged or was later deleted. Each unreadable folder gets one too, with the newest generation in which it's unreadable.
