@@ -821,3 +821,17 @@ test "whichever block is lost, put refuses a file that get can't read, and in th
     expect run_command("get v flow/log") == CommandResult { stdout: input }
   })
 }
+
+fn slot_warning(slot: Int) -> Text {
+  "rewind: slot {slot} of the ring is unreadable, and may have held a newer root\n"
+}
+
+test "a lost newest root is pointed out by get, and by the put that takes its slot" with scenarios {
+  with_volume(() => {
+    for version in 1..=20 { _ = put("f", "{version}") }
+    lose_block(5)
+    expect run_command("get v f") == CommandResult { stdout: "19", stderr: slot_warning(5) }
+    expect run_command("put v f", input: "21") == CommandResult { stderr: slot_warning(5) }
+    expect run_command("get v f") == CommandResult { stdout: "21" }
+  })
+}
