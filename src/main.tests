@@ -835,3 +835,34 @@ test "a lost newest root is pointed out by get, and by the put that takes its sl
     expect run_command("get v f") == CommandResult { stdout: "21" }
   })
 }
+
+test "each file command first warns of the slots that a preview points out, and then carries on"
+    with scenarios {
+  set_time_limit(120s)
+  newest = each(3, 18)
+  slots: List<Int> = each([1], [0, 1, 15], [7, 9])
+  with_volume(() => {
+    for generation in 2..=newest { _ = put("f", "{generation}") }
+    sound = image()
+    var garbled = copy sound
+    for slot in slots { garbled[slot * block_size + 20] ^= 1 }
+    write_file("v", garbled)
+    warnings = run_command("preview v").stdout
+      .lines()
+      .filter(line => line.starts_with("  slot "))
+      .map(line => "rewind: {line.trim()}\n")
+    expect warnings == slots.map(slot => slot_warning(slot))
+
+    for command in [
+      "get v f", "get v g", "list v", "put v f", "put v f/g", "remove v f", "remove v g",
+    ] {
+      write_file("v", sound)
+      usual = run_command(command)
+      listing = run_command("list v").stdout
+      write_file("v", garbled)
+      expect run_command(command)
+        == CommandResult { ..usual, stderr: warnings.join("") + usual.stderr }
+      expect run_command("list v").stdout == listing
+    }
+  })
+}
