@@ -32,6 +32,7 @@ None.
 - If the newest readable root is sound, a restore changes no byte. If an earlier restore made that root, it's written again, in case its sync failed. Should a power cut garble it then, restore once more.
 - A root counts as a restore's if its top folder has the name `recovered-N` for its own generation N, since the format has no other sign. So don't give your own files or folders such names.
 - A garbled slot in the ring is pointed out, and so is a blank one that the generations have reached. Otherwise a root whose write was lost leaves no trace.
+- `get`, `list`, `put` and `remove` warn of such a slot until a new root takes it. They don't if the path is invalid or no root is readable, and they carry on even if the warning can't be printed.
 - A restore adds a root in the ring's next slot, but skips generation numbers so as not to replace the chosen root, or one that it salvages a file from. Later changes carry on from there, so for one lap the root that they replace may not be the oldest.
 - A restore that was itself damaged uses up a spare root, so repeating it on a disk that still lies can leave the ring with none.
 - The recovery folder is `recovered-N`, for the new generation N, with `-2`, `-3` and so on if that name is taken, even by a file that the same restore puts in place.

@@ -3,9 +3,25 @@
 import io
 import ./draft { Draft }
 import ./leaves
-import ./ring { Root }
+import ./report
+import ./ring { Root, Slot }
 import ./tree { FilePath, PathProblem }
 import ./volume { Damage, Volume }
+
+// Returns the newest root, after a warning for each slot that may have held a newer one.
+fn current_root(disk: Volume) -> Root {
+  claim if succeeds {
+    result == disk.ring.roots[0] and every slot in disk.ring.unreadable_slots {
+      any io.print_error(text) returned _ { text == slot_warning(slot) }
+    }
+  }
+
+  root = disk.newest_root()
+  for slot in disk.ring.unreadable_slots { io.print_error(slot_warning(slot)) }
+  root
+}
+
+fn slot_warning(slot: Slot) -> Text { "rewind: {report.unreadable_slot(slot)}" }
 
 pub fn put(volume_path: Path, path: FilePath) {
   // Nothing is written until the file that's at this path, if there's one, has been read in full.
@@ -21,7 +37,7 @@ pub fn put(volume_path: Path, path: FilePath) {
   claim before Draft.commit(_, _, _) { Draft.write returned _ }
 
   var disk = volume.open_to_write(volume_path)
-  root = disk.newest_root()
+  root = current_root(disk)
   refuse_damaged_file(disk, root, path)
   var draft = Draft(disk, root)
 
@@ -40,7 +56,7 @@ fn refuse_damaged_file(disk: Volume, root: Root, path: FilePath) {
 
 pub fn remove(volume_path: Path, path: FilePath) {
   var disk = volume.open_to_write(volume_path)
-  var draft = Draft(disk, disk.newest_root())
+  var draft = Draft(disk, current_root(disk))
   _ = draft.remove(disk, path)
   draft.commit(edit disk, Clock.now())
 }
@@ -50,14 +66,14 @@ pub fn get(volume_path: Path, path: FilePath) {
   claim never uses files except [volume.open_to_read, Volume.read_verified]
 
   disk = volume.open_to_read(volume_path)
-  file = tree.find(disk, disk.newest_root().top, path)
+  file = tree.find(disk, current_root(disk).top, path)
   io.with_stdout(add => leaves.read_file(disk, file, add))
 }
 
 // Prints the files that can be reached, and then fails if a damaged folder hides others.
 pub fn list(volume_path: Path) {
   disk = volume.open_to_read(volume_path)
-  contents = tree.contents(disk, disk.newest_root().top)
+  contents = tree.contents(disk, current_root(disk).top)
   io.with_stdout(add => {
     for (path, file) in contents.files {
       add("{"{file.size}".pad_start(12)}  {tree.show_path(path)}\n")

@@ -1,6 +1,7 @@
 // These tests run the real main on a simulated machine.
 import system
 import time
+import unix { FakeStderr, Stderr }
 import server/scenarios {
   CommandResult, check_all_or_nothing, check_concurrent, read_file, read_file_bytes, run_command,
   write_file,
@@ -32,6 +33,10 @@ fn lose_block(block: Int) {
 
 fn failure(exit_code: Int, message: Str) -> CommandResult {
   CommandResult { exit_code, stderr: "rewind: {message}\n" }
+}
+
+fn slot_warning(slot: Int) -> Text {
+  "rewind: slot {slot} of the ring is unreadable, and may have held a newer root\n"
 }
 
 test "files are put, listed, read and removed" with scenarios {
@@ -406,9 +411,18 @@ test "a volume that was cut short is restored" with scenarios {
   })
 }
 
+// If the write of root 11 or 19 is torn, the old files are left, with a slot that commands warn of.
+fn main_without_slot_warnings() -> u8 {
+  var warnings = FakeStderr {}
+  exit_code = with Stderr = edit warnings { main() }
+  expect ["", slot_warning(11), slot_warning(19 % 16)].has(warnings.bytes.utf8_lossy())
+  exit_code
+}
+
 test "a restore happens completely or not at all" with scenarios {
   set_time_limit(120s)
-  with_volume(() => {
+  scenarios.run(main_without_slot_warnings, autostart: false, () => {
+    expect run_command("create v") == CommandResult {}
     if each(true, false) { suffer_lost_writes() } else { damage_all_but_the_oldest() }
     check_all_or_nothing("restore v", reads: ["list v", "get v recovered-11/report.txt"])
   })
@@ -562,7 +576,8 @@ test "with no sound root or none to spare, --in-place changes nothing about a re
 
 test "an in-place restore happens completely or not at all" with scenarios {
   set_time_limit(120s)
-  with_volume(() => {
+  scenarios.run(main_without_slot_warnings, autostart: false, () => {
+    expect run_command("create v") == CommandResult {}
     suffer_lost_writes()
     check_all_or_nothing("restore --in-place v", reads: [
       "list v",
@@ -820,10 +835,6 @@ test "whichever block is lost, put refuses a file that get can't read, and in th
     _ = put("flow/log", input)
     expect run_command("get v flow/log") == CommandResult { stdout: input }
   })
-}
-
-fn slot_warning(slot: Int) -> Text {
-  "rewind: slot {slot} of the ring is unreadable, and may have held a newer root\n"
 }
 
 test "a lost newest root is pointed out by get, and by the put that takes its slot" with scenarios {

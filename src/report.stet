@@ -2,7 +2,7 @@
 import ./changes { UnreadableFolder }
 import ./inventory { Finding, Inventory, Outcome }
 import ./plan { Fate, Plan }
-import ./ring { Generation, Ring, Root }
+import ./ring { Generation, Ring, Root, Slot }
 import ./survey { Survey }
 import ./tree
 
@@ -21,11 +21,12 @@ pub fn roots(survey: Survey, ring: Ring, chosen: Root?) -> Text {
     text.add("  generation {root.generation}  {root.saved_at}  {verdict}\n")
   }
 
-  for slot in ring.unreadable_slots {
-    text.add("  slot {slot} of the ring is unreadable, and may have held a newer root\n")
-  }
-
+  for slot in ring.unreadable_slots { text.add("  {unreadable_slot(slot)}\n") }
   text
+}
+
+pub fn unreadable_slot(slot: Slot) -> Text {
+  "slot {slot} of the ring is unreadable, and may have held a newer root"
 }
 
 pub fn no_spare_root(replaced: Generation) -> Text {
