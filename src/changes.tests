@@ -14,15 +14,12 @@ fn changes_since(generation: Generation?) -> List<Text> {
   survey = Survey(Scan(disk, roots.map(root => root.top)))
   changes = since(survey.scan, base, roots)
 
-  files = changes.files.map((path, versions) => {
-    described = versions.map(version => {
-      Span { oldest, newest } = version.span
-      trees = if oldest == newest { "{oldest}" } else { "{oldest} to {newest}" }
-      match version.file {
-        some(file) if survey.damage_in(file) is none => "intact {trees}"
-        some(_) => "damaged {trees}"
-        none => "deleted {trees}"
-      }
+  files = changes.files.map((path, history) => {
+    described = history.newer.map(version => match version.file {
+      same if same == history.base => "same {version.generation}"
+      some(file) if survey.damage_in(file) is none => "intact {version.generation}"
+      some(_) => "damaged {version.generation}"
+      none => "deleted {version.generation}"
     })
 
     "{path}: {described.join(", ")}"
@@ -37,8 +34,11 @@ test "new, changed, damaged and deleted files are found, and no others" {
   commit([("d/changed", "5"), ("d/same", "2"), ("gone/deep/b", none), ("new/empty", "")])
   put("d/changed", "6")
   lose_block(branch_at("d/changed").block)
-  expect changes_since(2)
-    == ["d/changed: damaged 4, intact 3", "gone/deep/b: deleted 3 to 4", "new/empty: intact 3 to 4"]
+  expect changes_since(2) == [
+    "d/changed: damaged 4, intact 3",
+    "gone/deep/b: deleted 4, deleted 3",
+    "new/empty: intact 4, intact 3",
+  ]
   expect changes_since(4) == []
 }
 
@@ -47,7 +47,8 @@ test "with no base, every file that can be reached is found, and none is deleted
   commit([("same/a", "1"), ("gone", "2")])
   commit([("gone", none), ("d/b", "3")])
   lose_block(branch_at("d/b").block + 1)
-  expect changes_since(none) == ["gone: intact 2", "same/a: intact 2 to 3", "d/? 3"]
+  expect changes_since(none)
+    == ["gone: same 3, intact 2, same 1", "same/a: intact 3, intact 2, same 1", "d/? 3"]
 }
 
 test "a file may become a folder, and a folder a file" {
@@ -56,8 +57,8 @@ test "a file may become a folder, and a folder a file" {
   commit([("a", none), ("a/b", "2")])
   remove("a/b")
   put("a", "3")
-  expect changes_since(2) == ["a/b: intact 3", "a: intact 5, deleted 4, deleted 3"]
-  expect changes_since(3) == ["a/b: deleted 4 to 5", "a: intact 5"]
+  expect changes_since(2) == ["a/b: same 5, same 4, intact 3", "a: intact 5, deleted 4, deleted 3"]
+  expect changes_since(3) == ["a/b: deleted 5, deleted 4", "a: intact 5, same 4"]
 }
 
 test "a lost page hides its names without making them look deleted" {
@@ -76,4 +77,15 @@ test "entries that only moved to another page are unchanged" {
   commit(names.map(name => (name[..], some(""))))
   commit([("000000", none), ("000200x", "")])
   expect changes_since(2) == ["000000: deleted 3", "000200x: intact 3"]
+}
+
+test "a history has the trees that went back to the base, but not those that hide the path" {
+  _ = new_volume()
+  put("d/a", "")
+  put("d/a", "1")
+  put("d/a", "2")
+  page = branch_at("d/a").block + 1
+  put("d/a", "")
+  lose_block(page)
+  expect changes_since(2) == ["d/a: same 5, intact 3", "d/? 4"]
 }

@@ -1,4 +1,4 @@
-// Compares two versions of one folder, from what the scan read. It passes over the pages that they
+// Compares versions of one folder, from what the scan read. It passes over the pages that they
 // share.
 part proofs/folders
 
@@ -117,22 +117,20 @@ fn Pages.add(edit self, scan: Scan, branch: Branch) {
 }
 
 // One version of a folder.
-pub type Folder { pub readonly branch: Branch, pages: Pages }
+type Folder { branch: Branch, pages: Pages }
 
-pub spec fn Folder.is_from(self, scan: Scan) -> Bool {
+spec fn Folder.is_from(self, scan: Scan) -> Bool {
   @pages.is_complete == is_readable(scan, @branch)
     and every page: Branch { @pages.found.has(page) == has_page(scan, @branch, page) }
 }
 
-pub fn Folder.new(scan: Scan, branch: Branch) -> Folder {
+fn Folder.new(scan: Scan, branch: Branch) -> Folder {
   claim result.branch == branch and result.is_from(scan)
 
   var pages = Pages {}
   pages.add(scan, branch)
   Folder { branch, pages }
 }
-
-pub fn Folder.is_complete(self) -> Bool { @pages.is_complete }
 
 fn entries_on(scan: Scan, pages: Set<Branch>) -> Map<Str, Branch> {
   claim every page in pages {
@@ -154,16 +152,14 @@ fn entries_on(scan: Scan, pages: Set<Branch>) -> Map<Str, Branch> {
   found
 }
 
-pub data Difference { name: Str, before: Branch?, after: Branch? }
+data Difference { name: Str, before: Branch?, after: Branch? }
 
-// Whether a name is known to lead somewhere else, or nowhere, in the newer version of a folder.
-pub spec fn differs(scan: Scan, base: Branch, newer: Branch, name: [u8]) -> Bool {
+spec fn differs(scan: Scan, base: Branch, newer: Branch, name: [u8]) -> Bool {
   entry_in(scan, newer, name) != entry_in(scan, base, name)
-    and (entry_in(scan, newer, name) is not none or is_readable(scan, newer))
 }
 
 // The list has each name that differs, with what it leads to in both versions, and no other.
-pub spec fn are_differences(scan: Scan, base: Branch, newer: Branch, found: [Difference]) -> Bool {
+spec fn are_differences(scan: Scan, base: Branch, newer: Branch, found: [Difference]) -> Bool {
   (every it in found {
     differs(scan, base, newer, it.name.bytes)
       and it.before == entry_in(scan, base, it.name.bytes)
@@ -176,7 +172,7 @@ pub spec fn are_differences(scan: Scan, base: Branch, newer: Branch, found: [Dif
     }
 }
 
-pub fn differences(scan: Scan, base: Folder, newer: Folder) -> List<Difference> {
+fn differences(scan: Scan, base: Folder, newer: Folder) -> List<Difference> {
   proved require base.is_from(scan), newer.is_from(scan)
   claim if has_unique_names(scan) { are_differences(scan, base.branch, newer.branch, result) }
 
@@ -189,7 +185,7 @@ pub fn differences(scan: Scan, base: Folder, newer: Folder) -> List<Difference> 
     changed_entries_are_unshared(scan, newer.branch, base.branch, after)
   }
 
-  compare(before, after, newer.is_complete())
+  compare(before, after)
 }
 
 fn Folder.unshared_entries(self, scan: Scan, other: Folder) -> Map<Str, Branch> {
@@ -199,27 +195,17 @@ fn Folder.unshared_entries(self, scan: Scan, other: Folder) -> Map<Str, Branch> 
   entries_on(scan, @pages.found.difference(other.pages.found))
 }
 
-// `is_complete` says whether all of the newer folder's pages can be read.
-fn compare(
-  before: Map<Str, Branch>,
-  after: Map<Str, Branch>,
-  is_complete: Bool,
-) -> List<Difference> {
+fn compare(before: Map<Str, Branch>, after: Map<Str, Branch>) -> List<Difference> {
   claim every it in result {
-    it.before == before.get(it.name)
-      and it.after == after.get(it.name)
-      and it.before != it.after
-      and (is_complete or it.after is not none)
+    it.before == before.get(it.name) and it.after == after.get(it.name) and it.before != it.after
   }
 
   claim every name, branch in after {
     before.get(name) == branch or any it in result { it.name == name }
   }
 
-  claim if is_complete {
-    every name, _ in before {
-      after.has(name) or any it in result { it.name == name }
-    }
+  claim every name, _ in before {
+    after.has(name) or any it in result { it.name == name }
   }
 
   var found = List<Difference>()
@@ -229,12 +215,79 @@ fn compare(
     }
   }
 
-  // Otherwise these names may only be on the pages that can't be read.
-  if is_complete {
-    for name, branch in before {
-      if not after.has(name) { found.push(Difference { name, before: branch, after: none }) }
-    }
+  for name, branch in before {
+    if not after.has(name) { found.push(Difference { name, before: branch, after: none }) }
   }
 
   found
+}
+
+// What a name leads to in a folder, and on the readable pages of each of its newer versions.
+pub data Row { before: Branch?, after: List<Branch?> }
+
+// It has a row for each name that differs, and says which versions have all their pages readable.
+pub data Table { rows: Map<Str, Row> = Map(), is_complete: List<Bool> = [] }
+
+pub spec fn Row.is_of(self, scan: Scan, base: Branch, newer: [Branch], name: [u8]) -> Bool {
+  @before == entry_in(scan, base, name)
+    and @after.size == newer.size
+    and every at, version in newer { @after[at] == entry_in(scan, version, name) }
+}
+
+pub spec fn Table.is_of(self, scan: Scan, base: Branch, newer: [Branch]) -> Bool {
+  @is_complete.size == newer.size
+    and (every at, version in newer { @is_complete[at] == is_readable(scan, version) })
+    and (every name, row in @rows { row.is_of(scan, base, newer, name.bytes) })
+    and every version in newer {
+      every name: List<u8> {
+        not differs(scan, base, version, name) or any key, _ in @rows { key.bytes == name }
+      }
+    }
+}
+
+pub fn tabulate(scan: Scan, base: Branch, newer: [Branch]) -> Table {
+  claim if has_unique_names(scan) { result.is_of(scan, base, newer) }
+
+  original = Folder(scan, base)
+  var grid = Table {}, current = copy original, found = List<Difference>()
+  for at, version in newer {
+    invariant current.is_from(scan)
+    invariant every _, row in grid.rows { row.after.size == grid.is_complete.size }
+    invariant if has_unique_names(scan) {
+      are_differences(scan, base, current.branch, found) and grid.is_of(scan, base, newer[..at])
+    }
+
+    // Trees that follow each other often share a version.
+    if version != current.branch {
+      current = Folder(scan, version)
+      found = differences(scan, original, current)
+    }
+
+    grid.add_column(found, current.pages.is_complete)
+  }
+
+  grid
+}
+
+fn Table.add_column(edit self, found: [Difference], is_complete: Bool) {
+  from found
+
+  proved require every _, row in @rows { row.after.size == @is_complete.size }
+  claim every _, row in @rows { row.after.size == @is_complete.size }
+  claim @is_complete == old @is_complete + [is_complete]
+  claim (old self).is_widened(found, @rows)
+
+  column = @is_complete.size
+  @is_complete.push(is_complete)
+  for _, edit row in @rows { row.after.push(row.before) }
+  for at, it in found {
+    invariant (old self).is_widened(found[..at], @rows)
+
+    edit row = @rows.get_or_insert_by(it.name, () => Row {
+      before: it.before,
+      after: List.filled(column + 1, it.before),
+    })
+
+    row.after[column] = it.after
+  }
 }

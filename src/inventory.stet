@@ -1,5 +1,5 @@
 // Decides which versions of each file a rescue copies, and where it puts them.
-import ./changes { Changes, Sighting, UnreadableFolder, Version, Versions, is_change }
+import ./changes { History, Sighting, UnreadableFolder, Version, is_change }
 import ./folders { has_unique_names }
 import ./layout { Branch }
 import ./pieces { ByteRange }
@@ -46,7 +46,7 @@ spec fn Finding.whole_generation(self) -> Int {
 spec fn is_candidate(survey: Survey, versions: [Version], after: Int, partial: Partial) -> Bool {
   partial.generation > after
     and (any it in versions {
-      it.file == partial.file and it.span.newest == partial.generation
+      it.file == partial.file and it.generation == partial.generation
     })
     and lists_missing(survey.scan, partial)
 }
@@ -99,11 +99,11 @@ pub fn make(survey: Survey, chosen: Root?, roots: [Root]) -> Inventory {
     }
   }
 
-  found = all_versions(survey.scan, chosen, roots)
-  files = findings_of(survey, found.files)
-  prove every path, versions in found.files {
-    every it in versions {
-      found.lists(Sighting { path, generation: it.span.newest, sight: :known(it.file) })
+  found = changes.since(survey.scan, chosen, roots)
+  var files = changed_files(survey, chosen, found.files)
+  if chosen is some(root) {
+    for path, history in changes.since(survey.scan, none, [root]).files {
+      if not files.has(path) { files[path] = finding_of(survey, history.newer) }
     }
   }
 
@@ -114,38 +114,21 @@ pub fn make(survey: Survey, chosen: Root?, roots: [Root]) -> Inventory {
   }
 }
 
-// Returns the changes since the chosen root, together with that root's own files.
-fn all_versions(scan: Scan, chosen: Root?, roots: [Root]) -> Changes {
-  proved require if chosen is some(root) { verifies(scan, root.top) }
-  claim if has_unique_names(scan) {
-    every seen: Sighting {
-      if is_rescued(scan, chosen, roots, seen) and seen.sight != :hidden { result.tells_of(seen) }
-    }
-  }
-
-  claim if has_unique_names(scan) {
-    every seen: Sighting {
-      not result.lists(seen) or is_rescued(scan, chosen, roots, seen)
-    }
-  }
-
-  var found = changes.since(scan, chosen, roots)
-  if chosen is some(root) { found.add_versions(changes.since(scan, none, [root])) }
-  found
-}
-
-fn findings_of(survey: Survey, files: Map<Text, Versions>) -> Map<Text, Finding> {
-  claim every path, _ in files { result.has(path) }
-  claim every path, finding in result {
-    files.get(path) is some(versions) and is_right(survey, versions, finding)
-  }
-
+fn changed_files(survey: Survey, chosen: Root?, files: Map<Text, History>) -> Map<Text, Finding> {
   var findings = Map<Text, Finding>()
-  for path, versions in files { findings[path] = finding_of(survey, versions) }
+  for path, history in files {
+    var versions = history.versions()
+    if chosen is some(root) {
+      versions.push(Version { generation: root.generation, file: history.base })
+    }
+
+    findings[path] = finding_of(survey, versions)
+  }
+
   findings
 }
 
-fn finding_of(survey: Survey, versions: Versions) -> Finding {
+fn finding_of(survey: Survey, versions: [Version]) -> Finding {
   claim is_right(survey, versions, result)
 
   fate = plan.fate_of(survey, versions)
@@ -162,10 +145,10 @@ fn best_partial(survey: Survey, versions: [Version], after: Int) -> Partial? {
   // No such version has more bytes that verify, or as many and a newer generation.
   claim if result is some(best) { best.file.size > size_of(best.missing) }
   claim every it in versions {
-    if it.span.newest > after and it.file is some(file) {
+    if it.generation > after and it.file is some(file) {
       verified = file.size - size_of(pieces.missing(survey, file))
       if result is some(best) {
-        (verified, it.span.newest) <= (best.file.size - size_of(best.missing), best.generation)
+        (verified, it.generation) <= (best.file.size - size_of(best.missing), best.generation)
       } else {
         verified <= 0
       }
@@ -175,11 +158,11 @@ fn best_partial(survey: Survey, versions: [Version], after: Int) -> Partial? {
   var best: Partial? = none
   for version in versions {
     file = version.file else continue
-    if version.span.newest <= after { continue }
+    if version.generation <= after { continue }
 
     partial = Partial {
       file,
-      generation: version.span.newest,
+      generation: version.generation,
       missing: pieces.missing(survey, file),
     }
 

@@ -1,5 +1,5 @@
 // Decides what a rewind does with each file that it would otherwise drop.
-import ./changes { Sighting, UnreadableFolder, Version, Versions, is_change }
+import ./changes { History, Sighting, UnreadableFolder, Version, is_change }
 import ./folders { has_unique_names }
 import ./layout { Branch }
 import ./ring { Generation, Root }
@@ -32,8 +32,8 @@ spec fn is_damaged(scan: Scan, version: Version) -> Bool {
 }
 
 spec fn is_newest_damage(scan: Scan, versions: [Version], generation: Int) -> Bool {
-  (any it in versions { is_damaged(scan, it) and it.span.newest == generation })
-    and every it in versions { not is_damaged(scan, it) or it.span.newest <= generation }
+  (any it in versions { is_damaged(scan, it) and it.generation == generation })
+    and every it in versions { not is_damaged(scan, it) or it.generation <= generation }
 }
 
 // A file is salvaged from its newest version that verifies, and is lost only if none does. Each
@@ -42,29 +42,22 @@ pub spec fn is_right(scan: Scan, versions: [Version], fate: Fate) -> Bool {
   match fate {
     :salvaged(salvage) => verifies(scan, salvage.file)
       and (any it in versions {
-        it.span.newest == salvage.generation and it.file == salvage.file
+        it.generation == salvage.generation and it.file == salvage.file
       })
       and (every it in versions {
-        not is_intact(scan, it) or it.span.newest <= salvage.generation
+        not is_intact(scan, it) or it.generation <= salvage.generation
       })
       and if salvage.later_damage is some(later) {
         later > salvage.generation and is_newest_damage(scan, versions, later)
       } else {
         every it in versions {
-          not is_damaged(scan, it) or it.span.newest <= salvage.generation
+          not is_damaged(scan, it) or it.generation <= salvage.generation
         }
       }
     :lost(:damaged(generation)) => is_newest_damage(scan, versions, generation)
       and every it in versions { not is_intact(scan, it) }
-    :lost(:deleted(generation)) => (any it in versions { it.span.oldest == generation })
-      and every it in versions { it.file is none and it.span.oldest >= generation }
-  }
-}
-
-// Each of the files has its right fate, and nothing else has one.
-spec fn are_right(scan: Scan, files: Map<Text, Versions>, fates: Map<Text, Fate>) -> Bool {
-  (every path, _ in files { fates.has(path) }) and every path, fate in fates {
-    files.get(path) is some(versions) and is_right(scan, versions, fate)
+    :lost(:deleted(generation)) => (any it in versions { it.generation == generation })
+      and every it in versions { it.file is none and it.generation >= generation }
   }
 }
 
@@ -107,8 +100,11 @@ pub fn make(survey: Survey, roots: [Root]) -> Plan? {
   // The plan leaves out nothing that was found.
   claim if result is some(plan) {
     found = changes.since(survey.scan, plan.chosen, roots)
-    are_right(survey.scan, found.files, plan.fates)
-      and plan.unreadable_folders == found.unreadable_folders
+    plan.unreadable_folders == found.unreadable_folders
+      and (every path, _ in found.files { plan.fates.has(path) })
+      and every path, fate in plan.fates {
+        found.files.get(path) is some(history) and is_right(survey.scan, history.versions(), fate)
+      }
   }
 
   // Every file that differs in a newer tree is salvaged or lost, and none that's intact is lost.
@@ -138,22 +134,6 @@ pub fn make(survey: Survey, roots: [Root]) -> Plan? {
 
   chosen = try survey.choose(roots)
   found = changes.since(survey.scan, chosen, roots)
-  prove every path, versions in found.files {
-    every it in versions {
-      found.lists(Sighting { path, generation: it.span.oldest, sight: :known(it.file) })
-        and found.lists(Sighting { path, generation: it.span.newest, sight: :known(it.file) })
-    }
-  }
-
-  prove if has_unique_names(survey.scan) {
-    every path, _ in found.files {
-      every root in roots {
-        seen = Sighting { path, generation: root.generation, sight: :known(none) }
-        not is_change(survey.scan, chosen, roots, seen) or found.tells_of(seen)
-      }
-    }
-  }
-
   Plan {
     chosen,
     fates: fates_of(survey, found.files),
@@ -174,34 +154,32 @@ pub fn Plan.sources(self) -> List<Generation> {
   @fates.filter_map((_, fate) => if fate is :salvaged(salvage) { salvage.generation } else { none })
 }
 
-fn fates_of(survey: Survey, files: Map<Text, Versions>) -> Map<Text, Fate> {
-  claim are_right(survey.scan, files, result)
-
+fn fates_of(survey: Survey, files: Map<Text, History>) -> Map<Text, Fate> {
   var fates = Map<Text, Fate>()
-  for path, versions in files { fates[path] = fate_of(survey, versions) }
+  for path, history in files { fates[path] = fate_of(survey, history.versions()) }
   fates
 }
 
-pub fn fate_of(survey: Survey, versions: Versions) -> Fate {
+pub fn fate_of(survey: Survey, versions: [Version]) -> Fate {
   claim is_right(survey.scan, versions, result)
 
   intact = newest(versions, it => it.file is some(file) and survey.damage_in(file) is none)
   damaged = newest(versions, it => it.file is some(file) and survey.damage_in(file) is not none)
-  if intact is some(Version { span, file: some(file) }) {
-    is_outdated = damaged is some(other) and other.span.newest > span.newest
+  if intact is some(Version { generation, file: some(file) }) {
+    is_outdated = damaged is some(other) and other.generation > generation
     :salvaged(Salvage {
       file,
-      generation: span.newest,
-      later_damage: if is_outdated { damaged?.span.newest } else { none },
+      generation,
+      later_damage: if is_outdated { damaged?.generation } else { none },
     })
   } else if damaged is some(version) {
-    :lost(:damaged(version.span.newest))
+    :lost(:damaged(version.generation))
   } else {
-    first = versions.min_by(version => version.span.oldest) else panic("there's always a version")
-    :lost(:deleted(first.span.oldest))
+    first = versions.min_by(version => version.generation) else panic("there's always a version")
+    :lost(:deleted(first.generation))
   }
 }
 
 fn newest(versions: [Version], is_wanted: fn(Version) -> Bool) -> Version? {
-  versions.filter(is_wanted).max_by(version => version.span.newest)
+  versions.filter(is_wanted).max_by(version => version.generation)
 }

@@ -1,120 +1,381 @@
 // A comparison owes each change below its folder, and either records it or passes it on to a
-// subfolder, so none is missed. It records and passes on only what it offers, so none is made up.
+// subfolder, so none is missed. A subfolder shows what its parent does, so none is made up.
 part of changes
 
-spec fn Comparison.has(self, version: Branch, span: Span) -> Bool {
-  @newer.get(version) is some(known) and known.oldest <= span.oldest and span.newest <= known.newest
+spec fn Comparison.is_above(self, path: Text) -> Bool { @path.bytes.is_prefix_of(path.bytes) }
+
+spec fn Comparison.in_base(self, scan: Scan, path: Text) -> Sight {
+  if @is_above(path) { look(scan, @base, path.bytes[@path.size..]) } else { :hidden }
 }
 
-// Whether this version of the folder has what was seen, and that's a change from its base.
-spec fn Comparison.shows(self, scan: Scan, version: Branch, seen: Sighting) -> Bool {
-  @path.bytes.is_prefix_of(seen.path.bytes)
-    and look(scan, version, seen.path.bytes[@path.size..]) == seen.sight
-    and (seen.sight == :hidden or look(scan, @base, seen.path.bytes[@path.size..]) != seen.sight)
-}
+// Whether one of the folder's newer versions has what was seen.
+spec fn Comparison.shows(self, scan: Scan, seen: Sighting) -> Bool {
+  opaque
 
-spec fn Comparison.must_find(self, scan: Scan, version: Branch, seen: Sighting) -> Bool {
-  @shows(scan, version, seen) and look(scan, @base, seen.path.bytes[@path.size..]) != :hidden
+  @is_above(seen.path) and any it in @newer {
+    it.generation == seen.generation
+      and look(scan, it.folder, seen.path.bytes[@path.size..]) == seen.sight
+  }
 }
 
 // Whether it's up to this comparison to find a change.
 spec fn Comparison.owes(self, scan: Scan, seen: Sighting) -> Bool {
+  @shows(scan, seen) and @in_base(scan, seen.path) != seen.sight
+}
+
+// Whether a change that it owes is at or below this name, in a version that doesn't hide the name.
+spec fn Comparison.owes_at(self, scan: Scan, name: [u8], seen: Sighting) -> Bool {
   opaque
 
-  any version, span in @newer {
-    span.covers(seen.generation) and @must_find(scan, version, seen)
-  }
+  @is_above(seen.path)
+    and seen.path.bytes[@path.size..].cut('/').0 == name
+    and @in_base(scan, seen.path) != seen.sight
+    and any it in @newer {
+      it.generation == seen.generation
+        and (entry_in(scan, it.folder, name) is not none or is_readable(scan, it.folder))
+        and look(scan, it.folder, seen.path.bytes[@path.size..]) == seen.sight
+    }
 }
 
-// Whether this comparison could rightly report a change.
-spec fn Comparison.offers(self, scan: Scan, seen: Sighting) -> Bool {
+spec fn is_settled(scan: Scan, changes: Changes, to_visit: [Comparison], seen: Sighting) -> Bool {
+  changes.tells_of(seen) or any it in to_visit { it.owes(scan, seen) }
+}
+
+spec fn Comparison.is_sound(self, scan: Scan) -> Bool {
+  has_unique_names(scan) and @base.kind == :folder and verifies(scan, @base)
+}
+
+// Below its own path, it has what `outer` does, apart from the trees that hide it.
+spec fn Comparison.is_part_of(self, scan: Scan, outer: Comparison) -> Bool {
   opaque
 
-  any version, span in @newer {
-    span.ends_at(seen.generation) and @shows(scan, version, seen)
-  }
-}
-
-spec fn changes_file(folder: Str, difference: Difference, seen: Sighting) -> Bool {
-  file_of(difference.after) != file_of(difference.before)
-    and seen.path.bytes == folder.bytes + difference.name.bytes
-    and seen.sight == :known(file_of(difference.after))
-}
-
-spec fn is_queued(
-  subfolders: Map<Text, Comparison>,
-  name: Str,
-  version: Branch,
-  span: Span,
-) -> Bool {
-  subfolders.get(name) is some(it) and (version == it.base or it.has(version, span))
-}
-
-// The subfolders keep what they had, and gain each one that differs.
-spec fn grew_by(
-  before: Map<Text, Comparison>,
-  after: Map<Text, Comparison>,
-  folder: Str,
-  differences: [Difference],
-  span: Span,
-) -> Bool {
-  (every name, it in before {
-    after.get(name) is some(now)
-      and now.path == it.path
-      and now.base == it.base
-      and every version, known in it.newer { now.has(version, known) }
+  (every path: Text {
+    if @is_above(path) {
+      outer.is_above(path) and @in_base(scan, path) == outer.in_base(scan, path)
+    }
   })
-    and (every name, it in after {
-      before.has(name)
-        or (it.path.bytes == folder.bytes + name.bytes + ['/'] and any difference in differences {
-          difference.name == name and it.base == folder_of(difference.before)
-        })
-    })
-    and every it in differences {
-      folder_of(it.after) == folder_of(it.before)
-        or is_queued(after, it.name, folder_of(it.after), span)
+    and (every seen: Sighting { not @shows(scan, seen) or outer.shows(scan, seen) })
+    and every seen: Sighting {
+      if @is_above(seen.path) and seen.sight != :hidden and outer.shows(scan, seen) {
+        @shows(scan, seen)
+      }
     }
 }
 
-spec fn are_subfolders(scan: Scan, folder: Comparison, subfolders: Map<Text, Comparison>) -> Bool {
-  every name, it in subfolders {
-    it.path.bytes == folder.path.bytes + name.bytes + ['/']
-      and it.base == folder_of(entry_in(scan, folder.base, name.bytes))
-  }
-}
-
-// Each change in one version of a folder has been recorded, or left to a subfolder.
-spec fn is_compared(
-  scan: Scan,
-  folder: Comparison,
-  version: Branch,
-  span: Span,
-  changes: Changes,
-  subfolders: Map<Text, Comparison>,
-) -> Bool {
+spec fn Comparison.has_history(self, scan: Scan, path: Text, history: History) -> Bool {
   opaque
 
-  every seen: Sighting {
-    if span.covers(seen.generation) and folder.must_find(scan, version, seen) {
-      changes.tells_of(seen) or any _, it in subfolders { it.owes(scan, seen) }
+  history.has_changed() and @in_base(scan, path) == :known(history.base) and every it: Version {
+    history.newer.has(it)
+      == @shows(scan, Sighting { path, generation: it.generation, sight: :known(it.file) })
+  }
+}
+
+spec fn Comparison.hides(self, scan: Scan, folder: UnreadableFolder) -> Bool {
+  @shows(scan, Sighting { path: folder.path, generation: folder.generation, sight: :hidden })
+}
+
+// Whether all of the changes are true of this folder.
+spec fn Comparison.bears_out(self, scan: Scan, changes: Changes) -> Bool {
+  (every path, history in changes.files { @has_history(scan, path, history) })
+    and every it in changes.unreadable_folders { @hides(scan, it) }
+}
+
+spec fn Comparison.bears_out_additions(self, scan: Scan, before: Changes, after: Changes) -> Bool {
+  (every path, history in after.files {
+    (before.files.get(path) is some(had) and identical(had, history))
+      or @has_history(scan, path, history)
+  })
+    and every it in after.unreadable_folders {
+      before.unreadable_folders.has(it) or @hides(scan, it)
+    }
+}
+
+spec fn Comparison.has_table(self, scan: Scan, grid: Table) -> Bool {
+  grid.is_complete.size == @newer.size
+    and (every at, it in @newer { grid.is_complete[at] == is_readable(scan, it.folder) })
+    and (every name, row in grid.rows {
+      row.before == entry_in(scan, @base, name.bytes)
+        and row.after.size == @newer.size
+        and every at, it in @newer { row.after[at] == entry_in(scan, it.folder, name.bytes) }
+    })
+    and every it in @newer {
+      every name: List<u8> {
+        entry_in(scan, it.folder, name) == entry_in(scan, @base, name)
+          or any key, _ in grid.rows { key.bytes == name }
+      }
+    }
+}
+
+spec fn Comparison.are_unreadable(self, grid: Table, found: [UnreadableFolder]) -> Bool {
+  (every at, version in @newer {
+    grid.is_complete.get(at) == true
+      or any it in found { it.path == @path and it.generation >= version.generation }
+  })
+    and every it in found {
+      it.path == @path and any at, version in @newer {
+        grid.is_complete.get(at) == false and version.generation == it.generation
+      }
+    }
+}
+
+// Whether the entries are the row's, in those of the first `count` versions that don't hide it.
+spec fn Comparison.are_visible(
+  self,
+  grid: Table,
+  row: Row,
+  entries: [EntryVersion],
+  count: Int,
+) -> Bool {
+  (every found in entries {
+    any at, it in @newer {
+      it.generation == found.generation
+        and row.after.get(at) == some(found.entry)
+        and (found.entry is not none or grid.is_complete.get(at) == true)
+    }
+  })
+    and every at, it in @newer {
+      if at < count
+          and row.after.get(at) is some(entry)
+          and (entry is not none or grid.is_complete.get(at) == true) {
+        entries.has(EntryVersion { generation: it.generation, entry })
+      }
+    }
+}
+
+// Whether these are what a name leads to, in the base and each version where that's known.
+spec fn Comparison.has_entries(
+  self,
+  scan: Scan,
+  name: [u8],
+  before: Branch?,
+  entries: [EntryVersion],
+) -> Bool {
+  before == entry_in(scan, @base, name)
+    and (every found in entries {
+      any it in @newer {
+        it.generation == found.generation
+          and entry_in(scan, it.folder, name) == found.entry
+          and (found.entry is not none or is_readable(scan, it.folder))
+      }
+    })
+    and every it in @newer {
+      entry = entry_in(scan, it.folder, name)
+      if entry is not none or is_readable(scan, it.folder) {
+        entries.has(EntryVersion { generation: it.generation, entry })
+      }
+    }
+}
+
+spec fn is_history(before: Branch?, entries: [EntryVersion], found: History?) -> Bool {
+  history = found else return every it in entries { file_of(it.entry) == file_of(before) }
+  history.has_changed() and history.base == file_of(before) and every version: Version {
+    history.newer.has(version) == any it in entries {
+      it.generation == version.generation and file_of(it.entry) == version.file
     }
   }
 }
 
-proof fn passes_on_what_it_owes(
-  scan: Scan,
-  folder: Comparison,
-  changes: Changes,
-  subfolders: Map<Text, Comparison>,
-) {
-  require every version, span in folder.newer {
-    is_compared(scan, folder, version, span, changes, subfolders)
+spec fn Comparison.is_subfolder(
+  self,
+  name: Str,
+  before: Branch?,
+  entries: [EntryVersion],
+  found: Comparison?,
+) -> Bool {
+  subfolder = found else return every it in entries { folder_of(it.entry) == folder_of(before) }
+  subfolder.path.bytes == @path.bytes + name.bytes + ['/']
+    and subfolder.base == folder_of(before)
+    and (any it in entries { it.entry != before })
+    and every version: FolderVersion {
+      subfolder.newer.has(version) == any it in entries {
+        it.generation == version.generation and folder_of(it.entry) == version.folder
+      }
+    }
+}
+
+proof fn shows_what_a_part_does(scan: Scan, outer: Comparison, part: Comparison) {
+  require part.is_part_of(scan, outer)
+  claim every path: Text {
+    every history: History {
+      not part.has_history(scan, path, history) or outer.has_history(scan, path, history)
+    }
   }
 
+  claim every it: UnreadableFolder { not part.hides(scan, it) or outer.hides(scan, it) }
+  claim every it: Comparison { not it.is_part_of(scan, part) or it.is_part_of(scan, outer) }
+}
+
+// Once the unreadable versions are recorded, each change that's still owed is under a row's name.
+proof fn starts_comparing(
+  scan: Scan,
+  folder: Comparison,
+  grid: Table,
+  before: Changes,
+  after: Changes,
+) {
+  require folder.is_sound(scan), folder.has_table(scan, grid), identical(after.files, before.files)
+  require before.unreadable_folders.is_prefix_of(after.unreadable_folders)
+  require folder.are_unreadable(grid, after.unreadable_folders[before.unreadable_folders.size..])
+  claim folder.bears_out_additions(scan, before, after)
   claim every seen: Sighting {
     if folder.owes(scan, seen) {
-      changes.tells_of(seen) or any _, it in subfolders { it.owes(scan, seen) }
+      after.tells_of(seen) or any key, _ in grid.rows { folder.owes_at(scan, key.bytes, seen) }
     }
+  }
+
+  folders.sound_folder_is_readable(scan, folder.base)
+  prove every it in folder.newer {
+    is_readable(scan, it.folder) or look(scan, it.folder, []) == :hidden
+  } by {
+    look_one_name(scan, it.folder, [])
+  }
+
+  prove every it in folder.newer {
+    every seen: Sighting {
+      if folder.is_above(seen.path)
+          and it.generation == seen.generation
+          and look(scan, it.folder, seen.path.bytes[folder.path.size..]) == seen.sight
+          and folder.in_base(scan, seen.path) != seen.sight {
+        after.tells_of(seen) or any key, _ in grid.rows { folder.owes_at(scan, key.bytes, seen) }
+      }
+    }
+  } by {
+    look_one_name(scan, it.folder, seen.path.bytes[folder.path.size..])
+    look_one_name(scan, folder.base, seen.path.bytes[folder.path.size..])
+  }
+}
+
+proof fn compares_one_name(
+  scan: Scan,
+  folder: Comparison,
+  name: Str,
+  before: Branch?,
+  entries: [EntryVersion],
+  history: History?,
+  subfolder: Comparison?,
+) {
+  require folder.is_sound(scan), folder.has_entries(scan, name.bytes, before, entries)
+  require is_history(before, entries, history),
+    folder.is_subfolder(name, before, entries, subfolder)
+  claim if history is some(changed) {
+    every path: Text {
+      if path.bytes == folder.path.bytes + name.bytes { folder.has_history(scan, path, changed) }
+    }
+  }
+
+  claim if subfolder is some(it) { it.is_sound(scan) and it.is_part_of(scan, folder) }
+  claim every seen: Sighting {
+    if folder.owes_at(scan, name.bytes, seen) {
+      (history is not none
+          and seen.sight != :hidden
+          and seen.path.bytes == folder.path.bytes + name.bytes)
+        or (subfolder is some(it) and it.owes(scan, seen))
+    }
+  }
+
+  folders.sound_folder_is_readable(scan, folder.base)
+  if history is some(changed) {
+    prove not name.bytes.has('/')
+    look_one_name(scan, folder.base, name.bytes)
+    prove every it in folder.newer {
+      entry = entry_in(scan, it.folder, name.bytes)
+      look(scan, it.folder, name.bytes)
+        == if entry is none and not is_readable(scan, it.folder) {
+          :hidden
+        } else {
+          :known(file_of(entry))
+        }
+    } by {
+      look_one_name(scan, it.folder, name.bytes)
+    }
+  }
+
+  if subfolder is some(sub) {
+    prove not name.bytes.has('/')
+    prove every path: Text {
+      if sub.is_above(path) {
+        folder.is_above(path)
+          and path.bytes[folder.path.size..].cut('/').0 == name.bytes
+          and path.bytes[folder.path.size..].cut('/').1 is some(below)
+          and below == path.bytes[sub.path.size..]
+      }
+    }
+
+    prove every path: Text {
+      every version: Branch {
+        if sub.is_above(path) {
+          entry = entry_in(scan, version, name.bytes)
+          look(scan, version, path.bytes[folder.path.size..])
+            == if entry is none and not is_readable(scan, version) {
+              :hidden
+            } else {
+              look(scan, folder_of(entry), path.bytes[sub.path.size..])
+            }
+        }
+      }
+    } by {
+      look_one_name(scan, version, path.bytes[folder.path.size..])
+    }
+
+    prove every it in folder.newer {
+      entry = entry_in(scan, it.folder, name.bytes)
+      if entry is not none or is_readable(scan, it.folder) {
+        sub.newer.has(FolderVersion { generation: it.generation, folder: folder_of(entry) })
+      }
+    }
+
+    prove every version in sub.newer {
+      any it in folder.newer {
+        entry = entry_in(scan, it.folder, name.bytes)
+        it.generation == version.generation
+          and folder_of(entry) == version.folder
+          and (entry is not none or is_readable(scan, it.folder))
+      }
+    }
+
+    prove every path: Text {
+      if sub.is_above(path) { sub.in_base(scan, path) == folder.in_base(scan, path) }
+    }
+
+    prove every seen: Sighting { not sub.shows(scan, seen) or folder.shows(scan, seen) }
+    prove every it in folder.newer {
+      every seen: Sighting {
+        if sub.is_above(seen.path)
+            and it.generation == seen.generation
+            and (entry_in(scan, it.folder, name.bytes) is not none or is_readable(scan, it.folder))
+            and look(scan, it.folder, seen.path.bytes[folder.path.size..]) == seen.sight {
+          sub.shows(scan, seen)
+        }
+      }
+    }
+
+    prove every path: Text {
+      if folder.is_above(path)
+          and path.bytes[folder.path.size..].cut('/').0 == name.bytes
+          and path.bytes[folder.path.size..].cut('/').1 is not none {
+        sub.is_above(path)
+      }
+    }
+  }
+
+  prove every it in folder.newer {
+    every seen: Sighting {
+      if folder.is_above(seen.path)
+          and seen.path.bytes[folder.path.size..].cut('/').0 == name.bytes
+          and folder.in_base(scan, seen.path) != seen.sight
+          and it.generation == seen.generation
+          and (entry_in(scan, it.folder, name.bytes) is not none or is_readable(scan, it.folder))
+          and look(scan, it.folder, seen.path.bytes[folder.path.size..]) == seen.sight {
+        (history is not none
+            and seen.sight != :hidden
+            and seen.path.bytes == folder.path.bytes + name.bytes)
+          or (subfolder is some(sub) and sub.owes(scan, seen))
+      }
+    }
+  } by {
+    look_one_name(scan, it.folder, seen.path.bytes[folder.path.size..])
+    look_one_name(scan, folder.base, seen.path.bytes[folder.path.size..])
   }
 }
 
@@ -128,161 +389,6 @@ proof fn look_one_name(scan: Scan, folder: Branch, path: [u8]) {
     } else {
       :known(file_of(entry_in(scan, folder, path.cut('/').0)))
     }
-}
-
-proof fn finds_the_change(
-  scan: Scan,
-  folder: Comparison,
-  version: Branch,
-  span: Span,
-  differences: [Difference],
-  subfolders: Map<Text, Comparison>,
-  seen: Sighting,
-) {
-  require are_differences(scan, folder.base, version, differences),
-    are_subfolders(scan, folder, subfolders)
-  require every it in differences {
-    folder_of(it.after) == folder_of(it.before)
-      or is_queued(subfolders, it.name, folder_of(it.after), span)
-  }
-
-  require span.covers(seen.generation), folder.must_find(scan, version, seen)
-  claim (seen.sight == :hidden and not is_readable(scan, version))
-    or (any it in differences { changes_file(folder.path, it, seen) })
-    or any _, it in subfolders { it.owes(scan, seen) }
-
-  rest = seen.path.bytes[folder.path.size..]
-  look_one_name(scan, version, rest)
-  look_one_name(scan, folder.base, rest)
-  name = rest.cut('/').0
-  if seen.sight != :hidden or is_readable(scan, version) {
-    prove any it in differences { it.name.bytes == name }
-    if differences.first_where(it => it.name.bytes == name) is some(difference) {
-      if rest.cut('/').1 is some(below) {
-        if subfolders.get(difference.name) is some(subfolder) {
-          prove subfolder.must_find(scan, folder_of(difference.after), seen)
-        }
-      }
-    }
-  }
-}
-
-proof fn keeps_what_it_owes(
-  scan: Scan,
-  before: Map<Text, Comparison>,
-  after: Map<Text, Comparison>,
-  folder: Str,
-  differences: [Difference],
-  span: Span,
-) {
-  require grew_by(before, after, folder, differences, span)
-  claim every seen: Sighting {
-    if any _, it in before { it.owes(scan, seen) } {
-      any _, it in after { it.owes(scan, seen) }
-    }
-  }
-}
-
-// The subfolders gain no version that isn't among the differences.
-spec fn grew_only_by(
-  before: Map<Text, Comparison>,
-  after: Map<Text, Comparison>,
-  differences: [Difference],
-  span: Span,
-) -> Bool {
-  every name, subfolder in after {
-    every version, known in subfolder.newer {
-      every end in [known.oldest, known.newest] {
-        (before.get(name) is some(was) and was.newer.get(version) is some(had) and had.ends_at(end))
-          or (span.ends_at(end)
-            and any it in differences { it.name == name and folder_of(it.after) == version })
-      }
-    }
-  }
-}
-
-spec fn offer_no_more(scan: Scan, folder: Comparison, subfolders: Map<Text, Comparison>) -> Bool {
-  every _, it in subfolders {
-    every seen: Sighting { not it.offers(scan, seen) or folder.offers(scan, seen) }
-  }
-}
-
-proof fn lists_real_changes(
-  scan: Scan,
-  folder: Comparison,
-  version: Branch,
-  span: Span,
-  differences: [Difference],
-) {
-  require are_differences(scan, folder.base, version, differences),
-    folder.newer.get(version) == span
-  claim every seen: Sighting {
-    if span.ends_at(seen.generation)
-        and seen.path == folder.path
-        and seen.sight == :hidden
-        and not is_readable(scan, version) {
-      folder.offers(scan, seen)
-    }
-  }
-
-  claim every it in differences {
-    every seen: Sighting {
-      if span.ends_at(seen.generation) and changes_file(folder.path, it, seen) {
-        folder.offers(scan, seen)
-      }
-    }
-  }
-
-  prove every it in differences {
-    every seen: Sighting {
-      if changes_file(folder.path, it, seen) { folder.shows(scan, version, seen) }
-    }
-  }
-}
-
-proof fn shows_what_a_subfolder_does(
-  scan: Scan,
-  folder: Comparison,
-  version: Branch,
-  name: [u8],
-  subfolder: Comparison,
-  seen: Sighting,
-) {
-  require differs(scan, folder.base, version, name)
-  require subfolder.path.bytes == folder.path.bytes + name + ['/']
-  require subfolder.base == folder_of(entry_in(scan, folder.base, name))
-  require subfolder.shows(scan, folder_of(entry_in(scan, version, name)), seen)
-  claim folder.shows(scan, version, seen)
-
-  below = seen.path.bytes[subfolder.path.size..]
-  look_one_name(scan, folder.base, name + ['/'] + below)
-}
-
-proof fn queues_real_changes(
-  scan: Scan,
-  folder: Comparison,
-  version: Branch,
-  span: Span,
-  differences: [Difference],
-  before: Map<Text, Comparison>,
-  after: Map<Text, Comparison>,
-) {
-  require are_differences(scan, folder.base, version, differences),
-    folder.newer.get(version) == span
-  require are_subfolders(scan, folder, before), are_subfolders(scan, folder, after)
-  require grew_only_by(before, after, differences, span), offer_no_more(scan, folder, before)
-  claim offer_no_more(scan, folder, after)
-
-  prove every name, it in after {
-    every seen: Sighting {
-      if differs(scan, folder.base, version, name.bytes)
-          and it.shows(scan, folder_of(entry_in(scan, version, name.bytes)), seen) {
-        folder.shows(scan, version, seen)
-      }
-    }
-  } by {
-    shows_what_a_subfolder_does(scan, folder, version, name.bytes, it, seen)
-  }
 }
 
 proof fn sound_tree_hides_nothing(scan: Scan, folder: Branch, path: [u8]) {

@@ -83,3 +83,22 @@ pub proof fn sound_folder_is_readable(scan: Scan, folder: Branch) {
     }
   }
 }
+
+// The rows are the table's and those of the names that were found, each with one more column.
+spec fn Table.is_widened(self, found: [Difference], rows: Map<Str, Row>) -> Bool {
+  column = @is_complete.size
+  (every name, _ in @rows { rows.has(name) })
+    and (every it in found { rows.has(it.name) })
+    and every name, row in rows {
+      row.after.size == column + 1
+        and (if @rows.get(name) is some(had) {
+          row.before == had.before
+            and every at in 0..column { row.after.get(at) == had.after.get(at) }
+        } else {
+          (any it in found { it.name == name and it.before == row.before })
+            and every at in 0..column { row.after[at] == row.before }
+        })
+        and ((any it in found { it.name == name and it.after == row.after[column] })
+          or (row.after[column] == row.before and every it in found { it.name != name }))
+    }
+}
