@@ -877,3 +877,32 @@ test "each file command first warns of the slots that a preview points out, and 
     }
   })
 }
+
+fn remove(path: Str) { expect run_command("remove v {path}") == CommandResult {} }
+
+// Returns the lines of a command's list that are about this path.
+fn lines_about(path: Str, command: Str) -> List<Text> {
+  outcome = run_command(command)
+  expect outcome.exit_code == 0
+  outcome.stdout.lines().filter(line => line.contains("  {path}  (")).map(line => "{line.trim()}")
+}
+
+test "a file that went back to the chosen root's version is salvaged in that version"
+    with scenarios {
+  block = "7.2\n".repeat(1024)
+  (contents, between): (Str, Str?) =
+    each(("", some("reading")), (block, some(block + "7.3\n")), ("", none))
+  with_volume(() => {
+    _ = put("outbox", contents)
+    other = put("other", "x")
+    if between is some(text) { _ = put("outbox", text) } else { remove("outbox") }
+    _ = put("outbox", contents)
+    lose_block(other)
+
+    expect lines_about("outbox", "rescue v out") == ["whole       outbox  (from generation 5)"]
+    expect read_file("out/whole/outbox") == contents
+    expect lines_about("outbox", "restore --in-place v")
+      == ["salvaged    outbox  (from generation 5)"]
+    expect run_command("get v outbox") == CommandResult { stdout: contents }
+  })
+}
