@@ -42,6 +42,21 @@ pub fn swap_files_and_folders(edit rng: random.Rng, step: Int) {
   commit(changes) catch Damage(_) {}
 }
 
+// Fills, empties, cuts back or removes one of a few files, so that versions keep coming back.
+pub fn change_an_outbox(edit rng: random.Rng, step: Int) {
+  path = ["a", "z", "d/e"][rng.below(3)]
+  block = "7".repeat(block_size)
+  contents = ["", "", block, "{block}{step}", "{step}"][rng.below(5)]
+  commit([(path, if rng.below(5) == 0 { none } else { some(contents[..]) })]) catch e {
+    if e is io.Error(error) { fail error }
+  }
+}
+
+// Gives the top folder two pages, so that `a` can be read though a recovery folder's name can't.
+pub fn widen_top_folder() {
+  commit(List.filled_by(20, n => "n{n}{"w".repeat(240)}").map(path => (path[..], some(""))))
+}
+
 pub fn add_wide_folder() {
   commit(List.filled_by(30, n => wide_path(n)).map(path => (path[..], some(""))))
 }

@@ -190,25 +190,69 @@ pub fn ModelVolume.verdicts(self) -> Text {
 // known to lack the file.
 data History { intact: (Int, ModelFile)? = none, damaged: Int? = none, deleted: Int? = none }
 
+// Whether a restore made this generation. If its own top folder can't say, a later one may.
+fn is_restored(trees: [ModelTree], generation: Int) -> Bool {
+  name = "recovered-{generation}"
+  if trees.first_where(tree => tree.generation == generation) is some(own) {
+    if own.paths.has(name) { return true }
+    if not own.unreadable_folders.has("") { return false }
+  }
+
+  trees.any(tree => tree.generation > generation and tree.paths.has(name))
+}
+
+// Who made a path the way that it is.
+type Author = nobody | user | unknown
+
+// Goes through the trees after `base`, from the oldest. Returns those that have a new version at
+// this path, or a deletion of it.
+fn changes_at(base: ModelTree?, newer: [ModelTree], path: Str) -> List<(Int, ModelFile?)> {
+  original: ModelFile? = if base is some(tree) { tree.files.get(path) } else { none }
+  var changes = List<(Int, ModelFile?)>(), author: Author = :nobody
+  var previous = copy original, previous_generation = base?.generation else 0
+  for tree in reverse newer {
+    file: ModelFile? = tree.files.get(path)
+    if file is none and tree.may_hide(path) { continue }
+
+    if file != previous { author = :user }
+    for generation in previous_generation + 1..=tree.generation {
+      if is_restored(newer, generation) { author = :unknown }
+    }
+
+    is_users = author == :user and not tree.unreadable_folders.has("")
+    is_change = match file {
+      none => is_users
+      some(it) if it == original => is_users and it.pointer.0 % 4096 == 0
+      some(_) => true
+    }
+
+    if is_change { changes.push((tree.generation, file)) }
+    previous = file
+    previous_generation = tree.generation
+  }
+
+  changes
+}
+
 fn ModelRewind.histories(self) -> Map<Text, History> {
   var histories = Map<Text, History>()
-  for tree in reverse @newer {
-    for path, file in tree.files {
-      if @base.files.get(path) == file { continue }
-      edit history = histories.get_or_insert(path, History {})
+  for path in Set.of(@newer.flat_map(tree => tree.files.keys()) + @base.files.keys()) {
+    var history = History {}
+    for (generation, found) in changes_at(@base, @newer, path) {
+      file = found else continue
       if file.bytes is none {
-        history.damaged = tree.generation
+        history.damaged = generation
       } else {
-        history.intact = (tree.generation, file)
+        history.intact = (generation, file)
       }
     }
 
-    for path, _ in @base.files {
-      if not tree.files.has(path) and not tree.may_hide(path) {
-        edit history = histories.get_or_insert(path, History {})
-        history.deleted = history.deleted else tree.generation
-      }
+    if @base.files.has(path) and history == History {} {
+      history.deleted =
+        @newer.last_where(tree => not tree.files.has(path) and not tree.may_hide(path))?.generation
     }
+
+    if history != History {} { histories[path] = history }
   }
 
   histories
@@ -357,11 +401,13 @@ fn ModelVolume.rescued_trees(self) -> [ModelTree] {
 
 fn ModelVolume.copies(self, image: [u8], path: Str) -> ModelCopies {
   var generations = Map<Pointer, Int>()
-  for tree in @rescued_trees() {
-    file = tree.files.get(path) else continue
-    if tree.first_damage is none or not generations.has(file.pointer) {
-      generations[file.pointer] = tree.generation
-    }
+  chosen = @rewind()
+  if chosen is some(it) and it.base.files.get(path) is some(file) {
+    generations[file.pointer] = it.base.generation
+  }
+
+  for (generation, found) in changes_at(chosen?.base, chosen?.newer else @trees, path) {
+    if found is some(file) { generations[file.pointer] = generation }
   }
 
   var versions = generations.map((pointer, generation) => {

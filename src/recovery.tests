@@ -3,8 +3,8 @@ import random
 import system { FakeDisk, FakeStdout }
 import ./helpers { blocks_read_by, commit, flip_bit, lose_block, new_volume, put, skip_to_block }
 import ./histories {
-  add_wide_folder, any_block, change_a_few_files, damage_block, damage_volume,
-  swap_files_and_folders,
+  add_wide_folder, any_block, change_an_outbox, widen_top_folder, change_a_few_files, damage_block,
+  damage_volume, swap_files_and_folders,
 }
 import ./layout { Branch, block_size, fanout }
 import ./leaves
@@ -140,6 +140,20 @@ test "they agree when files and folders keep taking each other's paths" {
     for step in 10..10 + rng.below(10) { swap_files_and_folders(edit rng, step) }
     for _ in 0..rng.below(3) { lose_block(any_block(edit rng)) }
     check_a_restore(in_place: true)
+  }
+}
+
+test "they agree when versions keep coming back, and the disk goes on lying after each restore" {
+  set_time_limit(120s)
+  var rng = random.new(each(0..100))
+  _ = new_volume()
+  if rng.below(2) == 0 { widen_top_folder() }
+  for step in 0..6 { change_an_outbox(edit rng, step) }
+
+  for round in 1..=4 {
+    for step in 0..rng.below(8) { change_an_outbox(edit rng, 10 * round + step) }
+    for _ in 0..1 + rng.below(3) { lose_block(any_block(edit rng)) }
+    check_a_restore(in_place: rng.below(2) == 0)
   }
 }
 

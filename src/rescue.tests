@@ -2,7 +2,10 @@ import file_details
 import random
 import system { FakeDisk, FakeStdout }
 import ./helpers { branch_at, commit, new_volume, put, put_damaged, remove }
-import ./histories { add_wide_folder, any_block, change_a_few_files, damage_block, damage_volume }
+import ./histories {
+  add_wide_folder, any_block, change_an_outbox, widen_top_folder, change_a_few_files, damage_block,
+  damage_volume,
+}
 import ./layout { block_size, fanout }
 import ./model
 import ./recovery { NoSoundRoot }
@@ -81,6 +84,22 @@ test "they agree when damaged files and folders keep taking each other's paths" 
   }
 
   _ = check_a_rescue()
+}
+
+test "they agree when versions keep coming back, and the disk goes on lying after each restore" {
+  set_time_limit(120s)
+  var rng = random.new(each(100..160))
+  _ = new_volume()
+  if rng.below(2) == 0 { widen_top_folder() }
+  for step in 0..6 { change_an_outbox(edit rng, step) }
+
+  for round in 1..=4 {
+    for step in 0..rng.below(8) { change_an_outbox(edit rng, 10 * round + step) }
+    for _ in 0..1 + rng.below(3) { helpers.lose_block(any_block(edit rng)) }
+    _ = check_a_rescue()
+    recovery.restore("v", force: true, in_place: rng.below(2) == 0) catch NoSoundRoot(_) {}
+    _ = take_output()
+  }
 }
 
 test "they agree on a logger's volume, whether or not a root is sound" {
