@@ -17,8 +17,6 @@ pub data History { base: Branch?, newer: List<Version> }
 
 pub fn History.has_changed(self) -> Bool { @newer.any(it => it.file != @base) }
 
-pub fn History.versions(self) -> List<Version> { @newer.filter(it => it.file != @base) }
-
 // A folder with names that can't be read. Its path ends with a slash, or is empty for the top one.
 pub data UnreadableFolder { path: Text, generation: Generation }
 

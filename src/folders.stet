@@ -117,20 +117,25 @@ fn Pages.add(edit self, scan: Scan, branch: Branch) {
 }
 
 // One version of a folder.
-type Folder { branch: Branch, pages: Pages }
+pub type Folder { branch: Branch, pages: Pages }
 
 spec fn Folder.is_from(self, scan: Scan) -> Bool {
   @pages.is_complete == is_readable(scan, @branch)
     and every page: Branch { @pages.found.has(page) == has_page(scan, @branch, page) }
 }
 
-fn Folder.new(scan: Scan, branch: Branch) -> Folder {
+pub fn Folder.new(scan: Scan, branch: Branch) -> Folder {
   claim result.branch == branch and result.is_from(scan)
 
   var pages = Pages {}
   pages.add(scan, branch)
   Folder { branch, pages }
 }
+
+pub fn Folder.is_complete(self) -> Bool { @pages.is_complete }
+
+// Returns the names on its readable pages.
+pub fn Folder.names(self, scan: Scan) -> List<Str> { entries_on(scan, @pages.found).keys() }
 
 fn entries_on(scan: Scan, pages: Set<Branch>) -> Map<Str, Branch> {
   claim every page in pages {
@@ -263,7 +268,7 @@ pub fn tabulate(scan: Scan, base: Branch, newer: [Branch]) -> Table {
       found = differences(scan, original, current)
     }
 
-    grid.add_column(found, current.pages.is_complete)
+    grid.add_column(found, current.is_complete())
   }
 
   grid

@@ -1,9 +1,11 @@
 // Decides which versions of each file a rescue copies, and where it puts them.
 import ./changes { History, Sighting, UnreadableFolder, Version, is_change }
+import ./edits
 import ./folders { has_unique_names }
 import ./layout { Branch }
 import ./pieces { ByteRange }
 import ./plan { Fate }
+import ./restores { Restores }
 import ./ring { Generation, Root }
 import ./scan { Scan }
 import ./survey { Survey, verifies }
@@ -100,7 +102,7 @@ pub fn make(survey: Survey, chosen: Root?, roots: [Root]) -> Inventory {
   }
 
   found = changes.since(survey.scan, chosen, roots)
-  var files = changed_files(survey, chosen, found.files)
+  var files = changed_files(survey, chosen, restores.since(survey.scan, chosen, roots), found.files)
   if chosen is some(root) {
     for path, history in changes.since(survey.scan, none, [root]).files {
       if not files.has(path) { files[path] = finding_of(survey, history.newer) }
@@ -114,10 +116,15 @@ pub fn make(survey: Survey, chosen: Root?, roots: [Root]) -> Inventory {
   }
 }
 
-fn changed_files(survey: Survey, chosen: Root?, files: Map<Text, History>) -> Map<Text, Finding> {
+fn changed_files(
+  survey: Survey,
+  chosen: Root?,
+  restored: Restores,
+  files: Map<Text, History>,
+) -> Map<Text, Finding> {
   var findings = Map<Text, Finding>()
   for path, history in files {
-    var versions = history.versions()
+    var versions = edits.of(history, restored)
     if chosen is some(root) {
       versions.push(Version { generation: root.generation, file: history.base })
     }

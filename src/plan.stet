@@ -1,7 +1,9 @@
 // Decides what a rewind does with each file that it would otherwise drop.
 import ./changes { History, Sighting, UnreadableFolder, Version, is_change }
+import ./edits
 import ./folders { has_unique_names }
 import ./layout { Branch }
+import ./restores { Restores }
 import ./ring { Generation, Root }
 import ./scan { Scan }
 import ./survey { Survey, verifies }
@@ -100,10 +102,12 @@ pub fn make(survey: Survey, roots: [Root]) -> Plan? {
   // The plan leaves out nothing that was found.
   claim if result is some(plan) {
     found = changes.since(survey.scan, plan.chosen, roots)
+    restored = restores.since(survey.scan, plan.chosen, roots)
     plan.unreadable_folders == found.unreadable_folders
       and (every path, _ in found.files { plan.fates.has(path) })
       and every path, fate in plan.fates {
-        found.files.get(path) is some(history) and is_right(survey.scan, history.versions(), fate)
+        found.files.get(path) is some(history)
+          and is_right(survey.scan, edits.of(history, restored), fate)
       }
   }
 
@@ -136,7 +140,7 @@ pub fn make(survey: Survey, roots: [Root]) -> Plan? {
   found = changes.since(survey.scan, chosen, roots)
   Plan {
     chosen,
-    fates: fates_of(survey, found.files),
+    fates: fates_of(survey, restores.since(survey.scan, chosen, roots), found.files),
     unreadable_folders: found.unreadable_folders,
   }
 }
@@ -154,9 +158,9 @@ pub fn Plan.sources(self) -> List<Generation> {
   @fates.filter_map((_, fate) => if fate is :salvaged(salvage) { salvage.generation } else { none })
 }
 
-fn fates_of(survey: Survey, files: Map<Text, History>) -> Map<Text, Fate> {
+fn fates_of(survey: Survey, restored: Restores, files: Map<Text, History>) -> Map<Text, Fate> {
   var fates = Map<Text, Fate>()
-  for path, history in files { fates[path] = fate_of(survey, history.versions()) }
+  for path, history in files { fates[path] = fate_of(survey, edits.of(history, restored)) }
   fates
 }
 

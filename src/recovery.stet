@@ -7,6 +7,7 @@ import ./leaves
 import ./placement { Placement, leads_to }
 import ./plan { Plan }
 import ./report
+import ./restores
 import ./ring { Generation }
 import ./scan { Scan }
 import ./survey { Survey }
@@ -171,8 +172,6 @@ pub fn restore(volume_path: Path, force: Bool = false, in_place: Bool = false) {
   )
 }
 
-fn recovery_folder(generation: Generation) -> Text { "recovered-{generation}" }
-
 fn recovery_path(folder: Str, generation: Generation, path: Str) -> FilePath {
   tree.parse_path("{folder}/generation-{generation}/{path}")
 }
@@ -181,7 +180,7 @@ fn recovery_path(folder: Str, generation: Generation, path: Str) -> FilePath {
 // again. No other is, since a power cut could garble it, and only a restore can be repeated.
 fn confirm_newest_root(disk: Volume) {
   newest = disk.newest_root()
-  folder = recovery_folder(newest.generation)
+  folder = restores.folder_name(newest.generation)
   if leaves.read_folder(disk, newest.top).entries.any(entry => entry.name == folder) {
     disk.rewrite_newest_root()
   } else {
@@ -289,10 +288,10 @@ fn apply(edit disk: Volume, rewind: Plan, now: Moment, in_place: Bool = false) -
   moved = if in_place { placement.put_in_place(edit draft, disk, rewind) } else { Placement {} }
 
   // A file that was just put in place may have taken the name.
-  var folder = recovery_folder(draft.generation), attempt = 1
+  var folder = restores.folder_name(draft.generation), attempt = 1
   while draft.has_top_entry(folder) {
     attempt += 1
-    folder = "{recovery_folder(draft.generation)}-{attempt}"
+    folder = "{restores.folder_name(draft.generation)}-{attempt}"
   }
 
   attach_the_rest(edit draft, disk, rewind, moved, folder)

@@ -1,0 +1,89 @@
+// Histories in which damage hides part of what happened, or in which a restore did some of it.
+import system { FakeDisk, FakeStdout }
+import ./helpers { branch_at, commit, lose_block, new_volume, put, put_damaged, remove }
+import ./recovery
+import ./volume
+
+with Fs, Disk, FileInfo, FileControl = FakeDisk.new(), Stdout, Console = FakeStdout.new()
+
+// Generation 2 has these files, and will be chosen. Generation 3 is damaged.
+fn start_with(files: [(Str, Str?)]) {
+  _ = new_volume()
+  commit(files)
+  put_damaged("other", blocks: 1, lost: [0])
+}
+
+fn newest_top_block() -> Int { volume.open_to_read("v").newest_root().top.block }
+
+// Restores the volume, on a disk that loses the restore's report.
+fn restore_in_vain(in_place: Bool = false) {
+  recovery.restore("v", in_place: in_place)
+  generation = volume.open_to_read("v").newest_root().generation
+  lose_block(branch_at("recovered-{generation}/report.txt").block)
+}
+
+// Returns what a preview says of the file f.
+fn finding() -> Text? {
+  Stdout.out.clear()
+  recovery.preview("v")
+  lines = Stdout.out.utf8_lossy().lines().map(line => "{line}")
+  lines.first_where(line => line.contains("  f  (")).map(line => line.words().list().join(" "))
+}
+
+test "a file that never changed isn't listed, even if a tree hides it" {
+  start_with([("f", "")])
+  put("g", "1")
+  hidden = newest_top_block()
+  put("g", "2")
+  lose_block(hidden)
+  expect finding() is none
+}
+
+test "a file is known to have gone back, if a later tree shows that a lost one was no restore" {
+  start_with([("f", "")])
+  put("f", "reading")
+  put("f", "")
+  hidden = each(5, newest_top_block())
+  put("g", "1")
+  lose_block(hidden)
+  expect finding() == "salvaged f (from generation 6)"
+}
+
+test "a file that a restore emptied hasn't gone back, even if that restore's root is lost" {
+  start_with([("f", "")])
+  put("f", "reading")
+  restore_in_vain()
+  hidden: Int? = each(none, some(5), some(newest_top_block()))
+  put("g", "1")
+  if hidden is some(block) { lose_block(block) }
+  expect finding() == "salvaged f (from generation 4)"
+}
+
+test "nor has it if the page with the recovery folder's name is lost" {
+  start_with([("f", "")])
+  commit(List.filled_by(20, n => "n{n}{"w".repeat(240)}").map(path => (path[..], some(""))))
+  put("f", "reading")
+  recovery.restore("v")
+  lose_block(newest_top_block() - 1)
+  expect branch_at("f").is_empty()
+  expect finding() == "salvaged f (from generation 5)"
+}
+
+test "a version that only a restore can bring back is never taken for the user's" {
+  start_with([("f", "old")])
+  put_damaged("f", blocks: 1, lost: [0])
+  recovery.restore("v")
+  remove("recovered-5/report.txt")
+  lose_block(5)
+  put_damaged("other", blocks: 1, lost: [0])
+  lose_block(6)
+  expect finding() == "lost f (damaged in generation 4)"
+}
+
+test "a name that's added later doesn't make a readable root a restore's" {
+  start_with([("f", "")])
+  put("f", "reading")
+  put("f", "")
+  put("recovered-5", "mine")
+  expect finding() == "salvaged f (from generation 6)"
+}

@@ -1,0 +1,47 @@
+// Tells which generations were made by restores. The format's only sign of one is the name of its
+// recovery folder, which later trees keep until it's removed.
+import ./folders { Folder }
+import ./ring { Generation, Root }
+import ./scan { Scan }
+
+const folder_prefix = "recovered-"
+
+pub fn folder_name(generation: Generation) -> Text { "{folder_prefix}{generation}" }
+
+fn generation_named(name: Str) -> Generation? {
+  generation = try Generation.of(try (try name.strip_prefix(folder_prefix)).to_int())
+  if name == folder_name(generation) { generation } else { none }
+}
+
+// The recovery folders that can be seen in one tree's top folder.
+data Top { generation: Generation, named: List<Generation>, is_complete: Bool }
+
+pub data Restores {
+  generations: List<Generation>,
+  doubtful: List<Generation>,  // The trees in which damage may hide a recovery folder's name.
+}
+
+// Finds the restores after `base`, even those whose own roots can't be read.
+pub fn since(scan: Scan, base: Root?, roots: [Root]) -> Restores {
+  after = base?.generation else 0
+  tops = roots.filter(root => root.generation > after).map(root => {
+    folder = Folder(scan, root.top)
+    named = folder.names(scan).filter_map(name => generation_named(name))
+    Top {
+      generation: root.generation,
+      named: named.filter(it => after < it <= root.generation),
+      is_complete: folder.is_complete(),
+    }
+  })
+
+  named = Set.of(tops.flat_map(top => top.named)).keys()
+  Restores {
+    generations: named.filter(it => not tops.any(top => top.denies(it))),
+    doubtful: tops.filter(top => not top.is_complete).map(top => top.generation),
+  }
+}
+
+// A root that can be read speaks for itself, whatever a later one has.
+fn Top.denies(self, restore: Generation) -> Bool {
+  @generation == restore and @is_complete and not @named.has(restore)
+}
