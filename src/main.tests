@@ -906,3 +906,23 @@ test "a file that went back to the chosen root's version is salvaged in that ver
     expect run_command("get v outbox") == CommandResult { stdout: contents }
   })
 }
+
+fn seq(last: Int) -> Text { List.filled_by(last, n => "{n + 1}\n").join("") }
+
+test "an in-place restore that the disk damages doesn't hide an earlier loss" with scenarios {
+  with_volume(() => {
+    _ = put("other", "x")
+    _ = put("log", seq(2000))
+    _ = put("log", seq(9000))
+    for block in [16, 25] { lose_block(block) }
+
+    for attempt in ["first", "second"] {
+      expect lines_about("log", "rescue v {attempt}") == [
+        "partial     log  (from generation 4; missing bytes 16384-20479; whole from generation 3)",
+      ]
+      expect lines_about("log", "restore --in-place v")
+        == ["salvaged    log  (from generation 3; a later version, in 4, is damaged)"]
+      lose_block(34)
+    }
+  })
+}
