@@ -150,7 +150,7 @@ test "what's salvaged or rescued is the last intact version that the user saved"
 
   for _ in 0..rng.below(12) {
     if rng.below(6) == 0 {
-      check_a_restore(edit journals, in_place: false)
+      check_a_restore(edit journals, in_place: rng.below(2) == 0)
       continue
     }
 

@@ -202,7 +202,7 @@ fn is_restored(trees: [ModelTree], generation: Int) -> Bool {
 }
 
 // Who made a path the way that it is.
-type Author = nobody | user | unknown
+type Author = nobody | user | restore | unknown
 
 // Goes through the trees after `base`, from the oldest. Returns those that have a new version at
 // this path, or a deletion of it.
@@ -210,23 +210,41 @@ fn changes_at(base: ModelTree?, newer: [ModelTree], path: Str) -> List<(Int, Mod
   original: ModelFile? = if base is some(tree) { tree.files.get(path) } else { none }
   var changes = List<(Int, ModelFile?)>(), author: Author = :nobody
   var previous = copy original, previous_generation = base?.generation else 0
+  var older_files = List<ModelFile?>(), last_intact: ModelFile? = none, has_gap = false
   for tree in reverse newer {
     file: ModelFile? = tree.files.get(path)
     if file is none and tree.may_hide(path) { continue }
 
     if file != previous { author = :user }
-    for generation in previous_generation + 1..=tree.generation {
-      if is_restored(newer, generation) { author = :unknown }
+    for generation in previous_generation + 1..tree.generation {
+      has_gap = true
+      if author != :restore and is_restored(newer, generation) { author = :unknown }
+    }
+
+    if is_restored(newer, tree.generation) {
+      // The user may have gone back to this version in a tree that can't be seen.
+      may_be_newest = has_gap
+        and last_intact is not none
+        and file != last_intact
+        and file is some(it)
+        and it.pointer.0 % 4096 == 0
+      author = if older_files.has(file) and not may_be_newest { :restore } else { :unknown }
     }
 
     is_users = author == :user and not tree.unreadable_folders.has("")
     is_change = match file {
       none => is_users
       some(it) if it == original => is_users and it.pointer.0 % 4096 == 0
-      some(_) => true
+      some(_) => author != :restore
     }
 
     if is_change { changes.push((tree.generation, file)) }
+    if file is some(it) and it.bytes is not none {
+      last_intact = it
+      has_gap = false
+    }
+
+    older_files.push(file)
     previous = file
     previous_generation = tree.generation
   }
