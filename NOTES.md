@@ -30,6 +30,7 @@ None.
 - The program needn't withstand a forged volume.
 - A file differs if it leads to other blocks. So one that was deleted and written again with the same bytes is listed, but one that was just overwritten with them isn't.
 - A file that changed, and then went back to the chosen root's version, has a new version like any other. It hasn't if a restore may have put that version back.
+- What a restore puts back is no new version, in its own tree or in later ones that keep it. But a version that no older readable tree from the chosen one on still has is salvaged like any other.
 - A restore salvages only a file's newest intact version, and only whole. It's salvaged even if a still newer tree deleted it.
 - If the newest readable root is sound, a restore changes no byte. If an earlier restore made that root, it's written again, in case its sync failed. Should a power cut garble it then, restore once more.
 - A root counts as a restore's if its top folder has the name `recovered-N` for its own generation N, since the format has no other sign. If that root or its top folder can't be read, it counts as one just if a later tree has that name. So don't give your own files or folders such names.
@@ -41,7 +42,7 @@ None.
 - An in-place restore leaves a salvaged file out of place only if a file that ends up in the tree is in its way. Either way, the chosen root's version of it moves to the recovery folder.
 - A restore prints its findings before it writes, and changes nothing if they can't be printed. If only its last line can't be, it exits with 2 though the volume is restored.
 - A rescue uses the chosen root and every newer readable one, or all readable roots if none is sound. Every file that it can reach there gets one line, even if it's unchanged or was later deleted. Each unreadable folder gets one too, with the newest generation in which it's unreadable.
-- In a rescue, a version's generation is the newest of those trees that has it, but the chosen root's versions have the chosen generation, unless the file went back to them. The whole copy is the newest intact version.
+- In a rescue, a version's generation is the one that a restore would name, but the chosen root's versions have the chosen generation, unless the file went back to them. The whole copy is the newest intact version.
 - The partial copy is of the damaged version with the most bytes that verify, the newest in a tie, among those newer than the whole copy. There's none if no byte verifies. Versions are never mixed, and all that's below a damaged index is missing.
 - A copy goes in `whole-G/` or `partial-G/` only if another copy of the same kind needs its path for a folder. Like `whole/` and `partial/`, these are made only if they get a file.
 - A rescue makes FOLDER, but not the folders above it. It prints the roots before it copies, and the list after it has saved report.txt. So if only the list can't be printed, it exits with 2 though the folder is finished.

@@ -3,18 +3,26 @@ import ./changes { History, Version }
 import ./layout { Branch, block_size }
 import ./restores { Restores }
 import ./ring { Generation }
+import ./survey { Survey }
 
 // Returns each tree's part of the history that counts as a change to the file.
-pub fn of(history: History, restored: Restores) -> List<Version> {
-  made = history.newer.filter(it => is_change(history, restored, it))
+pub fn of(survey: Survey, history: History, restored: Restores) -> List<Version> {
+  made = history.newer.filter(it => is_change(survey, history, restored, it))
   if made.any(it => it.file is not none) { return made }
 
   // A file that a newer tree lacks has to be listed, even if that may be a restore's doing.
   history.newer.filter(it => it.file is none)
 }
 
-fn is_change(history: History, restored: Restores, version: Version) -> Bool {
-  if version.file is not none and version.file != history.base { return true }
+fn is_change(survey: Survey, history: History, restored: Restores, version: Version) -> Bool {
+  if version.file is some(file) and file != history.base {
+    return not restored.generations.any(it => {
+      it <= version.generation
+        and is_kept_since(history, it, version)
+        and puts_back(survey, history, it, file)
+    })
+  }
+
   if version.file is some(file) and not can_go_back_to(file) { return false }
 
   // A restore puts back the chosen root's files, and leaves out new ones.
@@ -38,4 +46,21 @@ fn may_be_restored(history: History, restored: Restores, version: Version) -> Bo
     or restored.generations.any(
       it => it <= version.generation and is_kept_since(history, it, version)
     )
+}
+
+// Whether a restore's own tree has this file, and took it from an older one that's in the history.
+fn puts_back(survey: Survey, history: History, restore: Generation, file: Branch) -> Bool {
+  history.newer.has(Version { generation: restore, file })
+    and history.newer.any(it => it.generation < restore and it.file == file)
+    and not (can_go_back_to(file) and may_have_gone_back(survey, history, restore, file))
+}
+
+// Whether the last intact version before a restore is another, and a tree after it can't be seen.
+// The user may have gone back to this one there, so that it's the newest after all.
+fn may_have_gone_back(survey: Survey, history: History, restore: Generation, file: Branch) -> Bool {
+  earlier = history.newer.filter(it => it.generation < restore)
+  intact = earlier.filter(it => it.file is some(other) and survey.damage_in(other) is none)
+  last = intact.max_by(it => it.generation) else return false
+  last.file != file
+    and earlier.count(it => it.generation >= last.generation) < restore - last.generation
 }

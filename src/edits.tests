@@ -87,3 +87,54 @@ test "a name that's added later doesn't make a readable root a restore's" {
   put("recovered-5", "mine")
   expect finding() == "salvaged f (from generation 6)"
 }
+
+test "what a restore puts back is no new version, even in the later trees that keep it" {
+  start_with([("g", "old")])
+  put("f", "short")
+  put_damaged("f", blocks: 1, lost: [0])
+  for _ in 0..each(1, 2) {
+    restore_in_vain(in_place: true)
+    put("g", "new")
+  }
+
+  expect finding() == "salvaged f (from generation 4; a later version, in 5, is damaged)"
+}
+
+test "nor is what a plain restore puts back, from a root that has been damaged since" {
+  _ = new_volume()
+  put("f", "chosen")
+  commit([("f", "older"), ("g", "1")])
+  put_damaged("other", blocks: 1, lost: [0])
+  put("f", "newest")
+  recovery.restore("v")
+  lose_block(branch_at("g").block)
+  expect finding() == "salvaged f (from generation 5)"
+}
+
+test "a version that only a restore and later trees still have is salvaged from the newest" {
+  start_with([("g", "old")])
+  put("f", "reading")
+  restore_in_vain(in_place: true)
+  put("g", "new")
+  lose_block(4)
+  expect finding() == "salvaged f (from generation 6)"
+}
+
+test "a version counts as new if damage hides the restore's own tree" {
+  start_with([("g", "old")])
+  put("f", "short")
+  put_damaged("f", blocks: 1, lost: [0])
+  restore_in_vain(in_place: true)
+  put("g", "new")
+  lose_block(6)
+  expect finding() == "salvaged f (from generation 7)"
+}
+
+test "an outbox isn't refilled if the tree that emptied it is lost after an in-place restore" {
+  start_with([("g", "old")])
+  for contents in ["", "reading", ""] { put("f", contents) }
+  restore_in_vain(in_place: true)
+  expect finding() == "salvaged f (from generation 6)"
+  lose_block(6)
+  expect finding() == "salvaged f (from generation 7)"
+}

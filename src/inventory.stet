@@ -124,7 +124,7 @@ fn changed_files(
 ) -> Map<Text, Finding> {
   var findings = Map<Text, Finding>()
   for path, history in files {
-    var versions = edits.of(history, restored)
+    var versions = edits.of(survey, history, restored)
     if chosen is some(root) {
       versions.push(Version { generation: root.generation, file: history.base })
     }

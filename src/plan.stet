@@ -107,7 +107,7 @@ pub fn make(survey: Survey, roots: [Root]) -> Plan? {
       and (every path, _ in found.files { plan.fates.has(path) })
       and every path, fate in plan.fates {
         found.files.get(path) is some(history)
-          and is_right(survey.scan, edits.of(history, restored), fate)
+          and is_right(survey.scan, edits.of(survey, history, restored), fate)
       }
   }
 
@@ -160,7 +160,10 @@ pub fn Plan.sources(self) -> List<Generation> {
 
 fn fates_of(survey: Survey, restored: Restores, files: Map<Text, History>) -> Map<Text, Fate> {
   var fates = Map<Text, Fate>()
-  for path, history in files { fates[path] = fate_of(survey, edits.of(history, restored)) }
+  for path, history in files {
+    fates[path] = fate_of(survey, edits.of(survey, history, restored))
+  }
+
   fates
 }
 
