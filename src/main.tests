@@ -926,3 +926,20 @@ test "an in-place restore that the disk damages doesn't hide an earlier loss" wi
     }
   })
 }
+
+test "a salvaged file's line says that it was deleted, except in a rescue" with scenarios {
+  with_volume(() => {
+    other = put("other", "x")
+    _ = put("outbox/1", "reading")
+    remove("outbox/1")
+    lose_block(other)
+
+    expect lines_about("outbox/1", "rescue v out") == ["whole       outbox/1  (from generation 3)"]
+    for command in ["preview v", "restore --in-place v", "get v recovered-5/report.txt"] {
+      expect lines_about("outbox/1", command)
+        == ["salvaged    outbox/1  (from generation 3; deleted in generation 4)"]
+    }
+
+    expect run_command("get v outbox/1") == CommandResult { stdout: "reading" }
+  })
+}
