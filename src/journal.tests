@@ -80,6 +80,11 @@ fn Journal.restore_line(self, path: Str) -> Text? {
 
   var line = "salvaged    {path}  (from generation {intact.last}"
   if @newest_damage() is some(it) { line.add("; a later version, in {it.last}, is damaged") }
+  if @changes.last() is some(Change { state: :absent, .. }) {
+    last_version = @changes.find_last_where(it => it.state != :absent) else panic("it's salvaged")
+    line.add("; deleted in generation {@changes[last_version + 1].first}")
+  }
+
   line + ")"
 }
 

@@ -186,8 +186,8 @@ pub fn ModelVolume.verdicts(self) -> Text {
   text
 }
 
-// The newest generations with an intact and a damaged version at one path, and the oldest that's
-// known to lack the file.
+// The newest generations with an intact and a damaged version at one path, and the oldest after
+// those that's known to lack the file.
 data History { intact: (Int, ModelFile)? = none, damaged: Int? = none, deleted: Int? = none }
 
 // Whether a restore made this generation. If its own top folder can't say, a later one may.
@@ -199,6 +199,18 @@ fn is_restored(trees: [ModelTree], generation: Int) -> Bool {
   }
 
   trees.any(tree => tree.generation > generation and tree.paths.has(name))
+}
+
+// Whether a whole top folder can be read, in this generation or a later one before any restore.
+fn is_cleared(trees: [ModelTree], generation: Int) -> Bool {
+  for later in generation..=trees[0].generation {
+    if is_restored(trees, later) { return false }
+    if trees.any(tree => tree.generation == later and not tree.unreadable_folders.has("")) {
+      return true
+    }
+  }
+
+  false
 }
 
 // Who made a path the way that it is.
@@ -231,7 +243,7 @@ fn changes_at(base: ModelTree?, newer: [ModelTree], path: Str) -> List<(Int, Mod
       author = if older_files.has(file) and not may_be_newest { :restore } else { :unknown }
     }
 
-    is_users = author == :user and not tree.unreadable_folders.has("")
+    is_users = author == :user and is_cleared(newer, tree.generation)
     is_change = match file {
       none => is_users
       some(it) if it == original => is_users and it.pointer.0 % 4096 == 0
@@ -257,7 +269,12 @@ fn ModelRewind.histories(self) -> Map<Text, History> {
   for path in Set.of(@newer.flat_map(tree => tree.files.keys()) + @base.files.keys()) {
     var history = History {}
     for (generation, found) in changes_at(@base, @newer, path) {
-      file = found else continue
+      file = found else {
+        if history != History {} { history.deleted = history.deleted else generation }
+        continue
+      }
+
+      history.deleted = none
       if file.bytes is none {
         history.damaged = generation
       } else {
@@ -277,10 +294,10 @@ fn ModelRewind.histories(self) -> Map<Text, History> {
 }
 
 fn History.line(self, path: Str) -> Text {
+  remark = if @deleted is some(generation) { "; deleted in generation {generation}" } else { "" }
   match (@intact, @damaged, @deleted) {
-    (some((from, _)), some(later), _) if later > from =>
-      "salvaged    {path}  (from generation {from}; a later version, in {later}, is damaged)"
-    (some((from, _)), _, _) => "salvaged    {path}  (from generation {from})"
+    (some((from, _)), some(later), _) if later > from => "salvaged    {path}  (from generation {from}; a later version, in {later}, is damaged{remark})"
+    (some((from, _)), _, _) => "salvaged    {path}  (from generation {from}{remark})"
     (none, some(damaged), _) => "lost        {path}  (damaged in generation {damaged})"
     (none, none, deleted) =>
       "lost        {path}  (only its deletion in generation {deleted else 0}: it comes back)"
