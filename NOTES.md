@@ -12,7 +12,7 @@ None.
 6. A branch that several trees share is checked once.
 7. Unless I give `--force`, a restore never replaces a root that it salvages a file from.
 8. A restore that refuses changes no byte, and `preview` warns of it just when it would refuse.
-9. If a file's line names a deletion, no older readable tree after the chosen one is known to lack that file. A tree in which damage hides the path doesn't count.
+9. If a lost file's line names a deletion, no older readable tree after the chosen one is known to lack that file. A salvaged file's line names the oldest such tree after its last version, apart from what a restore left out. A tree in which damage hides the path doesn't count.
 10. Every whole copy that a rescue makes is byte for byte the version named. Every byte of a partial copy either verified at that place in the version named, or is a zero in a range listed as missing. No byte that verifies is listed as missing.
 11. A rescue never changes the volume, overwrites nothing, and writes nothing outside FOLDER, whatever names the volume holds.
 12. If a rescue's report.txt is there, even after a power cut, so is every copy that it lists, complete.
@@ -24,14 +24,14 @@ None.
 
 ## Other rules
 - If a file's newest version is damaged, but an earlier one that the rewind would also drop is intact, it's listed as salvaged. Its line says that a later version is damaged.
-- A file that was deleted after the chosen root, and has no other newer version, is listed as lost. Its line says that what's lost is the deletion: the file comes back.
+- A file that was deleted after the chosen root, and has no other newer version, is listed as lost. Its line says that what's lost is the deletion: the file comes back. By rule 3, that holds even if only a restore's tree is known to lack it.
 - If a newer tree is only partly readable, every file that can be reached in it is listed. A folder whose names can't all be read is listed as unreadable, and nothing is guessed about the files that it hides.
 - A read error isn't damage, since it may pass. It stops the command with exit code 2, and no option changes that.
 - The program needn't withstand a forged volume.
 - A file differs if it leads to other blocks. So one that was deleted and written again with the same bytes is listed, but one that was just overwritten with them isn't.
 - A file that changed, and then went back to the chosen root's version, has a new version like any other. It hasn't if a restore may have put that version back.
 - What a restore puts back is no new version, in its own tree or in later ones that keep it. But a version that no older readable tree from the chosen one on still has is salvaged like any other.
-- A restore salvages only a file's newest intact version, and only whole. It's salvaged even if a still newer tree deleted it.
+- A restore salvages only a file's newest intact version, and only whole. It's salvaged even if a still newer tree deleted it, and its line then says so, except in a rescue. What a restore leaves out is no deletion.
 - If the newest readable root is sound, a restore changes no byte. If an earlier restore made that root, it's written again, in case its sync failed. Should a power cut garble it then, restore once more.
 - A root counts as a restore's if its top folder has the name `recovered-N` for its own generation N, since the format has no other sign. If that root or its top folder can't be read, it counts as one just if a later tree has that name. So don't give your own files or folders such names.
 - A garbled slot in the ring is pointed out, and so is a blank one that the generations have reached. Otherwise a root whose write was lost leaves no trace.

@@ -138,3 +138,47 @@ test "an outbox isn't refilled if the tree that emptied it is lost after an in-p
   lose_block(6)
   expect finding() == "salvaged f (from generation 7)"
 }
+
+test "a deletion is named after the last version, even if that's damaged" {
+  start_with([("g", "old")])
+  for contents in ["first", "second"] {
+    put("f", contents)
+    remove("f")
+  }
+
+  put_damaged("f", blocks: 1, lost: [0])
+  expect finding() == "salvaged f (from generation 6; a later version, in 8, is damaged)"
+  remove("f")
+  put("g", "new")
+  expect finding()
+    == "salvaged f (from generation 6; a later version, in 8, is damaged; deleted in generation 9)"
+}
+
+test "it's put in the oldest tree that's known to lack the file" {
+  start_with([("g", "old")])
+  put("f", "reading")
+  remove("f")
+  hidden = newest_top_block()
+  put("g", "new")
+  lose_block(hidden)
+  expect finding() == "salvaged f (from generation 4; deleted in generation 6)"
+}
+
+test "what a restore leaves out is no deletion, even if that restore's root is lost" {
+  start_with([("g", "old")])
+  put("f", "reading")
+  restore_in_vain()
+  put("g", "new")
+  if each(true, false) { lose_block(5) }
+  expect finding() == "salvaged f (from generation 4)"
+}
+
+test "a file that only a restore is known to lack is still listed, since it differs" {
+  _ = new_volume()
+  put("f", "chosen")
+  commit([("f", none), ("g", "1")])
+  put_damaged("other", blocks: 1, lost: [0])
+  restore_in_vain()
+  for slot in [3, 4] { lose_block(slot) }
+  expect finding() == "lost f (only its deletion in generation 5: it comes back)"
+}

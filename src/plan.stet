@@ -12,6 +12,7 @@ pub data Salvage {
   file: Branch,
   generation: Generation,
   later_damage: Generation?,  // A newer tree, whose version of the file doesn't verify.
+  deletion: Generation?,      // The oldest tree that lacks the file, after its last version.
 }
 
 // What's lost is either a version that doesn't verify, or the fact that the file was deleted.
@@ -38,11 +39,29 @@ spec fn is_newest_damage(scan: Scan, versions: [Version], generation: Int) -> Bo
     and every it in versions { not is_damaged(scan, it) or it.generation <= generation }
 }
 
+spec fn is_after_last_file(versions: [Version], generation: Int) -> Bool {
+  every it in versions { it.file is none or it.generation < generation }
+}
+
+// Whether this is the oldest deletion that no version of the file follows, or there's no such one.
+spec fn is_last_deletion(versions: [Version], deletion: Generation?) -> Bool {
+  if deletion is some(generation) {
+    versions.has(Version { generation, file: none })
+      and is_after_last_file(versions, generation)
+      and every it in versions {
+        not is_after_last_file(versions, it.generation) or it.generation >= generation
+      }
+  } else {
+    every it in versions { not is_after_last_file(versions, it.generation) }
+  }
+}
+
 // A file is salvaged from its newest version that verifies, and is lost only if none does. Each
 // generation that a fate names had such a version.
 pub spec fn is_right(scan: Scan, versions: [Version], fate: Fate) -> Bool {
   match fate {
     :salvaged(salvage) => verifies(scan, salvage.file)
+      and is_last_deletion(versions, salvage.deletion)
       and (any it in versions {
         it.generation == salvage.generation and it.file == salvage.file
       })
@@ -178,13 +197,20 @@ pub fn fate_of(survey: Survey, versions: [Version]) -> Fate {
       file,
       generation,
       later_damage: if is_outdated { damaged?.generation } else { none },
+      deletion: last_deletion(versions),
     })
   } else if damaged is some(version) {
     :lost(:damaged(version.generation))
   } else {
-    first = versions.min_by(version => version.generation) else panic("there's always a version")
-    :lost(:deleted(first.generation))
+    :lost(:deleted(last_deletion(versions) else panic("there's always a version")))
   }
+}
+
+fn last_deletion(versions: [Version]) -> Generation? {
+  claim is_last_deletion(versions, result)
+
+  last_file = newest(versions, it => it.file is not none)?.generation else 0
+  versions.filter(it => it.generation > last_file).min_by(it => it.generation)?.generation
 }
 
 fn newest(versions: [Version], is_wanted: fn(Version) -> Bool) -> Version? {

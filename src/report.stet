@@ -83,7 +83,12 @@ fn file_line(path: Str, fate: Fate) -> Text {
   claim result.contains(tree.show_path(path))
 
   label = if fate is :salvaged(_) { "salvaged  " } else { "lost      " }
-  "  {label}  {tree.show_path(path)}  ({explanation(fate)})\n"
+  var details = explanation(fate)
+  if fate is :salvaged(salvage) and salvage.deletion is some(generation) {
+    details.add("; deleted in generation {generation}")
+  }
+
+  "  {label}  {tree.show_path(path)}  ({details})\n"
 }
 
 fn folder_line(folder: UnreadableFolder) -> Text {

@@ -18,7 +18,7 @@ data Top { generation: Generation, named: List<Generation>, is_complete: Bool }
 
 pub data Restores {
   generations: List<Generation>,
-  doubtful: List<Generation>,  // The trees in which damage may hide a recovery folder's name.
+  doubtful: List<Generation>,  // Damage may hide a recovery folder's name in these trees.
 }
 
 // Finds the restores after `base`, even those whose own roots can't be read.
@@ -35,10 +35,16 @@ pub fn since(scan: Scan, base: Root?, roots: [Root]) -> Restores {
   })
 
   named = Set.of(tops.flat_map(top => top.named)).keys()
-  Restores {
-    generations: named.filter(it => not tops.any(top => top.denies(it))),
-    doubtful: tops.filter(top => not top.is_complete).map(top => top.generation),
-  }
+  generations = named.filter(it => not tops.any(top => top.denies(it)))
+  doubtful = tops.filter(top => not tops.any(later => later.vouches_for(top, generations)))
+  Restores { generations, doubtful: doubtful.map(top => top.generation) }
+}
+
+// A tree has the recovery folders of those before it, back to the last restore.
+fn Top.vouches_for(self, earlier: Top, restores: [Generation]) -> Bool {
+  @is_complete
+    and @generation >= earlier.generation
+    and not restores.any(it => earlier.generation < it <= @generation)
 }
 
 // A root that can be read speaks for itself, whatever a later one has.
