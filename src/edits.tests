@@ -182,3 +182,20 @@ test "a file that only a restore is known to lack is still listed, since it diff
   for slot in [3, 4] { lose_block(slot) }
   expect finding() == "lost f (only its deletion in generation 5: it comes back)"
 }
+
+test "a restore spares the only root that shows that a file went back" {
+  start_with([("f", "")])
+  commit([("f", "sent"), ("only in 4", "")])
+  restore_in_vain()
+  put("f", "sent too")
+  put("f", "")
+  for _ in 8..=17 { put_damaged("other", blocks: 1, lost: [0]) }
+
+  // The ring is full, so each of these replaces a root. No file is salvaged from generation 6.
+  for _ in 0..3 {
+    expect finding() == "salvaged f (from generation 17)"
+    restore_in_vain(in_place: true)
+  }
+
+  expect finding() == "salvaged f (from generation 17)"
+}

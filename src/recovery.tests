@@ -200,6 +200,19 @@ fn damage_a_full_ring(spare: Int? = none) -> ModelRewind {
   model.read(io.read("v")).rewind() else panic("generation 2 is sound")
 }
 
+// Returns the version of each file that a restore would salvage, or else the chosen root's.
+fn newest_intact_versions() -> Map<Text, Branch> {
+  disk = volume.open_to_read("v")
+  survey = Survey(Scan(disk, disk.ring.roots.map(root => root.top)))
+  rewind = plan.make(survey, disk.ring.roots) else panic("a root is sound")
+  var files = Map.of_pairs(tree.contents(disk, rewind.chosen.top).files)
+  for path, fate in rewind.fates {
+    if fate is :salvaged(salvage) { files[path] = salvage.file }
+  }
+
+  files
+}
+
 test "a restore that's cut short has finished, or else leaves all that it could have salvaged" {
   rewind = damage_a_full_ring()
   in_place = each(false, true)
@@ -280,6 +293,45 @@ test "a restore spares the roots that it salvages from, in case its own write go
   flip_bit(each(spare % 16, volume.open_to_read("v").newest_root().top.block), 0)
   expect model.read(io.read("v")).rewind()?.restored_files("new") == rewind.restored_files("new")
   check_a_restore()
+}
+
+test "if the disk damages an unforced restore, the next one gives every version that it salvaged" {
+  set_time_limit(120s)
+  var rng = random.new(each(0..150))
+  _ = new_volume()
+
+  // The oldest root is the only sound one, though a restore may have gone back to the next.
+  commit([("a", ""), ("z", "7".repeat(block_size))])
+  commit([("b", "damaged later"), ("d/e", ["", "old"][rng.below(2)])])
+  damaged_later = helpers.branch_at("b").block
+  helpers.put_damaged("c", blocks: 1, lost: [0])
+  for step in 0..13 {
+    if rng.below(5) == 0 {
+      restore("v", in_place: rng.below(2) == 0)
+      lose_block(helpers.branch_at("recovered-{step + 5}/report.txt").block)
+    } else {
+      put(["a", "z", "d/e"][rng.below(3)], ["", "", "7".repeat(block_size), "{step}"][rng.below(4)])
+    }
+  }
+
+  lose_block(damaged_later)
+  in_place = rng.below(2) == 0
+  for _ in 0..4 {
+    salvaged = newest_intact_versions()
+    first_block = volume.open_to_read("v").block_count
+    restore("v", in_place: in_place) catch NoSpareRoot(_) { return }
+    disk = volume.open_to_read("v")
+    lose_block(
+      if rng.below(4) == 0 {
+        disk.newest_root().generation % 16
+      } else {
+        first_block + rng.below(disk.block_count - first_block)
+      }
+    )
+
+    now = newest_intact_versions()
+    for path, file in salvaged { expect now.get(path) == file }
+  }
 }
 
 test "there's a warning, and force matters, just if the ring has no root to spare" {
