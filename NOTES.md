@@ -21,6 +21,7 @@ None.
 15. Only with `--in-place` does a restore change a path that the chosen root has. Even then, a file that's listed as lost stays as the chosen root had it.
 16. `put` never replaces a damaged file.
 17. Unless damage hides whether a restore made a change, a salvaged file or a whole copy is the newest intact version.
+18. If the disk damages an unforced restore, running it again straight away still gives me every salvaged version that's intact.
 
 ## Other rules
 - If a file's newest version is damaged, but an earlier one that the rewind would also drop is intact, it's listed as salvaged. Its line says that a later version is damaged.
@@ -36,8 +37,8 @@ None.
 - A root counts as a restore's if its top folder has the name `recovered-N` for its own generation N, since the format has no other sign. If that root or its top folder can't be read, it counts as one just if a later tree has that name. So don't give your own files or folders such names.
 - A garbled slot in the ring is pointed out, and so is a blank one that the generations have reached. Otherwise a root whose write was lost leaves no trace.
 - `get`, `list`, `put` and `remove` warn of such a slot until a new root takes it. They don't if the path is invalid or no root is readable, and they carry on even if the warning can't be printed.
-- A restore adds a root in the ring's next slot, but skips generation numbers so as not to replace the chosen root, or one that it salvages a file from. Later changes carry on from there, so for one lap the root that they replace may not be the oldest.
-- A restore that was itself damaged uses up a spare root, so repeating it on a disk that still lies can leave the ring with none.
+- A restore adds a root in the ring's next slot, but skips generation numbers so as not to replace the chosen root, one that it salvages a file from, or one without which it would salvage another version of a file. None of those is a root to spare. Later changes carry on from there, so for one lap the root that they replace may not be the oldest.
+- A restore that was itself damaged uses up a spare root, so repeating it on a disk that still lies can leave the ring with none. The next then needs `--force`, by rule 7, and gives the same versions.
 - The recovery folder is `recovered-N`, for the new generation N, with `-2`, `-3` and so on if that name is taken, even by a file that the same restore puts in place.
 - An in-place restore leaves a salvaged file out of place only if a file that ends up in the tree is in its way. Either way, the chosen root's version of it moves to the recovery folder.
 - A restore prints its findings before it writes, and changes nothing if they can't be printed. If only its last line can't be, it exits with 2 though the volume is restored.

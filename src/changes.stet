@@ -17,6 +17,11 @@ pub data History { base: Branch?, newer: List<Version> }
 
 pub fn History.has_changed(self) -> Bool { @newer.any(it => it.file != @base) }
 
+// Returns what would be known if this generation's root were gone.
+pub fn History.without(self, generation: Generation) -> History {
+  History { base: @base, newer: @newer.filter(it => it.generation != generation) }
+}
+
 // A folder with names that can't be read. Its path ends with a slash, or is empty for the top one.
 pub data UnreadableFolder { path: Text, generation: Generation }
 

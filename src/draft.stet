@@ -29,7 +29,7 @@ fn open_folder(volume: Volume, folder: Branch, parent: Size?) -> OpenFolder {
   }
 }
 
-// `sources` are the generations whose files will be attached.
+// `sources` are the generations that the attached files depend on, whose roots are spared.
 pub fn Draft.new(volume: Volume, base: Root, sources: [Generation] = []) -> Draft {
   Draft {
     generation: volume.next_generation(base, sources),

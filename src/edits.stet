@@ -14,6 +14,19 @@ pub fn of(survey: Survey, history: History, restored: Restores) -> List<Version>
   history.newer.filter(it => it.file is none)
 }
 
+// Whether a version that may count as a change comes back after another. Otherwise, which is the
+// newest doesn't depend on the trees between. The history has the newest tree first.
+pub fn has_comeback(history: History) -> Bool {
+  var runs = history.newer.map(it => it.file)
+  runs.push(history.base)
+  runs.dedup()
+  runs.any(run => {
+    run is some(file)
+      and (file != history.base or can_go_back_to(file))
+      and runs.count(it => it == run) > 1
+  })
+}
+
 fn is_change(survey: Survey, history: History, restored: Restores, version: Version) -> Bool {
   if version.file is some(file) and file != history.base {
     return not restored.generations.any(it => {

@@ -364,30 +364,43 @@ pub fn ModelRewind.restored_files(
   files
 }
 
-// Returns the generations that files are salvaged from, with the oldest first.
-fn ModelRewind.sources(self) -> List<Int> {
-  sources = @histories().filter_map((_, history) => history.intact.map(((from, _)) => from))
-  Set.of(sources).keys().sorted()
+// Returns the files that are salvaged, and the chosen root's others.
+fn ModelRewind.kept_files(self) -> Map<Text, Pointer> {
+  var files = Map.of_pairs(@base.files.map((path, file) => (copy path, file.pointer)))
+  for path, history in @histories() {
+    if history.intact is some((_, file)) { files[path] = file.pointer }
+  }
+
+  files
 }
 
-// The new root never replaces the chosen one. It replaces one that a file is salvaged from only if
-// it has to, and then the oldest.
+// Whether a file is salvaged from this tree, or another version of one would be without it.
+fn ModelRewind.needs(self, generation: Int) -> Bool {
+  others = ModelRewind { base: @base, newer: @newer.filter(tree => tree.generation != generation) }
+  @histories().any((_, history) => history.intact is some((from, _)) and from == generation)
+    or others.kept_files() != @kept_files()
+}
+
+// The new root never replaces the chosen one. It replaces one that's needed only if it has to, and
+// then the oldest.
 pub fn ModelRewind.new_generation(self) -> Int {
-  sources = @sources()
   allowed = List
     .filled_by(16, i => @newer[0].generation + 1 + i)
     .filter(next => next % 16 != @base.generation % 16)
-  allowed.first_where(next => sources.all(source => source % 16 != next % 16))
-    else allowed.filter(next => next % 16 == sources[0] % 16)[0]
+  allowed.first_where(
+    next => not @newer.any(tree => tree.generation % 16 == next % 16 and @needs(tree.generation))
+  ) else allowed.filter(next => next % 16 == @newer[14].generation % 16)[0]
 }
 
-// Whether a file is salvaged from each root but the chosen one.
-pub fn ModelRewind.needs_force(self) -> Bool { @sources().size == 15 }
+// Whether each root but the chosen one is needed.
+pub fn ModelRewind.needs_force(self) -> Bool {
+  @newer.size == 15 and @newer.all(tree => @needs(tree.generation))
+}
 
 // Returns what follows the list of losses.
 pub fn ModelRewind.warning(self) -> Text {
   if not @needs_force() { return "" }
-  oldest = @sources()[0]
+  oldest = @newer[14].generation
   "The ring has no root to spare, so a restore needs --force, and replaces generation {oldest}."
     + " If the disk fails that restore, the files salvaged from there may be lost."
     + " Copy the volume to another disk.\n"

@@ -24,6 +24,8 @@ pub data Plan {
   chosen: Root,
   fates: Map<Text, Fate>,  // By path, so that no file can have two.
   unreadable_folders: List<UnreadableFolder>,
+  // Without any one of these roots, another version would be salvaged.
+  witnesses: List<Generation>,
 }
 
 spec fn is_intact(scan: Scan, version: Version) -> Bool {
@@ -157,24 +159,62 @@ pub fn make(survey: Survey, roots: [Root]) -> Plan? {
 
   chosen = try survey.choose(roots)
   found = changes.since(survey.scan, chosen, roots)
+  restored = restores.since(survey.scan, chosen, roots)
   Plan {
     chosen,
-    fates: fates_of(survey, restores.since(survey.scan, chosen, roots), found.files),
+    fates: fates_of(survey, restored, found.files),
+    witnesses: witnesses(survey, restored, found.files, roots),
     unreadable_folders: found.unreadable_folders,
   }
 }
 
-// Returns the generation that each salvaged file comes from.
-pub fn Plan.sources(self) -> List<Generation> {
+// Returns the generations that a second restore would need, to give the same files: the one that
+// each is salvaged from, and the witnesses.
+pub fn Plan.needed_roots(self) -> List<Generation> {
   claim every _, fate in @fates {
     if fate is :salvaged(salvage) { result.has(salvage.generation) }
   }
 
-  claim every source in result {
-    any _, fate in @fates { fate is :salvaged(salvage) and salvage.generation == source }
+  claim every witness in @witnesses { result.has(witness) }
+  claim every needed in result {
+    @witnesses.has(needed)
+      or any _, fate in @fates { fate is :salvaged(salvage) and salvage.generation == needed }
   }
 
-  @fates.filter_map((_, fate) => if fate is :salvaged(salvage) { salvage.generation } else { none })
+  sources = @fates.filter_map((_, fate) => if fate is :salvaged(salvage) {
+    salvage.generation
+  } else {
+    none
+  })
+
+  sources + @witnesses
+}
+
+fn witnesses(
+  survey: Survey,
+  restored: Restores,
+  files: Map<Text, History>,
+  roots: [Root],
+) -> List<Generation> {
+  delicate = files.filter_map((_, history) => {
+    if edits.has_comeback(history) {
+      (history, kept_version(survey, restored, history))
+    } else {
+      none
+    }
+  })
+
+  roots.map(root => root.generation).filter(generation => {
+    remaining = restored.without(generation)
+    delicate.any(
+      ((history, kept)) => kept_version(survey, remaining, history.without(generation)) != kept
+    )
+  })
+}
+
+// Returns the version that's salvaged, or else the chosen root's.
+fn kept_version(survey: Survey, restored: Restores, history: History) -> Branch? {
+  newest_intact(survey, edits.of(survey, history, restored))?.file else history.base
 }
 
 fn fates_of(survey: Survey, restored: Restores, files: Map<Text, History>) -> Map<Text, Fate> {
@@ -189,7 +229,7 @@ fn fates_of(survey: Survey, restored: Restores, files: Map<Text, History>) -> Ma
 pub fn fate_of(survey: Survey, versions: [Version]) -> Fate {
   claim is_right(survey.scan, versions, result)
 
-  intact = newest(versions, it => it.file is some(file) and survey.damage_in(file) is none)
+  intact = newest_intact(survey, versions)
   damaged = newest(versions, it => it.file is some(file) and survey.damage_in(file) is not none)
   if intact is some(Version { generation, file: some(file) }) {
     is_outdated = damaged is some(other) and other.generation > generation
@@ -211,6 +251,10 @@ fn last_deletion(versions: [Version]) -> Generation? {
 
   last_file = newest(versions, it => it.file is not none)?.generation else 0
   versions.filter(it => it.generation > last_file).min_by(it => it.generation)?.generation
+}
+
+fn newest_intact(survey: Survey, versions: [Version]) -> Version? {
+  newest(versions, it => it.file is some(file) and survey.damage_in(file) is none)
 }
 
 fn newest(versions: [Version], is_wanted: fn(Version) -> Bool) -> Version? {

@@ -47,7 +47,7 @@ fn examine(disk: Volume) -> Plan? {
 
   // It warns just when a restore would have to be forced.
   claim if succeeds {
-    if result is some(rewind) and source_at_risk(disk, rewind) is some(source) {
+    if result is some(rewind) and root_at_risk(disk, rewind) is some(source) {
       any io.write_stdout(text) returned _ { text == report.no_spare_root(source).bytes }
     } else {
       report.no_spare_root never called
@@ -66,24 +66,24 @@ fn examine(disk: Volume) -> Plan? {
   }
 
   io.write_stdout(report.losses(rewind))
-  if source_at_risk(disk, rewind) is some(source) { io.write_stdout(report.no_spare_root(source)) }
+  if root_at_risk(disk, rewind) is some(source) { io.write_stdout(report.no_spare_root(source)) }
   rewind
 }
 
-// Returns the generation that a restore would have to replace, though it salvages a file from it.
-fn source_at_risk(disk: Volume, rewind: Plan) -> Generation? {
+// Returns the generation that a restore would have to replace, though the plan needs it.
+fn root_at_risk(disk: Volume, rewind: Plan) -> Generation? {
   // No root is at risk while the ring has one to spare.
   claim if succeeds
       and result is not none
       and disk.ring.roots.all(root => root.generation <= Int.max_value() - 16) {
     every slot in 0..16 {
-      slot == rewind.chosen.generation % 16 or salvages_from(rewind, slot)
+      slot == rewind.chosen.generation % 16 or needs_slot(rewind, slot)
     }
   }
 
-  sources = rewind.sources()
-  next = try ring.next_generation(disk.newest_root().generation, rewind.chosen.generation, sources)
-  sources.first_where(source => ring.slot_of(source) == ring.slot_of(next))
+  needed = rewind.needed_roots()
+  next = try ring.next_generation(disk.newest_root().generation, rewind.chosen.generation, needed)
+  needed.first_where(it => ring.slot_of(it) == ring.slot_of(next))
 }
 
 pub fn preview(volume_path: Path) {
@@ -124,10 +124,10 @@ pub fn restore(volume_path: Path, force: Bool = false, in_place: Bool = false) {
     Volume.cut_back_and_reopen,
   ]
 
-  // Unless it's forced, it never replaces a root that it salvages a file from.
+  // Unless it's forced, it never replaces a root that it salvages a file from, or a witness.
   claim before Volume.write_slot(_, slot, _) {
     force or every examine(_) returned found {
-      if found is some(rewind) { not salvages_from(rewind, slot) }
+      if found is some(rewind) { not needs_slot(rewind, slot) }
     }
   }
 
@@ -159,7 +159,7 @@ pub fn restore(volume_path: Path, force: Bool = false, in_place: Bool = false) {
 
   var disk = volume.open_to_write(volume_path)
   rewind = examine(disk) else return confirm_newest_root(disk)
-  if not force and source_at_risk(disk, rewind) is not none { fail NoSpareRoot {} }
+  if not force and root_at_risk(disk, rewind) is not none { fail NoSpareRoot {} }
 
   (folder, placed) = apply(edit disk, rewind, Clock.now(), in_place)
   io.write_stdout(
@@ -188,8 +188,8 @@ fn confirm_newest_root(disk: Volume) {
   }
 }
 
-spec fn salvages_from(rewind: Plan, slot: Int) -> Bool {
-  any _, fate in rewind.fates {
+spec fn needs_slot(rewind: Plan, slot: Int) -> Bool {
+  (any it in rewind.witnesses { it % 16 == slot }) or any _, fate in rewind.fates {
     fate is :salvaged(salvage) and salvage.generation % 16 == slot
   }
 }
@@ -207,19 +207,19 @@ fn apply(edit disk: Volume, rewind: Plan, now: Moment, in_place: Bool = false) -
   // The new root never takes the chosen one's place in the ring.
   claim before Volume.write_slot(_, slot, _) { slot != rewind.chosen.generation % 16 }
 
-  // Nor that of a root that a file is salvaged from, if the ring has any other.
+  // Nor that of a witness or a root that a file is salvaged from, if the ring has any other.
   claim before Volume.write_slot(_, slot, _) {
-    if salvages_from(rewind, slot)
+    if needs_slot(rewind, slot)
         and (old disk.ring.roots).all(root => root.generation <= Int.max_value() - 16) {
       every other in 0..16 {
-        other == rewind.chosen.generation % 16 or salvages_from(rewind, other)
+        other == rewind.chosen.generation % 16 or needs_slot(rewind, other)
       }
     }
   }
 
   // If it does take such a root's place, the warning foresaw that.
   claim before Volume.write_slot(_, slot, _) {
-    if salvages_from(rewind, slot) { source_at_risk(old disk, rewind) is not none }
+    if needs_slot(rewind, slot) { root_at_risk(old disk, rewind) is not none }
   }
 
   // Apart from that root, which fits in a sector, it writes only past the blocks that were there.
@@ -284,7 +284,7 @@ fn apply(edit disk: Volume, rewind: Plan, now: Moment, in_place: Bool = false) -
   claim before Draft.attach(_, _, _, _) { Draft.commit never called }
   claim if succeeds { Draft.commit returned _ }
 
-  var draft = Draft(disk, rewind.chosen, rewind.sources())
+  var draft = Draft(disk, rewind.chosen, rewind.needed_roots())
   moved = if in_place { placement.put_in_place(edit draft, disk, rewind) } else { Placement {} }
 
   // A file that was just put in place may have taken the name.

@@ -319,7 +319,11 @@ test "if the disk damages an unforced restore, the next one gives every version 
   for _ in 0..4 {
     salvaged = newest_intact_versions()
     first_block = volume.open_to_read("v").block_count
-    restore("v", in_place: in_place) catch NoSpareRoot(_) { return }
+    is_forced = model.read(io.read("v")).rewind()?.needs_force() == true
+    _ = take_output()
+    check_a_restore(in_place: in_place)
+    if is_forced { return }
+
     disk = volume.open_to_read("v")
     lose_block(
       if rng.below(4) == 0 {

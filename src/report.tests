@@ -21,7 +21,12 @@ test "no two paths are shown alike, and none is unsafe on a terminal" {
 test "the last line of an in-place restore counts its files" {
   (count, words) = each((0, "0 files"), (1, "1 file"), (1200, "1,200 files"))
   chosen = Root { generation: 1048, saved_at: Moment.epoch(), top: Branch.empty(:folder) }
-  expect restored(Plan { chosen, fates: Map(), unreadable_folders: [] }, 1052, "folder", count)
+  expect restored(
+    Plan { chosen, fates: Map(), unreadable_folders: [], witnesses: [] },
+    1052,
+    "folder",
+    count,
+  )
     == "Restored generation 1048 as generation 1052, with {words} put in place."
       + " The other versions and this list are in folder/.\n"
 }

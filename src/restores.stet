@@ -16,9 +16,11 @@ fn generation_named(name: Str) -> Generation? {
 // The recovery folders that can be seen in one tree's top folder.
 data Top { generation: Generation, named: List<Generation>, is_complete: Bool }
 
-pub data Restores {
-  generations: List<Generation>,
-  doubtful: List<Generation>,  // Damage may hide a recovery folder's name in these trees.
+pub type Restores {
+  pub readonly generations: List<Generation>,
+  // Damage may hide a recovery folder's name in these trees.
+  pub readonly doubtful: List<Generation>,
+  tops: List<Top>,
 }
 
 // Finds the restores after `base`, even those whose own roots can't be read.
@@ -34,10 +36,19 @@ pub fn since(scan: Scan, base: Root?, roots: [Root]) -> Restores {
     }
   })
 
+  shown_by(tops)
+}
+
+// Returns what would be known if this generation's root were gone.
+pub fn Restores.without(self, generation: Generation) -> Restores {
+  shown_by(@tops.filter(top => top.generation != generation))
+}
+
+fn shown_by(take tops: List<Top>) -> Restores {
   named = Set.of(tops.flat_map(top => top.named)).keys()
   generations = named.filter(it => not tops.any(top => top.denies(it)))
   doubtful = tops.filter(top => not tops.any(later => later.vouches_for(top, generations)))
-  Restores { generations, doubtful: doubtful.map(top => top.generation) }
+  Restores { generations, doubtful: doubtful.map(top => top.generation), tops }
 }
 
 // A tree has the recovery folders of those before it, back to the last restore.
