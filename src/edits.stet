@@ -5,9 +5,87 @@ import ./restores { Restores }
 import ./ring { Generation }
 import ./survey { Survey }
 
+// Whether the path was last changed after every restore that's known to come before this tree.
+spec fn follows_restores(history: History, restored: Restores, version: Version) -> Bool {
+  every restore in restored.generations {
+    restore > version.generation or any it in history.newer {
+      restore <= it.generation < version.generation and it.file != version.file
+    }
+  }
+}
+
+// Whether the chosen root, or a tree between that and this one, has something else at the path.
+spec fn follows_another(history: History, version: Version) -> Bool {
+  version.file != history.base or any it in history.newer {
+    it.generation < version.generation and it.file != version.file
+  }
+}
+
+// Whether a restore's tree has a file that an older one does too, and this tree has kept it since.
+spec fn is_put_back(history: History, restored: Restores, version: Version) -> Bool {
+  any restore in restored.generations {
+    restore <= version.generation
+      and history.newer.has(Version { generation: restore, file: version.file })
+      and (any it in history.newer { it.generation < restore and it.file == version.file })
+      and every it in history.newer {
+        if restore <= it.generation < version.generation { it.file == version.file }
+      }
+  }
+}
+
+// What a rewind or a rescue relies on. Nothing is made up, and each version that the chosen root
+// lacks is there. So is each tree that has one, unless it's a restore's or a later one.
+pub spec fn account_for(history: History, restored: Restores, found: [Version]) -> Bool {
+  (every it in found { history.newer.has(it) })
+    and (every version in history.newer {
+      if version.file is not none and version.file != history.base {
+        (any it in found { it.file == version.file })
+          and (found.has(version) or any it in restored.generations { it <= version.generation })
+      }
+    })
+    and ((any it in found { it.file is not none })
+      or every it in history.newer { it.file is not none or found.has(it) })
+}
+
 // Returns each tree's part of the history that counts as a change to the file.
 pub fn of(survey: Survey, history: History, restored: Restores) -> List<Version> {
+  claim account_for(history, restored, result)
+
+  // A version that the chosen root lacks is left out only if a restore put it back. It then is,
+  // unless a put could have brought it back too.
+  claim every it in history.newer {
+    if it.file is some(file) and file != history.base {
+      if is_put_back(history, restored, it) {
+        file.size % 4096 == 0 or not result.has(it)
+      } else {
+        result.has(it)
+      }
+    }
+  }
+
+  // Going back to the chosen root's version counts just if it's known to be the user's doing. So
+  // does a deletion, if the file has any new version.
+  claim every it in history.newer {
+    if it.file == history.base or it.file is none {
+      (it.file is none and every other in result { other.file is none })
+        or result.has(it)
+          == (follows_another(history, it)
+            and follows_restores(history, restored, it)
+            and not restored.doubtful.has(it.generation)
+            and (it.file?.size else 0) % 4096 == 0)
+    }
+  }
+
   made = history.newer.filter(it => is_change(survey, history, restored, it))
+  prove every version in history.newer {
+    if version.file is not none and version.file != history.base {
+      any it in made { it.file == version.file }
+    }
+  } by {
+    first = history.newer.filter(it => it.file == version.file).min_by(it => it.generation)
+    prove first is some(it) and made.has(it)
+  }
+
   if made.any(it => it.file is not none) { return made }
 
   // A file that a newer tree lacks has to be listed, even if that may be a restore's doing.

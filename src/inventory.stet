@@ -1,5 +1,5 @@
 // Decides which versions of each file a rescue copies, and where it puts them.
-import ./changes { History, Sighting, UnreadableFolder, Version, is_change }
+import ./changes { Changes, History, Sighting, UnreadableFolder, Version, is_change, is_seen }
 import ./edits
 import ./folders { has_unique_names }
 import ./layout { Branch }
@@ -42,6 +42,43 @@ spec fn is_in_tree(scan: Scan, roots: [Root], path: Text, generation: Int, file:
 
 spec fn Finding.whole_generation(self) -> Int {
   if @fate is :salvaged(whole) { whole.generation } else { 0 }
+}
+
+// Whether there's a whole copy from this generation or later. If a restore may have put back what
+// this one has, an older copy will do.
+spec fn Finding.is_as_new_as(self, restored: Restores, generation: Int) -> Bool {
+  @fate is :salvaged(whole)
+    and (whole.generation >= generation or any it in restored.generations { it <= generation })
+}
+
+spec fn Finding.has_newest(self, scan: Scan, versions: [Version]) -> Bool {
+  every it in versions {
+    if it.file is some(file) and verifies(scan, file) { @whole_generation() >= it.generation }
+  }
+}
+
+spec fn Finding.covers(self, scan: Scan, restored: Restores, history: History) -> Bool {
+  every it in history.newer {
+    if it.file is some(file) and file != history.base and verifies(scan, file) {
+      @is_as_new_as(restored, it.generation)
+    }
+  }
+}
+
+spec fn versions_at(files: Map<Text, History>, path: Text) -> [Version] {
+  if files.get(path) is some(history) { history.newer } else { [] }
+}
+
+// Whether each copy is of one of these versions, and has the right bytes.
+spec fn Finding.is_from(self, scan: Scan, versions: [Version]) -> Bool {
+  (if @fate is :salvaged(it) {
+    verifies(scan, it.file) and versions.has(Version { generation: it.generation, file: it.file })
+  })
+    and if @partial is some(it) {
+      lists_missing(scan, it)
+        and it.generation > @whole_generation()
+        and versions.has(Version { generation: it.generation, file: it.file })
+    }
 }
 
 // The rule for a partial copy, apart from which is best.
@@ -93,19 +130,69 @@ pub fn make(survey: Survey, chosen: Root?, roots: [Root]) -> Inventory {
 
   // No file that can be reached is left out, and none that's intact goes without a whole copy.
   claim if has_unique_names(survey.scan) {
+    restored = restores.since(survey.scan, chosen, roots)
     every seen: Sighting {
       if is_rescued(survey.scan, chosen, roots, seen) and seen.sight is :known(some(file)) {
         result.files.get(seen.path) is some(finding)
-          and (not verifies(survey.scan, file) or finding.whole_generation() >= seen.generation)
+          and (not verifies(survey.scan, file) or finding.is_as_new_as(restored, seen.generation))
       }
     }
   }
 
+  // Nor is a whole copy older than an intact version that the user made.
+  claim every path, history in changes.since(survey.scan, chosen, roots).files {
+    result.files.get(path) is some(finding)
+      and finding.has_newest(
+        survey.scan,
+        edits.of(survey, history, restores.since(survey.scan, chosen, roots)),
+      )
+  }
+
   found = changes.since(survey.scan, chosen, roots)
-  var files = changed_files(survey, chosen, restores.since(survey.scan, chosen, roots), found.files)
-  if chosen is some(root) {
-    for path, history in changes.since(survey.scan, none, [root]).files {
-      if not files.has(path) { files[path] = finding_of(survey, history.newer) }
+  restored = restores.since(survey.scan, chosen, roots)
+  originals = if chosen is some(root) {
+    changes.since(survey.scan, none, [root])
+  } else {
+    Changes {}
+  }
+
+  files = findings_of(survey, restored, found.files, originals.files)
+  proof if has_unique_names(survey.scan) {
+    prove every path, history in found.files {
+      every it in history.newer {
+        is_seen(survey.scan, chosen, roots, Sighting {
+          path,
+          generation: it.generation,
+          sight: :known(it.file),
+        })
+      }
+    }
+
+    prove every path, history in originals.files {
+      every it in history.newer {
+        chosen is some(root) and is_seen(survey.scan, none, [root], Sighting {
+          path,
+          generation: it.generation,
+          sight: :known(it.file),
+        })
+      }
+    }
+
+    prove every seen: Sighting {
+      if is_change(survey.scan, chosen, roots, seen) and seen.sight is :known(file) {
+        found.files.get(seen.path) is some(history)
+          and file != history.base
+          and history.newer.has(Version { generation: seen.generation, file })
+      }
+    }
+
+    prove every seen: Sighting {
+      if chosen is some(root)
+          and is_change(survey.scan, none, [root], seen)
+          and seen.sight is :known(file) {
+        originals.files.get(seen.path) is some(history)
+          and history.newer.has(Version { generation: seen.generation, file })
+      }
     }
   }
 
@@ -116,20 +203,61 @@ pub fn make(survey: Survey, chosen: Root?, roots: [Root]) -> Inventory {
   }
 }
 
-fn changed_files(
+// `changed` has the files that differ in a newer tree, and `originals` the chosen root's own.
+fn findings_of(
   survey: Survey,
-  chosen: Root?,
   restored: Restores,
-  files: Map<Text, History>,
+  changed: Map<Text, History>,
+  originals: Map<Text, History>,
 ) -> Map<Text, Finding> {
+  claim every path, history in changed {
+    result.get(path) is some(finding)
+      and finding.has_newest(survey.scan, edits.of(survey, history, restored))
+      and finding.covers(survey.scan, restored, history)
+  }
+
+  claim every path, history in originals {
+    result.get(path) is some(finding) and finding.has_newest(survey.scan, history.newer)
+  }
+
+  claim every path, finding in result {
+    finding.is_from(survey.scan, versions_at(changed, path) + versions_at(originals, path))
+  }
+
   var findings = Map<Text, Finding>()
-  for path, history in files {
-    var versions = edits.of(survey, history, restored)
-    if chosen is some(root) {
-      versions.push(Version { generation: root.generation, file: history.base })
+  for path, history in changed {
+    invariant every done, _ in changed {
+      _rest.has(done)
+        or (findings.get(done) is some(it)
+          and it.has_newest(survey.scan, versions_at(originals, done)))
     }
 
+    invariant every done, its in changed {
+      _rest.has(done)
+        or (findings.get(done) is some(it)
+          and it.has_newest(survey.scan, edits.of(survey, its, restored))
+          and it.covers(survey.scan, restored, its))
+    }
+
+    var versions = edits.of(survey, history, restored)
+    if originals.get(path) is some(original) { versions.extend(original.newer) }
     findings[path] = finding_of(survey, versions)
+  }
+
+  for path, original in originals {
+    invariant every done, history in originals {
+      if changed.has(done) or not _rest.has(done) {
+        findings.get(done) is some(it) and it.has_newest(survey.scan, history.newer)
+      }
+    }
+
+    invariant every done, history in changed {
+      findings.get(done) is some(it)
+        and it.has_newest(survey.scan, edits.of(survey, history, restored))
+        and it.covers(survey.scan, restored, history)
+    }
+
+    if not changed.has(path) { findings[path] = finding_of(survey, original.newer) }
   }
 
   findings

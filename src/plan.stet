@@ -1,5 +1,5 @@
 // Decides what a rewind does with each file that it would otherwise drop.
-import ./changes { History, Sighting, UnreadableFolder, Version, is_change }
+import ./changes { History, Sighting, UnreadableFolder, Version, is_change, is_seen }
 import ./edits
 import ./folders { has_unique_names }
 import ./layout { Branch }
@@ -84,29 +84,53 @@ pub spec fn is_right(scan: Scan, versions: [Version], fate: Fate) -> Bool {
   }
 }
 
+// What the right fate says of the whole history that its versions were picked from.
+spec fn follows_from(scan: Scan, history: History, restored: Restores, fate: Fate) -> Bool {
+  (every it in history.newer {
+    if is_intact(scan, it) and it.file != history.base {
+      fate is :salvaged(salvage)
+        and (salvage.generation >= it.generation
+          or any restore in restored.generations { restore <= it.generation })
+    }
+  })
+    and match fate {
+      :salvaged(salvage) =>
+        history.newer.has(Version { generation: salvage.generation, file: salvage.file })
+      :lost(:damaged(generation)) => any it in history.newer {
+        it.generation == generation and is_damaged(scan, it)
+      }
+      :lost(:deleted(generation)) => history.newer.has(Version { generation, file: none })
+        and every it in history.newer { it.file is not none or it.generation >= generation }
+    }
+}
+
 // Whether the plan deals with something that a newer tree has at a path. An intact file is
-// salvaged, in that version or a newer one.
-spec fn Plan.covers(self, scan: Scan, seen: Sighting) -> Bool {
+// salvaged, in that version or a newer one unless a restore may have put it back.
+spec fn Plan.covers(self, scan: Scan, restored: Restores, seen: Sighting) -> Bool {
   match seen.sight {
-    :known(some(file)) if verifies(scan, file) =>
-      @fates.get(seen.path) is some(:salvaged(salvage)) and salvage.generation >= seen.generation
+    :known(some(file)) if verifies(scan, file) => @fates.get(seen.path) is some(:salvaged(salvage))
+      and (salvage.generation >= seen.generation
+        or any it in restored.generations { it <= seen.generation })
     :known(_) => @fates.has(seen.path)
     :hidden => any folder in @unreadable_folders { folder.path.bytes.is_prefix_of(seen.path.bytes) }
   }
 }
 
-// Whether the generation that a fate names has what the fate says at that path.
+// Whether the file differs somewhere, and the generation that its fate names has what that says.
 spec fn is_founded(scan: Scan, chosen: Root, roots: [Root], path: Text, fate: Fate) -> Bool {
-  any seen: Sighting {
-    seen.path == path and is_change(scan, chosen, roots, seen) and match fate {
-      :salvaged(salvage) =>
-        seen.generation == salvage.generation and seen.sight == :known(salvage.file)
-      :lost(:damaged(generation)) => seen.generation == generation
-        and seen.sight is :known(some(file))
-        and not verifies(scan, file)
-      :lost(:deleted(generation)) => seen.generation == generation and seen.sight == :known(none)
+  (any seen: Sighting {
+    seen.path == path and seen.sight != :hidden and is_change(scan, chosen, roots, seen)
+  })
+    and any seen: Sighting {
+      seen.path == path and is_seen(scan, chosen, roots, seen) and match fate {
+        :salvaged(salvage) =>
+          seen.generation == salvage.generation and seen.sight == :known(salvage.file)
+        :lost(:damaged(generation)) => seen.generation == generation
+          and seen.sight is :known(some(file))
+          and not verifies(scan, file)
+        :lost(:deleted(generation)) => seen.generation == generation and seen.sight == :known(none)
+      }
     }
-  }
 }
 
 // Returns none if no root is sound.
@@ -134,8 +158,11 @@ pub fn make(survey: Survey, roots: [Root]) -> Plan? {
 
   // Every file that differs in a newer tree is salvaged or lost, and none that's intact is lost.
   claim if result is some(plan) and has_unique_names(survey.scan) {
+    restored = restores.since(survey.scan, plan.chosen, roots)
     every seen: Sighting {
-      if is_change(survey.scan, plan.chosen, roots, seen) { plan.covers(survey.scan, seen) }
+      if is_change(survey.scan, plan.chosen, roots, seen) {
+        plan.covers(survey.scan, restored, seen)
+      }
     }
   }
 
@@ -160,9 +187,46 @@ pub fn make(survey: Survey, roots: [Root]) -> Plan? {
   chosen = try survey.choose(roots)
   found = changes.since(survey.scan, chosen, roots)
   restored = restores.since(survey.scan, chosen, roots)
+  fates = fates_of(survey, restored, found.files)
+  proof if has_unique_names(survey.scan) {
+    prove every path, fate in fates {
+      found.files.get(path) is some(history)
+        and history.is_of(survey.scan, chosen, roots, path)
+        and history.has_changed()
+        and follows_from(survey.scan, history, restored, fate)
+    }
+
+    prove every path, history in found.files {
+      every it in history.newer {
+        is_seen(survey.scan, chosen, roots, Sighting {
+          path,
+          generation: it.generation,
+          sight: :known(it.file),
+        })
+      }
+    }
+
+    prove every seen: Sighting {
+      if is_seen(survey.scan, chosen, roots, seen)
+          and seen.sight is :known(file)
+          and found.files.get(seen.path) is some(history) {
+        history.newer.has(Version { generation: seen.generation, file })
+      }
+    }
+
+    prove every path, history in found.files {
+      every root in roots {
+        if root.generation > chosen.generation
+            and changes.look(survey.scan, root.top, path.bytes) == :known(none) {
+          history.newer.has(Version { generation: root.generation, file: none })
+        }
+      }
+    }
+  }
+
   Plan {
     chosen,
-    fates: fates_of(survey, restored, found.files),
+    fates,
     witnesses: witnesses(survey, restored, found.files, roots),
     unreadable_folders: found.unreadable_folders,
   }
@@ -218,6 +282,13 @@ fn kept_version(survey: Survey, restored: Restores, history: History) -> Branch?
 }
 
 fn fates_of(survey: Survey, restored: Restores, files: Map<Text, History>) -> Map<Text, Fate> {
+  claim every path, _ in files { result.has(path) }
+  claim every path, fate in result {
+    files.get(path) is some(history)
+      and is_right(survey.scan, edits.of(survey, history, restored), fate)
+      and follows_from(survey.scan, history, restored, fate)
+  }
+
   var fates = Map<Text, Fate>()
   for path, history in files {
     fates[path] = fate_of(survey, edits.of(survey, history, restored))
