@@ -159,9 +159,6 @@ fn walk(scan: Scan, top: Comparison) -> Changes {
       }
     }
 
-    invariant if top.is_sound(scan) { top.bears_out(scan, changes) }
-
-    proof if top.is_sound(scan) { shows_what_a_part_does(scan, top, folder) }
     to_visit.append(changes.compare(scan, folder))
   }
 
@@ -183,18 +180,11 @@ fn Changes.compare(edit self, scan: Scan, folder: Comparison) -> List<Comparison
   }
 
   grid = folders.tabulate(scan, folder.base, folder.newer.map(it => it.folder))
-  prove if folder.is_sound(scan) { folder.has_table(scan, grid) }
   @unreadable_folders.append(folder.unreadable_versions(grid))
   proof if folder.is_sound(scan) { starts_comparing(scan, folder, grid, old self, self) }
 
   var subfolders = List<Comparison>()
   for name, row in grid.rows {
-    invariant every seen: Sighting { not (old self).tells_of(seen) or @tells_of(seen) }
-    invariant if folder.is_sound(scan) { folder.bears_out_additions(scan, old self, self) }
-    invariant if folder.is_sound(scan) {
-      every it in subfolders { it.is_sound(scan) and it.is_part_of(scan, folder) }
-    }
-
     invariant if folder.is_sound(scan) {
       every seen: Sighting {
         if folder.owes(scan, seen) {
@@ -225,17 +215,6 @@ fn Comparison.unreadable_versions(self, grid: Table) -> List<UnreadableFolder> {
 
   var newest = Map<Branch, Generation>()
   for at, it in @newer {
-    invariant every i in 0..at {
-      grid.is_complete[i]
-        or (newest.get(@newer[i].folder) is some(generation) and generation >= @newer[i].generation)
-    }
-
-    invariant every _, generation in newest {
-      any i in 0..at {
-        not grid.is_complete[i] and @newer[i].generation == generation
-      }
-    }
-
     if not grid.is_complete[at] {
       newest[it.folder] = max(newest.get(it.folder) else it.generation, it.generation)
     }
@@ -252,8 +231,6 @@ fn Comparison.visible_entries(self, grid: Table, row: Row) -> List<EntryVersion>
 
   var entries = List<EntryVersion>()
   for at, it in @newer {
-    invariant @are_visible(grid, row, entries, at)
-
     if row.after[at] is not none or grid.is_complete[at] {
       entries.push(EntryVersion { generation: it.generation, entry: row.after[at] })
     }

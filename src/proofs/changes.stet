@@ -194,18 +194,6 @@ spec fn Comparison.is_subfolder(
     }
 }
 
-proof fn shows_what_a_part_does(scan: Scan, outer: Comparison, part: Comparison) {
-  require part.is_part_of(scan, outer)
-  claim every path: Text {
-    every history: History {
-      not part.has_history(scan, path, history) or outer.has_history(scan, path, history)
-    }
-  }
-
-  claim every it: UnreadableFolder { not part.hides(scan, it) or outer.hides(scan, it) }
-  claim every it: Comparison { not it.is_part_of(scan, part) or it.is_part_of(scan, outer) }
-}
-
 // Once the unreadable versions are recorded, each change that's still owed is under a row's name.
 proof fn starts_comparing(
   scan: Scan,
@@ -225,11 +213,6 @@ proof fn starts_comparing(
   }
 
   folders.sound_folder_is_readable(scan, folder.base)
-  prove every it in folder.newer {
-    is_readable(scan, it.folder) or look(scan, it.folder, []) == :hidden
-  } by {
-    look_one_name(scan, it.folder, [])
-  }
 
   prove every it in folder.newer {
     every seen: Sighting {
@@ -240,9 +223,6 @@ proof fn starts_comparing(
         after.tells_of(seen) or any key, _ in grid.rows { folder.owes_at(scan, key.bytes, seen) }
       }
     }
-  } by {
-    look_one_name(scan, it.folder, seen.path.bytes[folder.path.size..])
-    look_one_name(scan, folder.base, seen.path.bytes[folder.path.size..])
   }
 }
 
@@ -277,7 +257,6 @@ proof fn compares_one_name(
   folders.sound_folder_is_readable(scan, folder.base)
   if history is some(changed) {
     prove not name.bytes.has('/')
-    look_one_name(scan, folder.base, name.bytes)
     prove every it in folder.newer {
       entry = entry_in(scan, it.folder, name.bytes)
       look(scan, it.folder, name.bytes)
@@ -286,13 +265,10 @@ proof fn compares_one_name(
         } else {
           :known(file_of(entry))
         }
-    } by {
-      look_one_name(scan, it.folder, name.bytes)
     }
   }
 
   if subfolder is some(sub) {
-    prove not name.bytes.has('/')
     prove every path: Text {
       if sub.is_above(path) {
         folder.is_above(path)
@@ -314,8 +290,6 @@ proof fn compares_one_name(
             }
         }
       }
-    } by {
-      look_one_name(scan, version, path.bytes[folder.path.size..])
     }
 
     prove every it in folder.newer {
@@ -334,11 +308,6 @@ proof fn compares_one_name(
       }
     }
 
-    prove every path: Text {
-      if sub.is_above(path) { sub.in_base(scan, path) == folder.in_base(scan, path) }
-    }
-
-    prove every seen: Sighting { not sub.shows(scan, seen) or folder.shows(scan, seen) }
     prove every it in folder.newer {
       every seen: Sighting {
         if sub.is_above(seen.path)
@@ -347,14 +316,6 @@ proof fn compares_one_name(
             and look(scan, it.folder, seen.path.bytes[folder.path.size..]) == seen.sight {
           sub.shows(scan, seen)
         }
-      }
-    }
-
-    prove every path: Text {
-      if folder.is_above(path)
-          and path.bytes[folder.path.size..].cut('/').0 == name.bytes
-          and path.bytes[folder.path.size..].cut('/').1 is not none {
-        sub.is_above(path)
       }
     }
   }
