@@ -42,6 +42,8 @@ do
   grep -qx '  lost        flow/readings  (damaged in generation 4)' out
   if "$PROGRAM" get v flow/readings > /dev/null 2> err; then exit 1; fi
   grep -qx "rewind: the volume is damaged: block $block doesn't match its checksum" err
+  if echo reading | "$PROGRAM" put v flow/readings 2> put_err; then exit 1; fi
+  cmp err put_err
   flip_bit "$block"
 done
 
@@ -80,12 +82,18 @@ rm v
 
 # A rescue's whole copy of a station's log is the version that an in-place restore should leave.
 save_ring
+report_block=$(($(wc -c < v) / 4096))
 "$PROGRAM" restore --in-place v > out
 placed=$(sed -n 's/^Restored .*, with \([0-9]*\),\([0-9]*\) files put in place.*/\1\2/p' out)
 [ "$placed" = "$(grep -c '^  salvaged ' out)" ]
+grep ' station-.*csv ' out > first_lines
 "$PROGRAM" rescue v restored > out
 [ "$(ls restored/whole/recovered-10/generation-3 | wc -l)" = "$placed" ]
 diff -r -x recovered-10 stations/whole restored/whole
+
+# If the disk loses that restore's report, each station's line is as it was.
+dd if=/dev/zero of=v bs=4096 seek="$report_block" count=1 conv=notrunc 2> /dev/null
+"$PROGRAM" preview v | grep ' station-.*csv ' | cmp - first_lines
 undo_restore
 
 "$PROGRAM" restore v > out

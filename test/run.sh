@@ -61,6 +61,14 @@ expect_text out 'with 1 file put in place'
 [ "$("$PROGRAM" get deep "recovered-7/generation-2/$path")" = old ]
 [ "$("$PROGRAM" get deep "recovered-7/generation-4/$path")" = changed ]
 
+# Appending to a damaged log changes nothing.
+"$PROGRAM" simulate logger > out
+cp logger before
+log=station-3/2027-01-02.csv
+{ "$PROGRAM" get logger $log 2> /dev/null || echo reading; } | expect_exit 1 "$PROGRAM" put logger $log
+expect_text err 'the volume is damaged: block 545'
+cmp before logger
+
 ln -s nowhere link
 expect_exit 2 "$PROGRAM" rescue v link
 expect_text err exists
