@@ -210,57 +210,42 @@ fn findings_of(
   changed: Map<Text, History>,
   originals: Map<Text, History>,
 ) -> Map<Text, Finding> {
-  claim every path, history in changed {
-    result.get(path) is some(finding)
-      and finding.has_newest(survey.scan, edits.of(survey, history, restored))
-      and finding.covers(survey.scan, restored, history)
-  }
-
-  claim every path, history in originals {
-    result.get(path) is some(finding) and finding.has_newest(survey.scan, history.newer)
-  }
-
+  claim every path, _ in changed { result.has(path) }
+  claim every path, _ in originals { result.has(path) }
   claim every path, finding in result {
-    finding.is_from(survey.scan, versions_at(changed, path) + versions_at(originals, path))
+    is_right(survey, versions_of(survey, restored, changed, originals, path), finding)
+      and finding.is_from(survey.scan, versions_at(changed, path) + versions_at(originals, path))
+      and finding.has_newest(survey.scan, versions_at(originals, path))
+      and if changed.get(path) is some(history) {
+        finding.has_newest(survey.scan, edits.of(survey, history, restored))
+          and finding.covers(survey.scan, restored, history)
+      }
   }
 
   var findings = Map<Text, Finding>()
-  for path, history in changed {
-    invariant every done, _ in changed {
-      _rest.has(done)
-        or (findings.get(done) is some(it)
-          and it.has_newest(survey.scan, versions_at(originals, done)))
-    }
-
-    invariant every done, its in changed {
-      _rest.has(done)
-        or (findings.get(done) is some(it)
-          and it.has_newest(survey.scan, edits.of(survey, its, restored))
-          and it.covers(survey.scan, restored, its))
-    }
-
-    var versions = edits.of(survey, history, restored)
-    if originals.get(path) is some(original) { versions.extend(original.newer) }
-    findings[path] = finding_of(survey, versions)
+  for path, _ in changed {
+    findings[path] = finding_of(survey, versions_of(survey, restored, changed, originals, path))
   }
 
-  for path, original in originals {
-    invariant every done, history in originals {
-      if changed.has(done) or not _rest.has(done) {
-        findings.get(done) is some(it) and it.has_newest(survey.scan, history.newer)
-      }
-    }
-
-    invariant every done, history in changed {
-      findings.get(done) is some(it)
-        and it.has_newest(survey.scan, edits.of(survey, history, restored))
-        and it.covers(survey.scan, restored, history)
-    }
-
-    if not changed.has(path) { findings[path] = finding_of(survey, original.newer) }
+  for path, _ in originals {
+    if changed.has(path) { continue }
+    findings[path] = finding_of(survey, versions_of(survey, restored, changed, originals, path))
   }
 
   findings
+}
+
+fn versions_of(
+  survey: Survey,
+  restored: Restores,
+  changed: Map<Text, History>,
+  originals: Map<Text, History>,
+  path: Text,
+) -> List<Version> {
+  var versions = List<Version>()
+  if changed.get(path) is some(history) { versions = edits.of(survey, history, restored) }
+  if originals.get(path) is some(original) { versions.extend(original.newer) }
+  versions
 }
 
 fn finding_of(survey: Survey, versions: [Version]) -> Finding {
