@@ -15,7 +15,9 @@ pub data Version { generation: Generation, file: Branch? }
 // What the sound root has at a path, and what each newer tree does, unless damage hides it there.
 pub data History { base: Branch?, newer: List<Version> }
 
-pub fn History.has_changed(self) -> Bool { @newer.any(it => it.file != @base) }
+pub spec fn History.has_changed(self) -> Bool {
+  any it in @newer { it.file != @base }
+}
 
 // Returns what would be known if this generation's root were gone.
 pub fn History.without(self, generation: Generation) -> History {

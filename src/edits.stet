@@ -76,7 +76,7 @@ pub fn of(survey: Survey, history: History, restored: Restores) -> List<Version>
     }
   }
 
-  made = history.newer.filter(it => is_change(survey, history, restored, it))
+  made = history.newer.filter(it => is_edit(survey, history, restored, it))
   prove every version in history.newer {
     if version.file is not none and version.file != history.base {
       any it in made { it.file == version.file }
@@ -105,7 +105,7 @@ pub fn has_comeback(history: History) -> Bool {
   })
 }
 
-fn is_change(survey: Survey, history: History, restored: Restores, version: Version) -> Bool {
+fn is_edit(survey: Survey, history: History, restored: Restores, version: Version) -> Bool {
   if version.file is some(file) and file != history.base {
     return not restored.generations.any(it => {
       it <= version.generation

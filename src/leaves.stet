@@ -105,7 +105,7 @@ fn Writer.store(self, edit volume: Volume, start: Int, size: Length, contents: [
   bytes[..contents.size].copy_from(contents)
   checksum = layout.checksum(bytes)
 
-  // The old block is read back first, so that writing a file again mends it if the disk lost one.
+  // The old block is read back first, so that a new version never shares one that's been lost.
   if @old_parts.get((start, size)) is some(part) and part.checksum == checksum {
     var stored = [u8(0); block_size]
     volume.read_blocks(part.block, edit stored)
