@@ -1,7 +1,7 @@
 # Notes
 
 ## Open questions
-None.
+- If the disk damages a restore that took the ring's last spare root, should the next one go ahead unforced, as rule 18 suggests? For now it needs `--force`, since rule 7 outranks that, and it then gives the same versions. The damaged restore's own root isn't spare, as its recovery folder is salvaged from there.
 
 ## Rules that must always hold
 1. The volume is rewound to the newest root whose whole tree verifies. If there's none, I'm told so, and nothing is changed.
@@ -12,7 +12,7 @@ None.
 6. A branch that several trees share is checked once.
 7. Unless I give `--force`, a restore never replaces a root that it salvages a file from.
 8. A restore that refuses changes no byte, and `preview` warns of it just when it would refuse.
-9. If a lost file's line names a deletion, no older readable tree after the chosen one is known to lack that file. A salvaged file's line names the oldest such tree after its last version, apart from what a restore left out. A tree in which damage hides the path doesn't count.
+9. If a lost file's line names a deletion, no older readable tree after the chosen one is known to lack that file. A salvaged file's line names the oldest such tree after its last version, apart from what a restore may have left out. A tree in which damage hides the path doesn't count.
 10. Every whole copy that a rescue makes is byte for byte the version named. Every byte of a partial copy either verified at that place in the version named, or is a zero in a range listed as missing. No byte that verifies is listed as missing.
 11. A rescue never changes the volume, overwrites nothing, and writes nothing outside FOLDER, whatever names the volume holds.
 12. If a rescue's report.txt is there, even after a power cut, so is every copy that it lists, complete.
@@ -38,7 +38,7 @@ None.
 - A garbled slot in the ring is pointed out, and so is a blank one that the generations have reached. Otherwise a root whose write was lost leaves no trace.
 - `get`, `list`, `put` and `remove` warn of such a slot until a new root takes it. They don't if the path is invalid or no root is readable, and they carry on even if the warning can't be printed.
 - A restore adds a root in the ring's next slot, but skips generation numbers so as not to replace the chosen root, one that it salvages a file from, or one without which it would salvage another version of a file. None of those is a root to spare. Later changes carry on from there, so for one lap the root that they replace may not be the oldest.
-- A restore that was itself damaged uses up a spare root, so repeating it on a disk that still lies can leave the ring with none. The next then needs `--force`, by rule 7, and gives the same versions.
+- A restore that was itself damaged uses up a spare root, so repeating it on a disk that still lies can leave the ring with none.
 - The recovery folder is `recovered-N`, for the new generation N, with `-2`, `-3` and so on if that name is taken, even by a file that the same restore puts in place.
 - An in-place restore leaves a salvaged file out of place only if a file that ends up in the tree is in its way. Either way, the chosen root's version of it moves to the recovery folder.
 - A restore prints its findings before it writes, and changes nothing if they can't be printed. If only its last line can't be, it exits with 2 though the volume is restored.
@@ -52,7 +52,7 @@ None.
 - A rescue that stops leaves its unfinished folder, and never resumes it.
 - A name is 1 to 255 bytes of UTF-8, other than `.` and `..`, with no slash or ASCII control character. A byte on the command line that isn't UTF-8 is stored as a private-use character, which counts as four. A folder exists only while it has a file below it.
 - In a report or a listing, a direction mark, a control character, a byte that isn't UTF-8 or U+FFFD is shown as U+FFFD followed by its bytes in hex, as in `M�[fc]ller`. `get` takes the bytes themselves, and a rescue names its copies with them.
-- `put` refuses a file whose present version doesn't wholly verify before it reads its input, even if that has the file's right bytes. `remove` still deletes such a file.
+- `put` refuses a damaged file before it reads its input, so not even the file's right bytes can mend it. Remove it first.
 - `put` and `remove` refuse to change a folder that's damaged. Writers wait for each other, and readers never wait.
 - Blocks are never reused, so a volume only grows. A new version of a file shares the blocks whose bytes are the same and haven't moved.
 - `put` reads a redirected file up to the size that it had, and fails if it shrinks meanwhile.

@@ -37,11 +37,23 @@ This was a preview, and nothing was written.
 
 After a plain restore, every path is as the chosen root had it, even if a later version was lost. The recovery folder has each salvaged file under the generation that it came from, and the list above in report.txt.
 
-**The ring has no root to spare** if a file is salvaged from each of the 15 roots besides the chosen one. A restore would have to replace one of them, and if the disk failed that restore, the files from there could be lost. So `preview` warns of it, and `restore` prints the same findings and warning, changes nothing and exits with 2. Copy the volume to another disk, and then run `restore --force VOLUME`, which replaces the oldest of the 15. On any other volume, `--force` makes no difference.
+**The ring has no root to spare** if a file is salvaged from each of the 15 roots besides the chosen one. A root also counts if another version of some file would be salvaged without it. A restore would have to replace one of them, and if the disk failed that restore, the files from there could be lost. So `preview` warns of it, and `restore` prints the same findings and warning, changes nothing and exits with 2. Copy the volume to another disk, and then run `restore --force VOLUME`, which replaces the oldest of the 15. On any other volume, `--force` makes no difference.
 
-`create`, `put` and `remove` make and change a volume of your own, and `--help` describes each command. **Stop writing to a damaged volume until it's restored,** since each change pushes an older root off the ring.
+`create`, `put` and `remove` make and change a volume of your own, and `--help` describes each command. **Stop writing to a damaged volume until it's restored,** since each change pushes an older root off the ring. `put` won't replace a file that doesn't wholly verify: it names the damage as `get` does, and changes nothing. `remove` can still delete that file.
+
+If a slot of the ring is unreadable, `get`, `list`, `put` and `remove` first say so on standard error, and then carry on from the newest root that they can read.
 
 The exit code is 0 for success, even if files are lost. It's 1 if no root is sound, or damage is in a command's way, and 2 for any other failure. A rescue needs no sound root, and exits with 1 only if none is readable.
+
+## Which version is salvaged
+It's the newest intact one that you saved after the chosen root. That may be the chosen root's own, if the file changed and then went back, as an outbox does when it's emptied again. A file is salvaged even if it was deleted afterwards, and its line ends with the oldest tree after its last version that's known to lack it.
+
+```
+  salvaged    log  (from generation 3; a later version, in 4, is damaged)
+  salvaged    outbox/1  (from generation 3; deleted in generation 4)
+```
+
+What an earlier restore put back or left out is no new version and no deletion, in its own tree or in later ones that keep it so. So if the disk damages a restore, run it again, and you get the same versions. If that restore took the last root to spare, this one needs `--force`. A version that only a restore's tree and later ones still have is salvaged from there.
 
 ## Restoring in place
 `restore --in-place VOLUME` lets a logger carry on from its newest intact logs. It chooses the same root and prints the same findings as `restore`, but puts each salvaged file at its own path, all in one change. It can be given with `--force`. With no sound root, nothing to rewind or no root to spare, it does just what `restore` does.
@@ -83,11 +95,12 @@ After the verdicts on the roots, each file has one line. Byte ranges count from 
 
 ## Limits
 - **Bad sectors.** A read error isn't taken for damage, and stops the command with exit code 2. If your disk has bad sectors, first copy the volume to another disk, by a tool that fills the gaps with zeros, such as `dd if=log.vol of=copy.vol bs=4096 conv=noerror,sync`. Then recover the copy.
+- **Damage that hides what a restore did.** A restore is known only by the name of its folder, `recovered-N`. It can't be told whether a restore or you made a change if the restore's own tree is unreadable at that path, or if a top folder is damaged and no later tree shows that it lacked such a name. Any version that differs from the chosen root's then counts as new, going back to the chosen root's doesn't, and no deletion is named for a salvaged file. So you may get an older version than the newest, or no word of a later damaged one. If you remove a recovery folder, and every tree that had it is then lost, that restore's changes may be taken for yours.
 - **Names that the other disk can't hold.** A rescue stops with exit code 2 if that disk refuses a name, or takes two files' names for one, as a disk that ignores case may. Use a disk with a Linux file system then.
 - **Forged volumes.** Checksums detect accidents, not forgery, so don't give the program a volume from someone you don't trust. A forged one can make a restore swap two files that have one name, or keep a command busy without end.
 
 ## How it works
-Blocks are 4 KiB, and each pointer has the xxHash64 of its block. The format is at the top of src/layout.stet and src/ring.stet. src/scan.stet reads all the trees at once, survey.stet judges them, changes.stet and folders.stet compare them, and plan.stet decides each file's fate. placement.stet puts files in place. For a rescue, inventory.stet picks the versions, pieces.stet finds which of their bytes verify, and rescue.stet copies them.
+Blocks are 4 KiB, and each pointer has the xxHash64 of its block. The format is at the top of src/layout.stet and src/ring.stet. src/scan.stet reads all the trees at once, survey.stet judges them, changes.stet and folders.stet compare them, restores.stet and edits.stet tell your changes from a restore's, and plan.stet decides each file's fate. placement.stet puts files in place. For a rescue, inventory.stet picks the versions, pieces.stet finds which of their bytes verify, and rescue.stet copies them.
 
 On four cores, with the volume in the page cache, a preview of 16 roots that share a 4 GiB file takes 0.4 s and 40 MB. One of a 6.5 GB volume, in which every root rewrote 30,000 folders, takes 2.7 s and 340 MB. A rescue of a 4 GiB file takes about 8 s and 85 MB, and one of 65,535 stations from a 13 GB volume takes 15 s and 490 MB. An in-place restore of 65,535 stations on a 6.7 GB volume takes about 2 s and 340 MB.
 
@@ -100,18 +113,20 @@ On four cores, with the volume in the page cache, a preview of 16 roots that sha
 
 **Listing the changes**
 - Every file that's known to differ in a newer tree is either salvaged or lost. If damage hides a path, a folder above it is listed as unreadable.
-- Of a file's versions that differ from the chosen root's, the newest that verifies is salvaged. The file is lost only if none does.
+- Of a file's new versions, the newest that verifies is salvaged. The file is lost only if none does, and never if an intact version differs from the chosen root's.
+- A version that differs from the chosen root's is new, unless a restore put it back from an older readable tree. It then isn't, though for a file that's empty or a multiple of 4,096 bytes that's only tested. Such a file that went back to the chosen root's version has a new one just if no restore can have done that. **Finding which generations are restores', or may be, is only tested.**
 - No other file is listed, and the generation that a file is salvaged from or lost in has that version at that path.
-- A deletion is dated by the oldest of the newer trees that's known to lack the file.
+- A lost file's deletion is dated by the oldest of the newer trees that's known to lack the file. A salvaged file's is dated by the oldest after its last version, among those where no restore can have left it out.
 - A later version is said to be damaged just when a damaged later version was found.
 - The printed list has a line for each of those files and folders, and a file's line has the right label and its path. How a path is made safe to show is only tested. So are the rest of the wording, the numbers, the order, the totals and the verdicts printed for the roots.
 
 **Writing**
 - `preview` can only read.
+- If `put` finds a file at its path, it writes nothing until it has read that file without an error. That finding and reading a file notice all of its damage is only tested.
 - A restore writes no block until it has found a root to rewind to and printed its list.
 - If there's nothing to rewind, a restore writes nothing, with one exception: it may write the newest root again, in its own slot, if a restore made that root. It tells that by the name `recovered-N` in the top folder of generation N. Reading that folder's names is only tested.
 - A restore adds one root at most. Apart from that root's slot, it writes only past the volume's end. The root is written after its blocks are synced, and is synced itself before the restore succeeds. Cutting the volume back after a failed write is only tested.
-- The new root never replaces the chosen one. It replaces a root that a file is salvaged from only with `--force`, and only if the ring has none to spare. It then replaces the oldest of them.
+- The new root never replaces the chosen one. It replaces a root that a file is salvaged from, or one that was found to decide which version that is, only with `--force`, and only if the ring has none to spare. It then replaces the oldest of them. Finding the roots that decide a version is only tested.
 - A restore asks for `--force` only if the ring has no root to spare, and it then writes nothing. `preview` and `restore` both warn just when `--force` is needed. The wording and the exit codes are only tested.
 
 **What a restore keeps**
@@ -123,7 +138,7 @@ On four cores, with the volume in the page cache, a preview of 16 roots that sha
 Those four are proved of the steps that a restore asks the file system to take. **The tree that results is only tested:** that each file reads back at the right path, and that the chosen root's other files stay as they were. So are report.txt, the last line as it's printed, and that a file is put in place whenever nothing is in its way.
 
 **Rescuing**
-- Every file that can be reached in the trees that a rescue uses is found. If any of its versions there is intact, it gets a whole copy: the newest intact version that differs from the chosen root's, or else the chosen root's.
+- Every file that can be reached in the trees that a rescue uses is found. If any of its versions there is intact, it gets a whole copy, which is no older than the chosen root's or any intact new one.
 - Each copy is of the version that the generation named has at that path. A whole copy's version verifies, and a partial copy's is newer.
 - A byte is listed as missing just if it's in the file and doesn't verify, and no two ranges touch.
 - The partial copy is of the version with the most bytes that verify, the newest in a tie, among those newer than the whole copy. The function that picks it is proved. That every file gets the partial copy that it should is only tested.
@@ -134,7 +149,6 @@ Those four are proved of the steps that a restore asks the file system to take. 
 **The list, as it's printed and saved in report.txt, is only tested:** that it's complete, its wording, order and numbers, and which folders it calls unreadable. So are the path that each copy gets, and the exit codes.
 
 **What the proofs leave out**
-- A salvaged file or a whole copy isn't always the newest intact version. If a file changed and then went back to the chosen root's version, as an empty file does when it's filled and emptied again, you get the version in between. REVIEWS.md lists this as a bug.
 - The rules about which files and versions are found suppose that no folder has the same name twice. That the program never writes such a folder is only tested, and nothing checks for a forged one.
 - The proofs are about calls that end without a panic, and take a parallel map to give a plain loop's result. Those about a root to spare suppose that the generation numbers, which go up to 2^63, haven't run out.
 
@@ -145,6 +159,9 @@ Those four are proved of the steps that a restore asks the file system to take. 
 
 ## What's tested
 - Random histories of changes, damage and restores are compared with a plain model that reads the raw image: all that `preview` and `restore` print, report.txt and every restored file, with and without `--in-place`. In some, files and folders keep taking each other's paths. The damage is zeroed blocks, flipped bits, misplaced blocks, lost roots and a volume that's cut short. Some files have two levels of index.
+- Other histories are compared with a journal of what the user saved and deleted, which doesn't read the volume. In those, files keep going back to earlier versions, and the disk damages each restore.
+- After an unforced restore of a full ring loses its root or a block that it wrote, the next gives the same version of every file.
+- `put` refuses a file that `get` can't read, whichever of its blocks is lost. `get`, `list`, `put` and `remove` warn of the same slots as `preview`.
 - Each shared block is read once, in those histories and in a file of 2^60 bytes that has just seven blocks.
 - Damage is found at the edges of the scan's reads and jobs, and at every level of a file's index.
 - A restore, in place or not, or a put happens completely or not at all, under kills, power cuts and disk errors, and commands that run at once take turns. A restore that was cut short can still salvage the same files, unless it was forced to replace a root that it salvages from.

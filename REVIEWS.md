@@ -73,3 +73,6 @@ Each of these was seen. None is clearly ruled out by README.md or NOTES.md, but 
 - Eight writers making 1,200 puts, beside 2,300 runs of `preview`, `list` and `restore`. No put was lost, and no reader saw damage.
 - 65,535 hours of logs, on a 2.6 GB volume: a preview, a rescue and an in-place restore each took under a second. The edges of `simulate`'s other options.
 - About 50 more names, such as ones that look like Stet's temporary files, or like the escapes for bytes that aren't UTF-8. Misspelt options, a closed or unreadable standard input, /dev/stdin as the volume, `..` after a link, `restore v >> v`, one core, and low limits on file size and on open files.
+
+## Since these reviews
+The first review's bug is fixed, in both of its forms. So are its case 1, and the second review's cases 2, 4 and 5. The first review's case 6 is settled as it works now.
