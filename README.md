@@ -95,7 +95,7 @@ After the verdicts on the roots, each file has one line. Byte ranges count from 
 
 ## Limits
 - **Bad sectors.** A read error isn't taken for damage, and stops the command with exit code 2. If your disk has bad sectors, first copy the volume to another disk, by a tool that fills the gaps with zeros, such as `dd if=log.vol of=copy.vol bs=4096 conv=noerror,sync`. Then recover the copy.
-- **Damage that hides what a restore did.** A restore is known only by the name of its folder, `recovered-N`. It can't be told whether a restore or you made a change if the restore's own tree is unreadable at that path, or if a top folder is damaged and no later tree shows that it lacked such a name. Any version that differs from the chosen root's then counts as new, going back to the chosen root's doesn't, and no deletion is named for a salvaged file. So you may get an older version than the newest, or no word of a later damaged one. If you remove a recovery folder, and every tree that had it is then lost, that restore's changes may be taken for yours.
+- **Damage that hides what a restore did.** A restore is known only by the name of its folder, `recovered-N`. It can't be told whether a restore or you made a change if the restore's own tree is unreadable at that path, or if a top folder is damaged and no later tree shows that it lacked such a name. Nor can it for a file that's empty or a multiple of 4,096 bytes, if you may have gone back to that version in an unreadable tree before the restore. Any version that differs from the chosen root's then counts as new, going back to the chosen root's doesn't, and no deletion is named for a salvaged file. So you may get an older version than the newest, or no word of a later damaged one. If you remove a recovery folder, and every tree that had it is then lost, that restore's changes may be taken for yours.
 - **Names that the other disk can't hold.** A rescue stops with exit code 2 if that disk refuses a name, or takes two files' names for one, as a disk that ignores case may. Use a disk with a Linux file system then.
 - **Forged volumes.** Checksums detect accidents, not forgery, so don't give the program a volume from someone you don't trust. A forged one can make a restore swap two files that have one name, or keep a command busy without end.
 
@@ -114,7 +114,7 @@ On four cores, with the volume in the page cache, a preview of 16 roots that sha
 **Listing the changes**
 - Every file that's known to differ in a newer tree is either salvaged or lost. If damage hides a path, a folder above it is listed as unreadable.
 - Of a file's new versions, the newest that verifies is salvaged. The file is lost only if none does, and never if an intact version differs from the chosen root's.
-- A version that differs from the chosen root's is new, unless a restore put it back from an older readable tree. It then isn't, though for a file that's empty or a multiple of 4,096 bytes that's only tested. Such a file that went back to the chosen root's version has a new one just if no restore can have done that. **Finding which generations are restores', or may be, is only tested.**
+- A version that differs from the chosen root's is new, unless a restore put it back from an older readable tree. It then isn't, though a file that's empty or a multiple of 4,096 bytes has the limit above, and is only tested. Such a file that went back to the chosen root's version has a new one just if no restore can have done that. **Finding which generations are restores', or may be, is only tested.**
 - No other file is listed, and the generation that a file is salvaged from or lost in has that version at that path.
 - A lost file's deletion is dated by the oldest of the newer trees that's known to lack the file. A salvaged file's is dated by the oldest after its last version, among those where no restore can have left it out.
 - A later version is said to be damaged just when a damaged later version was found.

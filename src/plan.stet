@@ -224,6 +224,19 @@ pub fn make(survey: Survey, roots: [Root]) -> Plan? {
     }
   }
 
+  // A lost file's deletion is the oldest in its history, which has every tree that lacks it.
+  prove if has_unique_names(survey.scan) {
+    every path, fate in fates {
+      if fate is :lost(:deleted(generation)) {
+        found.files.get(path) is some(history) and every root in roots {
+          if root.generation < generation {
+            not history.newer.has(Version { generation: root.generation, file: none })
+          }
+        }
+      }
+    }
+  }
+
   Plan {
     chosen,
     fates,
