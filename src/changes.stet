@@ -200,7 +200,6 @@ fn Changes.compare(edit self, scan: Scan, folder: Comparison) -> List<Comparison
     history = history_of(row.before, entries)
     subfolder = folder.subfolder(name, row.before, entries)
     proof if folder.is_sound(scan) {
-      prove folder.has_entries(scan, name.bytes, row.before, entries)
       compares_one_name(scan, folder, name, row.before, entries, history, subfolder)
     }
 

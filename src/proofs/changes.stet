@@ -255,18 +255,7 @@ proof fn compares_one_name(
   }
 
   folders.sound_folder_is_readable(scan, folder.base)
-  if history is some(changed) {
-    prove not name.bytes.has('/')
-    prove every it in folder.newer {
-      entry = entry_in(scan, it.folder, name.bytes)
-      look(scan, it.folder, name.bytes)
-        == if entry is none and not is_readable(scan, it.folder) {
-          :hidden
-        } else {
-          :known(file_of(entry))
-        }
-    }
-  }
+  if history is some(changed) { prove not name.bytes.has('/') }
 
   if subfolder is some(sub) {
     prove every path: Text {
