@@ -1,8 +1,5 @@
 # Notes
 
-## Open questions
-- If the disk damages a restore that took the ring's last spare root, should the next one go ahead unforced, as rule 18 suggests? For now it needs `--force`, since rule 7 outranks that, and it then gives the same versions. The damaged restore's own root isn't spare, as its recovery folder is salvaged from there.
-
 ## Rules that must always hold
 1. The volume is rewound to the newest root whose whole tree verifies. If there's none, I'm told so, and nothing is changed.
 2. Previewing writes nothing.
@@ -21,7 +18,7 @@
 15. Only with `--in-place` does a restore change a path that the chosen root has. Even then, a file that's listed as lost stays as the chosen root had it.
 16. `put` never replaces a damaged file.
 17. Unless damage hides whether a restore made a change, a salvaged file or a whole copy is the newest intact version.
-18. If the disk damages an unforced restore, running it again straight away still gives me every salvaged version that's intact.
+18. If the disk damages an unforced restore, running it again straight away still gives me every salvaged version that's intact. If it took the last root to spare, the next restore needs `--force`, since the damaged one's recovery folder is salvaged too.
 
 ## Other rules
 - If a file's newest version is damaged, but an earlier one that the rewind would also drop is intact, it's listed as salvaged. Its line says that a later version is damaged.
