@@ -1,8 +1,9 @@
 // Histories in which damage hides part of what happened, or in which a restore did some of it.
 import system { FakeDisk, FakeStdout }
 import ./helpers { branch_at, commit, lose_block, new_volume, put, put_damaged, remove }
+import ./histories { widen_top_folder }
 import ./recovery
-import ./volume
+import ./volume { Damage }
 
 with Fs, Disk, FileInfo, FileControl = FakeDisk.new(), Stdout, Console = FakeStdout.new()
 
@@ -59,13 +60,32 @@ test "a file that a restore emptied hasn't gone back, even if that restore's roo
   expect finding() == "salvaged f (from generation 4)"
 }
 
-test "nor has it if the page with the recovery folder's name is lost" {
+test "nor has it if the recovery folder's own page is lost" {
   start_with([("f", "")])
-  commit(List.filled_by(20, n => "n{n}{"w".repeat(240)}").map(path => (path[..], some(""))))
+  widen_top_folder()
   put("f", "reading")
   recovery.restore("v")
   lose_block(newest_top_block() - 1)
   expect branch_at("f").is_empty()
+  expect finding() == "salvaged f (from generation 5)"
+}
+
+test "nor has it if the page with the recovery folder's name is lost" {
+  // A restore's top folder has two pages only if the chosen root's does.
+  _ = new_volume()
+  put("f", "")
+  widen_top_folder()
+  put_damaged("other", blocks: 1, lost: [0])
+  put("f", "reading")
+  recovery.restore("v")
+  name_page = newest_top_block() - 1
+  lose_block(name_page)
+  expect branch_at("f").is_empty()
+  expect branch_at("recovered-6") fails Damage { block: name_page, .. }
+  expect finding() == "salvaged f (from generation 5)"
+
+  // A second restore starts from the chosen tree, so it can't show that the first had no such name.
+  restore_in_vain()
   expect finding() == "salvaged f (from generation 5)"
 }
 
