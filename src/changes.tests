@@ -11,7 +11,7 @@ fn changes_since(generation: Generation?) -> List<Text> {
   roots = disk.ring.roots
   base = roots.first_where(root => root.generation == generation)
   expect base?.generation == generation
-  survey = Survey(Scan(disk, roots.map(root => root.top)))
+  survey = Survey.of_ring(disk)
   changes = since(survey.scan, base, roots)
 
   files = changes.files.map((path, history) => {

@@ -1,34 +1,21 @@
 // Histories in which damage hides part of what happened, or in which a restore did some of it.
 import system { FakeDisk, FakeStdout }
-import ./helpers { branch_at, commit, lose_block, new_volume, put, put_damaged, remove }
+import ./helpers {
+  branch_at, commit, lose_block, new_volume, put, put_damaged, remove, line_about, restore_in_vain,
+  start_with, take_output,
+}
 import ./histories { widen_top_folder }
 import ./recovery
 import ./volume { Damage }
 
 with Fs, Disk, FileInfo, FileControl = FakeDisk.new(), Stdout, Console = FakeStdout.new()
 
-// Generation 2 has these files, and will be chosen. Generation 3 is damaged.
-fn start_with(files: [(Str, Str?)]) {
-  _ = new_volume()
-  commit(files)
-  put_damaged("other", blocks: 1, lost: [0])
-}
-
 fn newest_top_block() -> Int { volume.open_to_read("v").newest_root().top.block }
 
-// Restores the volume, on a disk that loses the restore's report.
-fn restore_in_vain(in_place: Bool = false) {
-  recovery.restore("v", in_place: in_place)
-  generation = volume.open_to_read("v").newest_root().generation
-  lose_block(branch_at("recovered-{generation}/report.txt").block)
-}
-
-// Returns what a preview says of the file f.
-fn finding() -> Text? {
-  Stdout.out.clear()
+fn preview() -> Text {
+  _ = take_output()
   recovery.preview("v")
-  lines = Stdout.out.utf8_lossy().lines().map(line => "{line}")
-  lines.first_where(line => line.contains("  f  (")).map(line => line.words().list().join(" "))
+  take_output()
 }
 
 test "a file that never changed isn't listed, even if a tree hides it" {
@@ -37,7 +24,7 @@ test "a file that never changed isn't listed, even if a tree hides it" {
   hidden = newest_top_block()
   put("g", "2")
   lose_block(hidden)
-  expect finding() is none
+  expect line_about("f", preview()) is none
 }
 
 test "a file is known to have gone back, if a later tree shows that a lost one was no restore" {
@@ -47,7 +34,7 @@ test "a file is known to have gone back, if a later tree shows that a lost one w
   hidden = each(5, newest_top_block())
   put("g", "1")
   lose_block(hidden)
-  expect finding() == "salvaged f (from generation 6)"
+  expect line_about("f", preview()) == "salvaged    f  (from generation 6)"
 }
 
 test "a file that a restore emptied hasn't gone back, even if that restore's root is lost" {
@@ -57,7 +44,7 @@ test "a file that a restore emptied hasn't gone back, even if that restore's roo
   hidden: Int? = each(none, some(5), some(newest_top_block()))
   put("g", "1")
   if hidden is some(block) { lose_block(block) }
-  expect finding() == "salvaged f (from generation 4)"
+  expect line_about("f", preview()) == "salvaged    f  (from generation 4)"
 }
 
 test "nor has it if the recovery folder's own page is lost" {
@@ -67,7 +54,7 @@ test "nor has it if the recovery folder's own page is lost" {
   recovery.restore("v")
   lose_block(newest_top_block() - 1)
   expect branch_at("f").is_empty()
-  expect finding() == "salvaged f (from generation 5)"
+  expect line_about("f", preview()) == "salvaged    f  (from generation 5)"
 }
 
 test "nor has it if the page with the recovery folder's name is lost" {
@@ -82,11 +69,11 @@ test "nor has it if the page with the recovery folder's name is lost" {
   lose_block(name_page)
   expect branch_at("f").is_empty()
   expect branch_at("recovered-6") fails Damage { block: name_page, .. }
-  expect finding() == "salvaged f (from generation 5)"
+  expect line_about("f", preview()) == "salvaged    f  (from generation 5)"
 
   // A second restore starts from the chosen tree, so it can't show that the first had no such name.
   restore_in_vain()
-  expect finding() == "salvaged f (from generation 5)"
+  expect line_about("f", preview()) == "salvaged    f  (from generation 5)"
 }
 
 test "a version that only a restore can bring back is never taken for the user's" {
@@ -97,7 +84,7 @@ test "a version that only a restore can bring back is never taken for the user's
   lose_block(5)
   put_damaged("other", blocks: 1, lost: [0])
   lose_block(6)
-  expect finding() == "lost f (damaged in generation 4)"
+  expect line_about("f", preview()) == "lost        f  (damaged in generation 4)"
 }
 
 test "a name that's added later doesn't make a readable root a restore's" {
@@ -105,7 +92,7 @@ test "a name that's added later doesn't make a readable root a restore's" {
   put("f", "reading")
   put("f", "")
   put("recovered-5", "mine")
-  expect finding() == "salvaged f (from generation 6)"
+  expect line_about("f", preview()) == "salvaged    f  (from generation 6)"
 }
 
 test "what a restore puts back is no new version, even in the later trees that keep it" {
@@ -117,7 +104,8 @@ test "what a restore puts back is no new version, even in the later trees that k
     put("g", "new")
   }
 
-  expect finding() == "salvaged f (from generation 4; a later version, in 5, is damaged)"
+  expect line_about("f", preview())
+    == "salvaged    f  (from generation 4; a later version, in 5, is damaged)"
 }
 
 test "nor is what a plain restore puts back, from a root that has been damaged since" {
@@ -128,7 +116,7 @@ test "nor is what a plain restore puts back, from a root that has been damaged s
   put("f", "newest")
   recovery.restore("v")
   lose_block(branch_at("g").block)
-  expect finding() == "salvaged f (from generation 5)"
+  expect line_about("f", preview()) == "salvaged    f  (from generation 5)"
 }
 
 test "a version that only a restore and later trees still have is salvaged from the newest" {
@@ -137,7 +125,7 @@ test "a version that only a restore and later trees still have is salvaged from 
   restore_in_vain(in_place: true)
   put("g", "new")
   lose_block(4)
-  expect finding() == "salvaged f (from generation 6)"
+  expect line_about("f", preview()) == "salvaged    f  (from generation 6)"
 }
 
 test "a version counts as new if damage hides the restore's own tree" {
@@ -147,16 +135,16 @@ test "a version counts as new if damage hides the restore's own tree" {
   restore_in_vain(in_place: true)
   put("g", "new")
   lose_block(6)
-  expect finding() == "salvaged f (from generation 7)"
+  expect line_about("f", preview()) == "salvaged    f  (from generation 7)"
 }
 
 test "an outbox isn't refilled if the tree that emptied it is lost after an in-place restore" {
   start_with([("g", "old")])
   for contents in ["", "reading", ""] { put("f", contents) }
   restore_in_vain(in_place: true)
-  expect finding() == "salvaged f (from generation 6)"
+  expect line_about("f", preview()) == "salvaged    f  (from generation 6)"
   lose_block(6)
-  expect finding() == "salvaged f (from generation 7)"
+  expect line_about("f", preview()) == "salvaged    f  (from generation 7)"
 }
 
 test "a deletion is named after the last version, even if that's damaged" {
@@ -167,11 +155,12 @@ test "a deletion is named after the last version, even if that's damaged" {
   }
 
   put_damaged("f", blocks: 1, lost: [0])
-  expect finding() == "salvaged f (from generation 6; a later version, in 8, is damaged)"
+  expect line_about("f", preview())
+    == "salvaged    f  (from generation 6; a later version, in 8, is damaged)"
   remove("f")
   put("g", "new")
-  expect finding()
-    == "salvaged f (from generation 6; a later version, in 8, is damaged; deleted in generation 9)"
+  expect line_about("f", preview())
+    == "salvaged    f  (from generation 6; a later version, in 8, is damaged; deleted in generation 9)"
 }
 
 test "it's put in the oldest tree that's known to lack the file" {
@@ -181,7 +170,7 @@ test "it's put in the oldest tree that's known to lack the file" {
   hidden = newest_top_block()
   put("g", "new")
   lose_block(hidden)
-  expect finding() == "salvaged f (from generation 4; deleted in generation 6)"
+  expect line_about("f", preview()) == "salvaged    f  (from generation 4; deleted in generation 6)"
 }
 
 test "what a restore leaves out is no deletion, even if that restore's root is lost" {
@@ -190,7 +179,7 @@ test "what a restore leaves out is no deletion, even if that restore's root is l
   restore_in_vain()
   put("g", "new")
   if each(true, false) { lose_block(5) }
-  expect finding() == "salvaged f (from generation 4)"
+  expect line_about("f", preview()) == "salvaged    f  (from generation 4)"
 }
 
 test "a file that only a restore is known to lack is still listed, since it differs" {
@@ -200,7 +189,8 @@ test "a file that only a restore is known to lack is still listed, since it diff
   put_damaged("other", blocks: 1, lost: [0])
   restore_in_vain()
   for slot in [3, 4] { lose_block(slot) }
-  expect finding() == "lost f (only its deletion in generation 5: it comes back)"
+  expect line_about("f", preview())
+    == "lost        f  (only its deletion in generation 5: it comes back)"
 }
 
 test "a restore spares the only root that shows that a file went back" {
@@ -213,9 +203,9 @@ test "a restore spares the only root that shows that a file went back" {
 
   // The ring is full, so each of these replaces a root. No file is salvaged from generation 6.
   for _ in 0..3 {
-    expect finding() == "salvaged f (from generation 17)"
+    expect line_about("f", preview()) == "salvaged    f  (from generation 17)"
     restore_in_vain(in_place: true)
   }
 
-  expect finding() == "salvaged f (from generation 17)"
+  expect line_about("f", preview()) == "salvaged    f  (from generation 17)"
 }

@@ -1,11 +1,14 @@
 // Helpers for the tests that keep a volume, named v, on a fake disk.
 import io
-import system { Disk }
+import system { Disk, FakeStdout }
 import ./draft { Draft }
 import ./layout { Branch, block_size, ring_slots }
 import ./leaves
+import ./recovery
 import ./tree
 import ./volume { Volume }
+
+with Stdout, Console = FakeStdout.new()
 
 pub fn new_volume() -> Volume {
   volume.create("v", Moment.epoch())
@@ -72,6 +75,37 @@ pub fn put_damaged(path: Str, blocks: Size, lost: [Int]) {
 }
 
 pub fn remove(path: Str) { commit([(path, none)]) }
+
+// Generation 2 has these files, and will be chosen. Generation 3 has a damaged file named other,
+// which the later ones keep.
+pub fn start_with(files: [(Str, Str?)]) {
+  _ = new_volume()
+  commit(files)
+  put_damaged("other", blocks: 1, lost: [0])
+}
+
+pub fn newest_generation() -> Int { volume.open_to_read("v").newest_root().generation }
+
+// Damages the restore that made the newest root.
+pub fn lose_report() {
+  lose_block(branch_at("recovered-{newest_generation()}/report.txt").block)
+}
+
+// Restores the volume, on a disk that loses the restore's report.
+pub fn restore_in_vain(in_place: Bool = false) {
+  recovery.restore("v", in_place: in_place)
+  lose_report()
+}
+
+// Returns what's been printed since the last call.
+pub fn take_output() -> Text { replace(edit Stdout.out, []).utf8_lossy() }
+
+// Finds a file's line in a command's list, which mustn't have two.
+pub fn line_about(path: Str, list: Str) -> Text? {
+  lines = list.lines().filter(line => line.contains("  {path}  ("))
+  expect lines.size <= 1
+  lines.first().map(line => "{line.trim()}")
+}
 
 // Finds a file in the newest tree.
 pub fn branch_at(path: Str) -> Branch {

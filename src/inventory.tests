@@ -1,13 +1,12 @@
 import system { FakeDisk }
 import ./helpers { branch_at, commit, lose_block, new_volume, put, put_damaged, remove }
-import ./scan { Scan }
 import ./volume
 
 with Fs, Disk, FileInfo, FileControl = FakeDisk.new()
 
 fn current() -> Inventory {
   disk = volume.open_to_read("v")
-  survey = Survey(Scan(disk, disk.ring.roots.map(root => root.top)))
+  survey = Survey.of_ring(disk)
   make(survey, survey.choose(disk.ring.roots), disk.ring.roots)
 }
 

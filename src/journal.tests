@@ -4,11 +4,13 @@
 import io
 import random
 import system { FakeDisk, FakeStdout }
-import ./helpers { branch_at, commit, lose_block, new_volume, put, put_damaged, remove }
+import ./helpers {
+  commit, line_about, lose_report, new_volume, newest_generation, put, put_damaged, remove,
+  take_output,
+}
 import ./layout { block_size }
 import ./recovery
 import ./rescue
-import ./volume
 
 with Fs, Disk, FileInfo, FileControl = FakeDisk.new(), Stdout, Console = FakeStdout.new()
 
@@ -21,8 +23,6 @@ data Change { state: State, first: Int, last: Int }
 
 // What generation 2, which is chosen, has at a path, what's there now, and the changes between.
 data Journal { start: State, now: State, changes: List<Change> = [] }
-
-fn generation() -> Int { volume.open_to_read("v").newest_root().generation }
 
 // Some can be gone back to, since they end with a block.
 fn any_contents(edit rng: random.Rng) -> Text {
@@ -39,7 +39,7 @@ fn make_a_change(edit rng: random.Rng, path: Str, now: State) -> State {
     }
     2 => {
       put_damaged(path, blocks: 2, lost: [1])
-      :damaged(generation())
+      :damaged(newest_generation())
     }
     else => {
       contents = any_contents(edit rng)
@@ -50,7 +50,7 @@ fn make_a_change(edit rng: random.Rng, path: Str, now: State) -> State {
 }
 
 fn Journal.record(edit self, state: State) {
-  at = generation()
+  at = newest_generation()
   if state != @now {
     @changes.push(Change { state, first: at, last: at })
   } else if edit @changes.last() is some(change) and change.last == at - 1 {
@@ -101,16 +101,12 @@ fn Journal.rescue_line(self, path: Str) -> Text? {
   line + ")"
 }
 
-fn line_about(path: Str) -> Text? {
-  lines = Stdout.out.utf8_lossy().lines().map(line => "{line.trim()}")
-  lines.first_where(line => line.contains("  {path}  ("))
-}
-
 fn check_a_rescue(journals: [Journal]) {
-  Stdout.out.clear()
+  _ = take_output()
   rescue.run("v", "out")
+  list = take_output()
   for i, journal in journals {
-    expect line_about(paths[i]) == journal.rescue_line(paths[i])
+    expect line_about(paths[i], list) == journal.rescue_line(paths[i])
     if journal.whole()?.state is some(:intact(contents)) {
       expect Fs.files["out/whole/{paths[i]}"] == contents.bytes
     }
@@ -121,20 +117,21 @@ fn check_a_rescue(journals: [Journal]) {
 
 // The disk then loses the restore's report, so that generation 2 is chosen again.
 fn check_a_restore(edit journals: [Journal], in_place: Bool) {
-  Stdout.out.clear()
+  _ = take_output()
   recovery.restore("v", in_place: in_place)
+  list = take_output()
   files = helpers.newest_files()
   for i, edit journal in journals {
-    expect line_about(paths[i]) == journal.restore_line(paths[i])
+    expect line_about(paths[i], list) == journal.restore_line(paths[i])
     journal.now = journal.start
     if journal.newest_intact() is some(Change { state: :intact(contents), last, .. }) {
-      folder = if in_place { "" } else { "recovered-{generation()}/generation-{last}/" }
+      folder = if in_place { "" } else { "recovered-{newest_generation()}/generation-{last}/" }
       expect files.has("{folder}{paths[i]}={contents}")
       if in_place { journal.now = :intact(contents) }
     }
   }
 
-  lose_block(branch_at("recovered-{generation()}/report.txt").block)
+  lose_report()
 }
 
 test "what's salvaged or rescued is the last intact version that the user saved" {

@@ -6,6 +6,7 @@ import server/scenarios {
   CommandResult, check_all_or_nothing, check_concurrent, read_file, read_file_bytes, run_command,
   write_file,
 }
+import ./helpers { line_about }
 import ./layout { block_size }
 import ./model
 
@@ -880,11 +881,11 @@ test "each file command first warns of the slots that a preview points out, and 
 
 fn remove(path: Str) { expect run_command("remove v {path}") == CommandResult {} }
 
-// Returns the lines of a command's list that are about this path.
-fn lines_about(path: Str, command: Str) -> List<Text> {
+// Returns what a command prints, which has to succeed.
+fn output_of(command: Str) -> Text {
   outcome = run_command(command)
   expect outcome.exit_code == 0
-  outcome.stdout.lines().filter(line => line.contains("  {path}  (")).map(line => "{line.trim()}")
+  outcome.stdout
 }
 
 test "a file that went back to the chosen root's version is salvaged in that version"
@@ -899,10 +900,11 @@ test "a file that went back to the chosen root's version is salvaged in that ver
     _ = put("outbox", contents)
     lose_block(other)
 
-    expect lines_about("outbox", "rescue v out") == ["whole       outbox  (from generation 5)"]
+    expect line_about("outbox", output_of("rescue v out"))
+      == "whole       outbox  (from generation 5)"
     expect read_file("out/whole/outbox") == contents
-    expect lines_about("outbox", "restore --in-place v")
-      == ["salvaged    outbox  (from generation 5)"]
+    expect line_about("outbox", output_of("restore --in-place v"))
+      == "salvaged    outbox  (from generation 5)"
     expect run_command("get v outbox") == CommandResult { stdout: contents }
   })
 }
@@ -917,11 +919,10 @@ test "an in-place restore that the disk damages doesn't hide an earlier loss" wi
     for block in [16, 25] { lose_block(block) }
 
     for attempt in ["first", "second"] {
-      expect lines_about("log", "rescue v {attempt}") == [
-        "partial     log  (from generation 4; missing bytes 16384-20479; whole from generation 3)",
-      ]
-      expect lines_about("log", "restore --in-place v")
-        == ["salvaged    log  (from generation 3; a later version, in 4, is damaged)"]
+      expect line_about("log", output_of("rescue v {attempt}"))
+        == "partial     log  (from generation 4; missing bytes 16384-20479; whole from generation 3)"
+      expect line_about("log", output_of("restore --in-place v"))
+        == "salvaged    log  (from generation 3; a later version, in 4, is damaged)"
       lose_block(34)
     }
   })
@@ -934,10 +935,11 @@ test "a salvaged file's line says that it was deleted, except in a rescue" with 
     remove("outbox/1")
     lose_block(other)
 
-    expect lines_about("outbox/1", "rescue v out") == ["whole       outbox/1  (from generation 3)"]
+    expect line_about("outbox/1", output_of("rescue v out"))
+      == "whole       outbox/1  (from generation 3)"
     for command in ["preview v", "restore --in-place v", "get v recovered-5/report.txt"] {
-      expect lines_about("outbox/1", command)
-        == ["salvaged    outbox/1  (from generation 3; deleted in generation 4)"]
+      expect line_about("outbox/1", output_of(command))
+        == "salvaged    outbox/1  (from generation 3; deleted in generation 4)"
     }
 
     expect run_command("get v outbox/1") == CommandResult { stdout: "reading" }

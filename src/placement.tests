@@ -1,23 +1,17 @@
 // In-place restores in which paths get in each other's way. They go through the whole restore, so
 // that they show where every version ends up.
 import system { FakeDisk, FakeStdout }
-import ./helpers { branch_at, commit, lose_block, new_volume, newest_files, put, remove }
+import ./helpers {
+  branch_at, commit, lose_block, lose_report, newest_files, put, remove, start_with, take_output,
+}
 import ./recovery
 
 with Fs, Disk, FileInfo, FileControl = FakeDisk.new(), Stdout, Console = FakeStdout.new()
 
-// Generation 2 has these files, and will be chosen. Generation 3 and all later ones are damaged.
-fn start_with(files: [(Str, Str?)]) {
-  _ = new_volume()
-  commit(files)
-  put("lost", "damaged")
-  lose_block(branch_at("lost").block)
-}
-
 // Returns the files that a restore leaves, apart from its report.
 fn restore_in_place(count: Str) -> List<Text> {
   recovery.restore("v", in_place: true)
-  expect Stdout.out.utf8_lossy().contains(", with {count} put in place.")
+  expect take_output().contains(", with {count} put in place.")
   newest_files().filter(file => not file.contains("=Rewinding to generation 2"))
 }
 
@@ -91,6 +85,6 @@ test "an in-place restore that the disk damages can be run again, and no version
   start_with([("a", "old")])
   put("a", "new")
   restored = restore_in_place("1 file")
-  lose_block(branch_at("recovered-5/report.txt").block)
+  lose_report()
   expect restore_in_place("2 files") == restored + ["recovered-6/generation-2/a=old"]
 }

@@ -9,7 +9,6 @@ import ./plan { Plan }
 import ./report
 import ./restores
 import ./ring { Generation }
-import ./scan { Scan }
 import ./survey { Survey }
 import ./tree { FilePath }
 import ./volume { Volume }
@@ -55,7 +54,7 @@ fn examine(disk: Volume) -> Plan? {
   }
 
   newest = disk.newest_root()
-  survey = Survey(Scan(disk, disk.ring.roots.map(root => root.top)))
+  survey = Survey.of_ring(disk)
   found = plan.make(survey, disk.ring.roots)
   io.write_stdout(report.roots(survey, disk.ring, found?.chosen))
 

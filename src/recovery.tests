@@ -1,7 +1,10 @@
 // Random histories of changes, damage and restores, compared with the plain model.
 import random
 import system { FakeDisk, FakeStdout }
-import ./helpers { blocks_read_by, commit, flip_bit, lose_block, new_volume, put, skip_to_block }
+import ./helpers {
+  blocks_read_by, commit, flip_bit, lose_block, new_volume, put, restore_in_vain, skip_to_block,
+  take_output,
+}
 import ./histories {
   add_wide_folder, any_block, change_an_outbox, widen_top_folder, change_a_few_files, damage_block,
   damage_volume, swap_files_and_folders,
@@ -15,8 +18,6 @@ import ./simulator
 import ./volume { Damage, NoRoots }
 
 with Fs, Disk, FileInfo, FileControl = FakeDisk.new(), Stdout, Console = FakeStdout.new()
-
-fn take_output() -> Text { replace(edit Stdout.out, []).utf8_lossy() }
 
 // Runs a preview and then a restore, and compares all that they print and save with the model. A
 // restore that's refused is run again with force.
@@ -203,8 +204,7 @@ fn damage_a_full_ring(spare: Int? = none) -> ModelRewind {
 // Returns the version of each file that a restore would salvage, or else the chosen root's.
 fn newest_intact_versions() -> Map<Text, Branch> {
   disk = volume.open_to_read("v")
-  survey = Survey(Scan(disk, disk.ring.roots.map(root => root.top)))
-  rewind = plan.make(survey, disk.ring.roots) else panic("a root is sound")
+  rewind = plan.make(Survey.of_ring(disk), disk.ring.roots) else panic("a root is sound")
   var files = Map.of_pairs(tree.contents(disk, rewind.chosen.top).files)
   for path, fate in rewind.fates {
     if fate is :salvaged(salvage) { files[path] = salvage.file }
@@ -307,8 +307,8 @@ test "if the disk damages an unforced restore, the next one gives every version 
   helpers.put_damaged("c", blocks: 1, lost: [0])
   for step in 0..13 {
     if rng.below(5) == 0 {
-      restore("v", in_place: rng.below(2) == 0)
-      lose_block(helpers.branch_at("recovered-{step + 5}/report.txt").block)
+      restore_in_vain(in_place: rng.below(2) == 0)
+      expect helpers.newest_generation() == step + 5
     } else {
       put(["a", "z", "d/e"][rng.below(3)], ["", "", "7".repeat(block_size), "{step}"][rng.below(4)])
     }
@@ -350,8 +350,7 @@ test "there's a warning, and force matters, just if the ring has no root to spar
 
 test "a second restore that has no root to spare replaces the oldest, and not the logger's newest" {
   _ = damage_a_full_ring(spare: 16)
-  restore("v")
-  lose_block(helpers.branch_at("recovered-32/report.txt").block)
+  restore_in_vain()
   _ = take_output()
   check_a_restore()
   generations = volume.open_to_read("v").ring.roots.map(root => Int(root.generation))
@@ -409,7 +408,7 @@ test "a forged top folder is restored or passed over, without a panic" (edits: L
   }
 
   var disk = volume.open_to_write("v")
-  rewind = plan.make(Survey(Scan(disk, disk.ring.roots.map(root => root.top))), disk.ring.roots)
+  rewind = plan.make(Survey.of_ring(disk), disk.ring.roots)
   _ = apply(edit disk, rewind else panic("generation 3 is sound"), Moment.epoch())
   contents = tree.contents(disk, disk.newest_root().top)
   expect contents.damaged_folders == []

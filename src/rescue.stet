@@ -5,7 +5,6 @@ import ./inventory { Inventory }
 import ./layout { Address, Branch }
 import ./pieces { Piece, has_piece }
 import ./report
-import ./scan { Scan }
 import ./survey { Survey, verifies }
 import ./volume { Damage, Volume }
 
@@ -66,7 +65,7 @@ pub fn run(volume_path: Path, folder_path: Path) {
 
   disk = volume.open_to_read(volume_path)
   _ = disk.newest_root()
-  survey = Survey(Scan(disk, disk.ring.roots.map(root => root.top)))
+  survey = Survey.of_ring(disk)
   chosen = survey.choose(disk.ring.roots)
   found = inventory.make(survey, chosen, disk.ring.roots)
   verdicts = report.roots(survey, disk.ring, chosen)

@@ -1,7 +1,7 @@
 import file_details
 import random
 import system { FakeDisk, FakeStdout }
-import ./helpers { branch_at, commit, new_volume, put, put_damaged, remove }
+import ./helpers { branch_at, commit, new_volume, put, put_damaged, remove, take_output }
 import ./histories {
   add_wide_folder, any_block, change_an_outbox, widen_top_folder, change_a_few_files, damage_block,
   damage_volume,
@@ -14,8 +14,6 @@ import ./simulator
 import ./volume { NoRoots }
 
 with Fs, Disk, FileInfo, FileControl = FakeDisk.new(), Stdout, Console = FakeStdout.new()
-
-fn take_output() -> Text { replace(edit Stdout.out, []).utf8_lossy() }
 
 // Returns every file that the disk should have after a rescue into out, if it has only v before.
 fn expected_files(image: [u8]) -> Map<Text, List<u8>> {

@@ -1,8 +1,8 @@
-// Decides which branches verify, and so which root to rewind to. It reads nothing itself.
+// Decides which branches verify, and so which root to rewind to, from what a scan read.
 import ./layout { Branch }
 import ./ring { Root }
 import ./scan { Scan }
-import ./volume { Damage }
+import ./volume { Damage, Volume }
 
 // What it means for a whole branch to verify, given the blocks as the scan found them. This is the
 // plain walk, which remembers nothing.
@@ -46,6 +46,11 @@ pub fn Survey.new(take scan: Scan) -> Survey {
   for branch in branches { verdicts[branch] = judge(scan, verdicts, branch) }
 
   Survey { scan, verdicts }
+}
+
+// Scans and judges the trees of all the roots that can be read.
+pub fn Survey.of_ring(volume: Volume) -> Survey {
+  Survey(Scan(volume, volume.ring.roots.map(root => root.top)))
 }
 
 fn judge(scan: Scan, verdicts: Map<Branch, Damage?>, branch: Branch) -> Damage? {

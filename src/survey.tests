@@ -6,7 +6,7 @@ with Fs, Disk, FileInfo, FileControl = FakeDisk.new()
 
 fn survey_all() -> (Survey, List<Root>) {
   disk = volume.open_to_read("v")
-  (Survey(Scan(disk, disk.ring.roots.map(root => root.top))), disk.ring.roots)
+  (Survey.of_ring(disk), disk.ring.roots)
 }
 
 fn chosen_generation() -> Int? {
@@ -49,9 +49,7 @@ test "sixteen trees that share their branches cost one read of each block" {
   for n in 1..=14 { put("new/log", "z".repeat(n * 3000)) }
   disk = volume.open_to_read("v")
   var counted = 0
-  blocks = blocks_read_by(() => {
-    counted = Scan(disk, disk.ring.roots.map(root => root.top)).blocks_read
-  })
+  blocks = blocks_read_by(() => { counted = Survey.of_ring(disk).scan.blocks_read })
 
   expect blocks == List.filled_by(disk.block_count - 16, i => 16 + i)
   expect counted == blocks.size

@@ -1,12 +1,8 @@
 import io
 import system { FakeDisk }
+import ./helpers { new_volume }
 
 with Fs, Disk, FileInfo, FileControl = FakeDisk.new()
-
-fn new_volume() -> Volume {
-  create("v", Moment.epoch())
-  open_to_write("v")
-}
 
 // Commits a root whose top folder is this one block.
 fn Volume.commit_block(edit self, byte: u8) -> Branch {
