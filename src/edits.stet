@@ -36,15 +36,12 @@ spec fn is_put_back(history: History, restored: Restores, version: Version) -> B
 // What a rewind or a rescue relies on. Nothing is made up, and each version that the chosen root
 // lacks is there. So is each tree that has one, unless it's a restore's or a later one.
 pub spec fn account_for(history: History, restored: Restores, found: [Version]) -> Bool {
-  (every it in found { history.newer.has(it) })
-    and (every version in history.newer {
-      if version.file is not none and version.file != history.base {
-        (any it in found { it.file == version.file })
-          and (found.has(version) or any it in restored.generations { it <= version.generation })
-      }
-    })
-    and ((any it in found { it.file is not none })
-      or every it in history.newer { it.file is not none or found.has(it) })
+  (every it in found { history.newer.has(it) }) and every version in history.newer {
+    if version.file is not none and version.file != history.base {
+      (any it in found { it.file == version.file })
+        and (found.has(version) or any it in restored.generations { it <= version.generation })
+    }
+  }
 }
 
 // Returns each tree's part of the history that counts as a change to the file.
@@ -64,15 +61,14 @@ pub fn of(survey: Survey, history: History, restored: Restores) -> List<Version>
   }
 
   // Going back to the chosen root's version counts just if it's known to be the user's doing. So
-  // does a deletion, if the file has any new version.
+  // does a deletion.
   claim every it in history.newer {
     if it.file == history.base or it.file is none {
-      (it.file is none and every other in result { other.file is none })
-        or result.has(it)
-          == (follows_another(history, it)
-            and follows_restores(history, restored, it)
-            and not restored.doubtful.has(it.generation)
-            and (it.file?.size else 0) % 4096 == 0)
+      result.has(it)
+        == (follows_another(history, it)
+          and follows_restores(history, restored, it)
+          and not restored.doubtful.has(it.generation)
+          and (it.file?.size else 0) % 4096 == 0)
     }
   }
 
@@ -86,10 +82,7 @@ pub fn of(survey: Survey, history: History, restored: Restores) -> List<Version>
     prove first is some(it) and made.has(it)
   }
 
-  if made.any(it => it.file is not none) { return made }
-
-  // A file that a newer tree lacks has to be listed, even if that may be a restore's doing.
-  history.newer.filter(it => it.file is none)
+  made
 }
 
 // Whether a version that may count as a change comes back after another. Otherwise, which is the
@@ -106,37 +99,59 @@ pub fn has_comeback(history: History) -> Bool {
 }
 
 fn is_edit(survey: Survey, history: History, restored: Restores, version: Version) -> Bool {
-  if version.file is some(file) and file != history.base {
-    return not restored.generations.any(it => {
-      it <= version.generation
-        and is_kept_since(history, it, version)
-        and puts_back(survey, history, it, file)
-    })
+  match version.file {
+    some(file) if file != history.base => is_new_version(survey, history, restored, version, file)
+    some(file) => is_return(history, restored, version, file)
+    none => is_deletion(history, restored, version)
   }
+}
 
-  if version.file is some(file) and not can_go_back_to(file) { return false }
+// A version that the chosen root lacks is new, unless a restore put it back.
+fn is_new_version(
+  survey: Survey,
+  history: History,
+  restored: Restores,
+  version: Version,
+  file: Branch,
+) -> Bool {
+  not restored.generations.any(restore => {
+    is_kept_since(history, restore, version) and puts_back(survey, history, restore, file)
+  })
+}
 
-  // A restore puts back the chosen root's files, and leaves out new ones.
-  has_changed = version.file != history.base or not is_kept_since(history, 1, version)
-  has_changed and not may_be_restored(history, restored, version)
+// The user went back to the chosen root's version, unless a restore may have put it back.
+fn is_return(history: History, restored: Restores, version: Version, file: Branch) -> Bool {
+  can_go_back_to(file)
+    and has_changed_by(history, version)
+    and not may_be_restored(history, restored, version)
+}
+
+// The user deleted the file, unless a restore may have left it out.
+fn is_deletion(history: History, restored: Restores, version: Version) -> Bool {
+  has_changed_by(history, version) and not may_be_restored(history, restored, version)
 }
 
 // A put shares only the present version's blocks. So the only older versions that it can bring back
 // are an empty one, and one whose whole blocks begin the file.
 fn can_go_back_to(file: Branch) -> Bool { file.size % block_size == 0 }
 
-// Whether every tree from `start` up to this one is known to have the same, or hides the path.
-fn is_kept_since(history: History, start: Generation, version: Version) -> Bool {
-  history.newer.all(
-    it => not (start <= it.generation < version.generation) or it.file == version.file
-  )
+// Whether this tree, or one before it, is known to differ from the chosen root at the path.
+fn has_changed_by(history: History, version: Version) -> Bool {
+  version.file != history.base
+    or history.newer.any(it => it.generation < version.generation and it.file != history.base)
+}
+
+// Whether this tree is the restore's or a later one, and none since is known to differ from it.
+fn is_kept_since(history: History, restore: Generation, version: Version) -> Bool {
+  restore <= version.generation
+    and history.newer.all(
+      it => not (restore <= it.generation < version.generation) or it.file == version.file
+    )
 }
 
 fn may_be_restored(history: History, restored: Restores, version: Version) -> Bool {
   restored.doubtful.has(version.generation)
-    or restored.generations.any(
-      it => it <= version.generation and is_kept_since(history, it, version)
-    )
+    or restored.generations.any(restore => is_kept_since(history, restore, version))
 }
 
 // Whether a restore's own tree has this file, and took it from an older one that's in the history.

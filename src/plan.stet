@@ -84,6 +84,17 @@ pub spec fn is_right(scan: Scan, versions: [Version], fate: Fate) -> Bool {
   }
 }
 
+// `made` has the user's edits. If none is a version, any tree's deletion counts.
+spec fn is_right_for(scan: Scan, history: History, made: [Version], fate: Fate) -> Bool {
+  if any it in made { it.file is not none } {
+    is_right(scan, made, fate)
+  } else {
+    fate is :lost(:deleted(generation))
+      and history.newer.has(Version { generation, file: none })
+      and every it in history.newer { it.file is not none or it.generation >= generation }
+  }
+}
+
 // What the right fate says of the whole history that its versions were picked from.
 spec fn follows_from(scan: Scan, history: History, restored: Restores, fate: Fate) -> Bool {
   (every it in history.newer {
@@ -152,7 +163,7 @@ pub fn make(survey: Survey, roots: [Root]) -> Plan? {
       and (every path, _ in found.files { plan.fates.has(path) })
       and every path, fate in plan.fates {
         found.files.get(path) is some(history)
-          and is_right(survey.scan, edits.of(survey, history, restored), fate)
+          and is_right_for(survey.scan, history, edits.of(survey, history, restored), fate)
       }
   }
 
@@ -298,16 +309,25 @@ fn fates_of(survey: Survey, restored: Restores, files: Map<Text, History>) -> Ma
   claim every path, _ in files { result.has(path) }
   claim every path, fate in result {
     files.get(path) is some(history)
-      and is_right(survey.scan, edits.of(survey, history, restored), fate)
+      and is_right_for(survey.scan, history, edits.of(survey, history, restored), fate)
       and follows_from(survey.scan, history, restored, fate)
   }
 
   var fates = Map<Text, Fate>()
-  for path, history in files {
-    fates[path] = fate_of(survey, edits.of(survey, history, restored))
-  }
-
+  for path, history in files { fates[path] = fate_of_change(survey, restored, history) }
   fates
+}
+
+fn fate_of_change(survey: Survey, restored: Restores, history: History) -> Fate {
+  claim is_right_for(survey.scan, history, edits.of(survey, history, restored), result)
+  claim follows_from(survey.scan, history, restored, result)
+
+  made = edits.of(survey, history, restored)
+  if made.any(it => it.file is not none) { return fate_of(survey, made) }
+
+  // With no new version, the file differs only in that a newer tree lacks it. It has to be listed,
+  // even if that may be a restore's doing.
+  fate_of(survey, history.newer.filter(it => it.file is none))
 }
 
 pub fn fate_of(survey: Survey, versions: [Version]) -> Fate {
