@@ -19,11 +19,6 @@ pub spec fn History.has_changed(self) -> Bool {
   any it in @newer { it.file != @base }
 }
 
-// Returns what would be known if this generation's root were gone.
-pub fn History.without(self, generation: Generation) -> History {
-  History { base: @base, newer: @newer.filter(it => it.generation != generation) }
-}
-
 // A folder with names that can't be read. Its path ends with a slash, or is empty for the top one.
 pub data UnreadableFolder { path: Text, generation: Generation }
 

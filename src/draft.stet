@@ -29,10 +29,10 @@ fn open_folder(volume: Volume, folder: Branch, parent: Size?) -> OpenFolder {
   }
 }
 
-// `sources` are the generations that the attached files depend on, whose roots are spared.
-pub fn Draft.new(volume: Volume, base: Root, sources: [Generation] = []) -> Draft {
+// Its root won't replace `base`, or any of the `needed` ones if the ring has another to spare.
+pub fn Draft.new(volume: Volume, base: Root, needed: [Generation] = []) -> Draft {
   Draft {
-    generation: volume.next_generation(base, sources),
+    generation: volume.next_generation(base, needed),
     folders: [open_folder(volume, base.top, none)],
   }
 }

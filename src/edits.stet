@@ -85,19 +85,6 @@ pub fn of(survey: Survey, history: History, restored: Restores) -> List<Version>
   made
 }
 
-// Whether a version that may count as a change comes back after another. Otherwise, which is the
-// newest doesn't depend on the trees between. The history has the newest tree first.
-pub fn has_comeback(history: History) -> Bool {
-  var runs = history.newer.map(it => it.file)
-  runs.push(history.base)
-  runs.dedup()
-  runs.any(run => {
-    run is some(file)
-      and (file != history.base or can_go_back_to(file))
-      and runs.count(it => it == run) > 1
-  })
-}
-
 fn is_edit(survey: Survey, history: History, restored: Restores, version: Version) -> Bool {
   match version.file {
     some(file) if file != history.base => is_new_version(survey, history, restored, version, file)
@@ -133,7 +120,7 @@ fn is_deletion(history: History, restored: Restores, version: Version) -> Bool {
 
 // A put shares only the present version's blocks. So the only older versions that it can bring back
 // are an empty one, and one whose whole blocks begin the file.
-fn can_go_back_to(file: Branch) -> Bool { file.size % block_size == 0 }
+pub fn can_go_back_to(file: Branch) -> Bool { file.size % block_size == 0 }
 
 // Whether this tree, or one before it, is known to differ from the chosen root at the path.
 fn has_changed_by(history: History, version: Version) -> Bool {

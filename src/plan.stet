@@ -6,6 +6,7 @@ import ./layout { Branch }
 import ./restores { Restores }
 import ./ring { Generation, Root }
 import ./scan { Scan }
+import ./sparing
 import ./survey { Survey, verifies }
 
 pub data Salvage {
@@ -251,58 +252,9 @@ pub fn make(survey: Survey, roots: [Root]) -> Plan? {
   Plan {
     chosen,
     fates,
-    witnesses: witnesses(survey, restored, found.files, roots),
+    witnesses: sparing.witnesses(survey, restored, found.files, roots),
     unreadable_folders: found.unreadable_folders,
   }
-}
-
-// Returns the generations that a second restore would need, to give the same files: the one that
-// each is salvaged from, and the witnesses.
-pub fn Plan.needed_roots(self) -> List<Generation> {
-  claim every _, fate in @fates {
-    if fate is :salvaged(salvage) { result.has(salvage.generation) }
-  }
-
-  claim every witness in @witnesses { result.has(witness) }
-  claim every needed in result {
-    @witnesses.has(needed)
-      or any _, fate in @fates { fate is :salvaged(salvage) and salvage.generation == needed }
-  }
-
-  sources = @fates.filter_map((_, fate) => if fate is :salvaged(salvage) {
-    salvage.generation
-  } else {
-    none
-  })
-
-  sources + @witnesses
-}
-
-fn witnesses(
-  survey: Survey,
-  restored: Restores,
-  files: Map<Text, History>,
-  roots: [Root],
-) -> List<Generation> {
-  delicate = files.filter_map((_, history) => {
-    if edits.has_comeback(history) {
-      (history, kept_version(survey, restored, history))
-    } else {
-      none
-    }
-  })
-
-  roots.map(root => root.generation).filter(generation => {
-    remaining = restored.without(generation)
-    delicate.any(
-      ((history, kept)) => kept_version(survey, remaining, history.without(generation)) != kept
-    )
-  })
-}
-
-// Returns the version that's salvaged, or else the chosen root's.
-fn kept_version(survey: Survey, restored: Restores, history: History) -> Branch? {
-  newest_intact(survey, edits.of(survey, history, restored))?.file else history.base
 }
 
 fn fates_of(survey: Survey, restored: Restores, files: Map<Text, History>) -> Map<Text, Fate> {
@@ -357,7 +309,7 @@ fn last_deletion(versions: [Version]) -> Generation? {
   versions.filter(it => it.generation > last_file).min_by(it => it.generation)?.generation
 }
 
-fn newest_intact(survey: Survey, versions: [Version]) -> Version? {
+pub fn newest_intact(survey: Survey, versions: [Version]) -> Version? {
   newest(versions, it => it.file is some(file) and survey.damage_in(file) is none)
 }
 

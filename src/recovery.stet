@@ -9,6 +9,7 @@ import ./plan { Plan }
 import ./report
 import ./restores
 import ./ring { Generation }
+import ./sparing { needs_slot, root_at_risk }
 import ./survey { Survey }
 import ./tree { FilePath }
 import ./volume { Volume }
@@ -46,8 +47,8 @@ fn examine(disk: Volume) -> Plan? {
 
   // It warns just when a restore would have to be forced.
   claim if succeeds {
-    if result is some(rewind) and root_at_risk(disk, rewind) is some(source) {
-      any io.write_stdout(text) returned _ { text == report.no_spare_root(source).bytes }
+    if result is some(rewind) and root_at_risk(disk, rewind) is some(at_risk) {
+      any io.write_stdout(text) returned _ { text == report.no_spare_root(at_risk).bytes }
     } else {
       report.no_spare_root never called
     }
@@ -65,24 +66,8 @@ fn examine(disk: Volume) -> Plan? {
   }
 
   io.write_stdout(report.losses(rewind))
-  if root_at_risk(disk, rewind) is some(source) { io.write_stdout(report.no_spare_root(source)) }
+  if root_at_risk(disk, rewind) is some(at_risk) { io.write_stdout(report.no_spare_root(at_risk)) }
   rewind
-}
-
-// Returns the generation that a restore would have to replace, though the plan needs it.
-fn root_at_risk(disk: Volume, rewind: Plan) -> Generation? {
-  // No root is at risk while the ring has one to spare.
-  claim if succeeds
-      and result is not none
-      and disk.ring.roots.all(root => root.generation <= Int.max_value() - 16) {
-    every slot in 0..16 {
-      slot == rewind.chosen.generation % 16 or needs_slot(rewind, slot)
-    }
-  }
-
-  needed = rewind.needed_roots()
-  next = try ring.next_generation(disk.newest_root().generation, rewind.chosen.generation, needed)
-  needed.first_where(it => ring.slot_of(it) == ring.slot_of(next))
 }
 
 pub fn preview(volume_path: Path) {
@@ -187,12 +172,6 @@ fn confirm_newest_root(disk: Volume) {
   }
 }
 
-spec fn needs_slot(rewind: Plan, slot: Int) -> Bool {
-  (any it in rewind.witnesses { it % 16 == slot }) or any _, fate in rewind.fates {
-    fate is :salvaged(salvage) and salvage.generation % 16 == slot
-  }
-}
-
 spec fn is_attached_in(folder: Str, generation: Generation, path: Str, file: Branch) -> Bool {
   any Draft.attach(_, _, names, attached) returned _ {
     attached == file and recovery_path(folder, generation, path) returns wanted and wanted == names
@@ -283,7 +262,7 @@ fn apply(edit disk: Volume, rewind: Plan, now: Moment, in_place: Bool = false) -
   claim before Draft.attach(_, _, _, _) { Draft.commit never called }
   claim if succeeds { Draft.commit returned _ }
 
-  var draft = Draft(disk, rewind.chosen, rewind.needed_roots())
+  var draft = Draft(disk, rewind.chosen, sparing.needed_roots(rewind))
   moved = if in_place { placement.put_in_place(edit draft, disk, rewind) } else { Placement {} }
 
   // A file that was just put in place may have taken the name.

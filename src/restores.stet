@@ -14,13 +14,13 @@ fn generation_named(name: Str) -> Generation? {
 }
 
 // The recovery folders that can be seen in one tree's top folder.
-data Top { generation: Generation, named: List<Generation>, is_complete: Bool }
+pub type Top { pub readonly generation: Generation, named: List<Generation>, is_complete: Bool }
 
 pub type Restores {
   pub readonly generations: List<Generation>,
   // Damage may hide a recovery folder's name in these trees.
   pub readonly doubtful: List<Generation>,
-  tops: List<Top>,
+  pub readonly tops: List<Top>,  // What the rest was worked out from.
 }
 
 // Finds the restores after `base`, even those whose own roots can't be read.
@@ -39,12 +39,7 @@ pub fn since(scan: Scan, base: Root?, roots: [Root]) -> Restores {
   shown_by(tops)
 }
 
-// Returns what would be known if this generation's root were gone.
-pub fn Restores.without(self, generation: Generation) -> Restores {
-  shown_by(@tops.filter(top => top.generation != generation))
-}
-
-fn shown_by(take tops: List<Top>) -> Restores {
+pub fn shown_by(take tops: List<Top>) -> Restores {
   named = Set.of(tops.flat_map(top => top.named)).keys()
   generations = named.filter(it => not tops.any(top => top.denies(it)))
   doubtful = tops.filter(top => not tops.any(later => later.vouches_for(top, generations)))

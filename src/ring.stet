@@ -97,43 +97,43 @@ fn unreadable_slots(bytes: [u8], roots: [Root]) -> List<Slot> {
   slots
 }
 
-spec fn is_spare(slot: Int, sources: [Generation]) -> Bool {
-  every source in sources { source % 16 != slot }
+spec fn is_spare(slot: Int, needed: [Generation]) -> Bool {
+  every it in needed { it % 16 != slot }
 }
 
 // Returns the generation for a root that builds on `base`, or none if the numbers have run out. It
 // skips a number if that would take base's slot, where a torn write could destroy the only sound
-// root. It skips the slots of `sources` too, unless that leaves none, and then it takes the
-// oldest's.
+// root. It skips the slots of the `needed` roots too, unless that leaves none, and then it takes
+// the oldest's.
 pub fn next_generation(
   newest: Generation,
   base: Generation,
-  sources: [Generation] = [],
+  needed: [Generation] = [],
 ) -> Generation? {
   claim if result is some(next) { next > newest and next % ring_slots != base % ring_slots }
   claim if newest <= Int.max_value() - 2 { result is not none }
   claim if newest <= Int.max_value() - 16
-      and any slot in 0..16 { slot != base % 16 and is_spare(slot, sources) } {
-    result is some(next) and is_spare(next % 16, sources)
+      and any slot in 0..16 { slot != base % 16 and is_spare(slot, needed) } {
+    result is some(next) and is_spare(next % 16, needed)
   }
 
-  // If it has to replace a source, it's the oldest.
+  // If it has to replace a needed root, it's the oldest.
   claim if newest <= Int.max_value() - 16
-      and (every source in sources { source % 16 != base % 16 })
+      and (every it in needed { it % 16 != base % 16 })
       and result is some(next)
-      and not is_spare(next % 16, sources) {
-    any oldest in sources {
-      oldest % 16 == next % 16 and every source in sources { oldest <= source }
+      and not is_spare(next % 16, needed) {
+    any oldest in needed {
+      oldest % 16 == next % 16 and every it in needed { oldest <= it }
     }
   }
 
   for step in 1..=ring_slots {
     candidate = newest.checked_add(step) else break
     slot = slot_of(candidate)
-    if slot != slot_of(base) and sources.all(source => slot_of(source) != slot) { return candidate }
+    if slot != slot_of(base) and needed.all(it => slot_of(it) != slot) { return candidate }
   }
 
-  if sources.min() is some(oldest) and slot_of(oldest) != slot_of(base) {
+  if needed.min() is some(oldest) and slot_of(oldest) != slot_of(base) {
     for step in 1..=ring_slots {
       candidate = newest.checked_add(step) else break
       if slot_of(candidate) == slot_of(oldest) { return candidate }

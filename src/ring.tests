@@ -43,7 +43,7 @@ test "the next root never replaces the one that it builds on" {
   expect next_generation(Int.max_value(), 5) is none
 }
 
-test "it spares the roots that it takes files from, unless they fill the ring" {
+test "it spares the roots that are needed, unless they fill the ring" {
   expect next_generation(20, 5, [6, 7, 9]) == 24
   expect next_generation(20, 10, [11, 20]) == 21
   expect next_generation(20, 5, List.filled_by(14, i => 6 + i)) == 36

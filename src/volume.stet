@@ -139,9 +139,9 @@ fn Volume.flush(edit self) {
   @pending.clear()
 }
 
-// Returns the generation for a new root that builds on `base`, and takes files from `sources`.
-pub fn Volume.next_generation(self, base: Root, sources: [Generation] = []) -> Generation {
-  ring.next_generation(@newest_root().generation, base.generation, sources)
+// Returns the generation for a new root that builds on `base`, sparing the `needed` roots.
+pub fn Volume.next_generation(self, base: Root, needed: [Generation] = []) -> Generation {
+  ring.next_generation(@newest_root().generation, base.generation, needed)
     else fail @file.error(:full)
 }
 
