@@ -163,9 +163,7 @@ fn recovery_path(folder: Str, generation: Generation, path: Str) -> FilePath {
 // The newest root may be that of a restore that couldn't sync it, so a restore's root is written
 // again. No other is, since a power cut could garble it, and only a restore can be repeated.
 fn confirm_newest_root(disk: Volume) {
-  newest = disk.newest_root()
-  folder = restores.folder_name(newest.generation)
-  if leaves.read_folder(disk, newest.top).entries.any(entry => entry.name == folder) {
+  if restores.is_restore(disk, disk.newest_root()) {
     disk.rewrite_newest_root()
   } else {
     disk.sync()

@@ -1,8 +1,10 @@
 // Tells which generations were made by restores. The format's only sign of one is the name of its
 // recovery folder, which later trees keep until it's removed.
 import ./folders { Folder }
+import ./leaves
 import ./ring { Generation, Root }
 import ./scan { Scan }
+import ./volume { Volume }
 
 const folder_prefix = "recovered-"
 
@@ -11,6 +13,11 @@ pub fn folder_name(generation: Generation) -> Text { "{folder_prefix}{generation
 fn generation_named(name: Str) -> Generation? {
   generation = try Generation.of(try (try name.strip_prefix(folder_prefix)).to_int())
   if name == folder_name(generation) { generation } else { none }
+}
+
+// Whether a restore made this root, which is sound and so speaks for itself.
+pub fn is_restore(disk: Volume, root: Root) -> Bool {
+  leaves.read_folder(disk, root.top).entries.any(it => generation_named(it.name) == root.generation)
 }
 
 // The recovery folders that can be seen in one tree's top folder.
