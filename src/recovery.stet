@@ -1,17 +1,13 @@
-// The recovery commands.
+// The preview and restore commands.
 import cli
 import io
-import ./draft { Draft }
-import ./layout { Branch }
 import ./leaves
-import ./placement { Placement, leads_to }
 import ./plan { Plan }
 import ./report
+import ./restored_tree
 import ./restores
-import ./ring { Generation }
 import ./sparing { needs_slot, root_at_risk }
 import ./survey { Survey }
-import ./tree { FilePath }
 import ./volume { Volume }
 
 pub data NoSoundRoot {}
@@ -96,7 +92,7 @@ pub fn restore(volume_path: Path, force: Bool = false, in_place: Bool = false) {
       and (found is not none or has_found_own_recovery(examined))
   }
 
-  claim never uses io.File.write_at except [apply, Volume.rewrite_newest_root]
+  claim never uses io.File.write_at except [restored_tree.save, Volume.rewrite_newest_root]
 
   // It has no other way to change a file, apart from taking back a write that failed.
   claim never uses files except [
@@ -125,39 +121,27 @@ pub fn restore(volume_path: Path, force: Bool = false, in_place: Bool = false) {
   }
 
   // What's restored is what was printed, in the way that was asked for.
-  claim before apply(_, rewind, _, is_in_place) {
+  claim before restored_tree.save(_, rewind, _, is_in_place) {
     is_in_place == in_place and last examine returned found and identical(found, some(rewind))
   }
 
   // It's restored once, and the last line is given that restore's folder and count.
-  claim apply.calls.size <= 1
+  claim restored_tree.save.calls.size <= 1
   claim before report.restored(_, _, folder, count) {
-    last apply returned applied
-      and folder == applied.0
-      and if in_place { count == applied.1 } else { count is none }
+    last restored_tree.save returned saved and folder == saved.folder and count == saved.placed
   }
 
   claim if succeeds {
-    after examine(_) returned some(_) { apply returned _ }
+    after examine(_) returned some(_) { restored_tree.save returned _ }
   }
 
   var disk = volume.open_to_write(volume_path)
   rewind = examine(disk) else return confirm_newest_root(disk)
   if not force and root_at_risk(disk, rewind) is not none { fail NoSpareRoot {} }
 
-  (folder, placed) = apply(edit disk, rewind, Clock.now(), in_place)
-  io.write_stdout(
-    report.restored(
-      rewind,
-      disk.newest_root().generation,
-      folder,
-      if in_place { placed } else { none },
-    )
-  )
-}
-
-fn recovery_path(folder: Str, generation: Generation, path: Str) -> FilePath {
-  tree.parse_path("{folder}/generation-{generation}/{path}")
+  saved = restored_tree.save(edit disk, rewind, Clock.now(), in_place)
+  generation = disk.newest_root().generation
+  io.write_stdout(report.restored(rewind, generation, saved.folder, saved.placed))
 }
 
 // The newest root may be that of a restore that couldn't sync it, so a restore's root is written
@@ -167,150 +151,5 @@ fn confirm_newest_root(disk: Volume) {
     disk.rewrite_newest_root()
   } else {
     disk.sync()
-  }
-}
-
-spec fn is_attached_in(folder: Str, generation: Generation, path: Str, file: Branch) -> Bool {
-  any Draft.attach(_, _, names, attached) returned _ {
-    attached == file and recovery_path(folder, generation, path) returns wanted and wanted == names
-  }
-}
-
-// Commits a new root that has the chosen tree and a recovery folder. Returns the folder's name, and
-// how many files were put in place. In the folder, each generation's files get a subfolder, since a
-// file in one may be a folder in another.
-fn apply(edit disk: Volume, rewind: Plan, now: Moment, in_place: Bool = false) -> (Text, Size) {
-  // The new root never takes the chosen one's place in the ring.
-  claim before Volume.write_slot(_, slot, _) { slot != rewind.chosen.generation % 16 }
-
-  // Nor that of a witness or a root that a file is salvaged from, if the ring has any other.
-  claim before Volume.write_slot(_, slot, _) {
-    if needs_slot(rewind, slot)
-        and (old disk.ring.roots).all(root => root.generation <= Int.max_value() - 16) {
-      every other in 0..16 {
-        other == rewind.chosen.generation % 16 or needs_slot(rewind, other)
-      }
-    }
-  }
-
-  // If it does take such a root's place, the warning foresaw that.
-  claim before Volume.write_slot(_, slot, _) {
-    if needs_slot(rewind, slot) { root_at_risk(old disk, rewind) is not none }
-  }
-
-  // Apart from that root, which fits in a sector, it writes only past the blocks that were there.
-  claim before io.File.write_at(_, at, bytes) {
-    at >= old disk.block_count * 4096 or (at < 16 * 4096 and at % 4096 == 0 and bytes.size <= 512)
-  }
-
-  // It starts from the chosen tree, and attaches each salvaged file. The only others that it
-  // attaches are those that it took out, which it does only if it's in place.
-  claim before Draft.new(_, base, _) { base == rewind.chosen }
-  claim if not in_place { Draft.remove never called }
-  claim before Draft.attach(_, _, _, file) {
-    (any _, fate in rewind.fates { fate is :salvaged(salvage) and salvage.file == file })
-      or any Draft.remove(_, _, _) returned removed { removed == file }
-  }
-
-  claim before Draft.commit(_, _, _) {
-    every _, fate in rewind.fates {
-      if fate is :salvaged(salvage) {
-        any Draft.attach(_, _, _, file) returned _ { file == salvage.file }
-      }
-    }
-  }
-
-  // Two files may have the same blocks, as empty ones do, and each needs a name of its own.
-  claim before Draft.commit(_, _, _) {
-    in_place or Draft.attach.calls.size == rewind.fates.count((_, fate) => fate is :salvaged(_))
-  }
-
-  // It takes out no file but one that's salvaged, and keeps each under the chosen generation.
-  claim before Draft.remove(_, _, names) {
-    any path, fate in rewind.fates { fate is :salvaged(_) and leads_to(names, path) }
-  }
-
-  claim if succeeds {
-    after Draft.remove(_, _, names) returned file {
-      any path: Text {
-        leads_to(names, path) and is_attached_in(result.0, rewind.chosen.generation, path, file)
-      }
-    }
-  }
-
-  // Each salvaged file that isn't put in place is attached under its own generation.
-  claim if succeeds {
-    every path, fate in rewind.fates {
-      if fate is :salvaged(salvage) {
-        is_attached_in(result.0, salvage.generation, path, salvage.file)
-          or (last placement.put_in_place returned moved and moved.placed.has(path))
-      }
-    }
-  }
-
-  // Files are put in place just if that was asked for, and those are the ones that are counted.
-  claim before placement.put_in_place(_, _, given) { in_place and identical(given, rewind) }
-  claim if succeeds and in_place {
-    last placement.put_in_place returned moved and result.1 == moved.placed.size
-  }
-
-  // It's all one change, in which nothing that's been attached is taken out again.
-  claim before Draft.remove(_, _, _) { Draft.attach never called }
-  claim Volume.commit.calls.size <= 1
-  claim before Draft.attach(_, _, _, _) { Draft.commit never called }
-  claim if succeeds { Draft.commit returned _ }
-
-  var draft = Draft(disk, rewind.chosen, sparing.needed_roots(rewind))
-  moved = if in_place { placement.put_in_place(edit draft, disk, rewind) } else { Placement {} }
-
-  // A file that was just put in place may have taken the name.
-  var folder = restores.folder_name(draft.generation), attempt = 1
-  while draft.has_top_entry(folder) {
-    attempt += 1
-    folder = "{restores.folder_name(draft.generation)}-{attempt}"
-  }
-
-  attach_the_rest(edit draft, disk, rewind, moved, folder)
-  list = report.losses(rewind).into_bytes()
-  draft.write_bytes(edit disk, tree.parse_path("{folder}/report.txt"), list)
-  draft.commit(edit disk, now)
-  (folder, moved.placed.size)
-}
-
-// Attaches, in the recovery folder, each version that isn't at its own path.
-fn attach_the_rest(edit draft: Draft, disk: Volume, rewind: Plan, moved: Placement, folder: Str) {
-  claim if succeeds {
-    every path, fate in rewind.fates {
-      if fate is :salvaged(salvage) and not moved.placed.has(path) {
-        is_attached_in(folder, salvage.generation, path, salvage.file)
-      }
-    }
-  }
-
-  claim if succeeds {
-    every path, file in moved.taken_out {
-      is_attached_in(folder, rewind.chosen.generation, path, file)
-    }
-  }
-
-  claim if succeeds and moved.placed.is_empty() and moved.taken_out.is_empty() {
-    Draft.attach.calls.size == rewind.fates.count((_, fate) => fate is :salvaged(_))
-  }
-
-  for path, fate in rewind.fates {
-    // Each salvaged file so far has been attached once.
-    invariant if moved.placed.is_empty() {
-      Draft.attach.calls.size
-        == rewind.fates.entry_list()[..rewind.fates.size - _rest.size()]
-          .count(it => it.value is :salvaged(_))
-    }
-
-    if fate is :salvaged(salvage) and not moved.placed.has(path) {
-      draft.attach(disk, recovery_path(folder, salvage.generation, path), salvage.file)
-    }
-  }
-
-  for path, file in moved.taken_out {
-    draft.attach(disk, recovery_path(folder, rewind.chosen.generation, path), file)
   }
 }

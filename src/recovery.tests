@@ -16,6 +16,7 @@ import ./model { ModelRewind }
 import ./scan { blocks_per_job }
 import ./simulator
 import ./volume { Damage, NoRoots }
+import ./tree
 
 with Fs, Disk, FileInfo, FileControl = FakeDisk.new(), Stdout, Console = FakeStdout.new()
 
@@ -409,7 +410,7 @@ test "a forged top folder is restored or passed over, without a panic" (edits: L
 
   var disk = volume.open_to_write("v")
   rewind = plan.make(Survey.of_ring(disk), disk.ring.roots)
-  _ = apply(edit disk, rewind else panic("generation 3 is sound"), Moment.epoch())
+  _ = restored_tree.save(edit disk, rewind else panic("generation 3 is sound"), Moment.epoch())
   contents = tree.contents(disk, disk.newest_root().top)
   expect contents.damaged_folders == []
   for (_, file) in contents.files {
