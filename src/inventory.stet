@@ -22,9 +22,9 @@ pub type CopyKind = whole | partial
 pub data FileCopy { kind: CopyKind, file: Branch, generation: Generation }
 
 pub data Inventory {
-  files: Map<Text, Finding>,                  // By path, so that no file can have two.
-  unreadable_folders: Map<Text, Generation>,  // Each has the newest tree in which it's unreadable.
-  needed_folders: Set<(CopyKind, Text)>,      // The files' paths that have a copy below them.
+  files: Map<Text, Finding>,  // By path, so that no file can have two.
+  unreadable_folders: List<UnreadableFolder>,
+  needed_folders: Set<(CopyKind, Text)>,  // The files' paths that have a copy below them.
 }
 
 // Whether the chosen tree has a file, or a newer one has something else than it does.
@@ -300,19 +300,25 @@ fn Partial.verified_size(self) -> Int {
   @file.size - @missing.sum(range => range.end - range.start)
 }
 
-fn newest_of_each(folders: [UnreadableFolder]) -> Map<Text, Generation> {
+// A preview lists each version of an unreadable folder, but a rescue lists only the newest.
+fn newest_of_each(folders: [UnreadableFolder]) -> List<UnreadableFolder> {
   claim every it in folders {
-    result.get(it.path) is some(newest) and newest >= it.generation
+    any newest in result {
+      newest.path == it.path and newest.generation >= it.generation
+    }
   }
 
-  claim every path, generation in result { folders.has(UnreadableFolder { path, generation }) }
+  claim every it in result { folders.has(it) }
+  claim every i, it in result {
+    every j, other in result { i == j or it.path != other.path }
+  }
 
   var newest = Map<Text, Generation>()
   for folder in folders {
     newest[folder.path] = max(newest.get(folder.path) else folder.generation, folder.generation)
   }
 
-  newest
+  newest.map((path, generation) => UnreadableFolder { path, generation })
 }
 
 pub fn Finding.outcome(self) -> Outcome {

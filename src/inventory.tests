@@ -93,5 +93,5 @@ test "an unreadable folder has the newest generation in which it's unreadable" {
   })
 
   for page in pages[..2] { lose_block(page) }
-  expect current().unreadable_folders == Map.of_pairs([("d/", 4)])
+  expect current().unreadable_folders == [UnreadableFolder { path: "d/", generation: 4 }]
 }

@@ -43,38 +43,57 @@ pub fn restored(plan: Plan, generation: Generation, folder: Str, placed: Size?) 
     + " The other versions and this list are in {folder}/.\n"
 }
 
+// Lists what a rewind salvages and loses.
 pub fn losses(plan: Plan) -> Text {
   claim every path, fate in plan.fates { result.contains(file_line(path, fate)) }
   claim every folder in plan.unreadable_folders { result.contains(folder_line(folder)) }
-
-  lines = loss_lines(plan)
-  var text = ""
-  for at, line in lines {
-    invariant every done in lines[..at] { text.contains(done) }
-
-    text.add(line)
+  claim before list_lines<Fate>(files, _, folders, _) {
+    files == plan.fates and folders == plan.unreadable_folders
   }
 
-  text
+  salvaged = plan.fates.count((_, fate) => fate is :salvaged(_))
+  totals = "{salvaged} salvaged, {plan.fates.size - salvaged} lost"
+  lines = list_lines(plan.fates, file_line, plan.unreadable_folders, totals)
+  "Rewinding to generation {plan.chosen.generation} affects these files:\n" + lines.join("")
 }
 
-fn loss_lines(plan: Plan) -> List<Text> {
-  // Between the heading and the totals, each file and each unreadable folder has one line.
-  claim result.size == 2 + plan.fates.size + plan.unreadable_folders.size
-  claim every path, fate in plan.fates { result.has(file_line(path, fate)) }
-  claim every folder in plan.unreadable_folders { result.has(folder_line(folder)) }
+// Lists what a rescue copies.
+pub fn rescued(found: Inventory) -> Text {
+  claim every path, finding in found.files { result.contains(rescue_line(found, path, finding)) }
+  claim every folder in found.unreadable_folders { result.contains(folder_line(folder)) }
+  claim before list_lines<Finding>(files, _, folders, _) {
+    files == found.files and folders == found.unreadable_folders
+  }
 
-  var files = plan.fates.map((path, fate) => (path[..], fate))
-  files.sort_by(((path, _)) => path)
-  folders = plan.unreadable_folders.sorted_by(folder => folder.path[..])
-  salvaged = files.count(((_, fate)) => fate is :salvaged(_))
+  totals = Outcome.all.map(outcome => {
+    "{found.files.count((_, finding) => finding.outcome() == outcome)} {outcome.name}"
+  })
 
-  var lines: List<Text> = [
-    "Rewinding to generation {plan.chosen.generation} affects these files:\n",
-  ]
-  lines.append(files.map(((path, fate)) => file_line(path, fate)))
-  lines.append(folders.map(folder => folder_line(folder)))
-  lines.push("{salvaged} salvaged, {files.size - salvaged} lost, {folders.size} unreadable.\n")
+  list_lines(
+    found.files,
+    (path, finding) => rescue_line(found, path, finding),
+    found.unreadable_folders,
+    totals.join(", "),
+  ).join("")
+}
+
+fn list_lines<T: Copy>(
+  files: Map<Text, T>,
+  line_of: fn(Str, T) -> Text,
+  folders: [UnreadableFolder],
+  file_totals: Str,
+) -> List<Text> {
+  // Before the totals, each file and each unreadable folder has one line.
+  claim result.size == files.size + folders.size + 1
+  claim every path, file in files { result.has(line_of(path, file)) }
+  claim every folder in folders { result.has(folder_line(folder)) }
+
+  var by_path = files.map((path, file) => (path[..], file))
+  by_path.sort_by(((path, _)) => path)
+
+  var lines = by_path.map(((path, file)) => line_of(path, file))
+  lines.append(folders.sorted_by(folder => folder.path[..]).map(folder => folder_line(folder)))
+  lines.push("{file_totals}, {folders.size} unreadable.\n")
   lines
 }
 
@@ -106,31 +125,6 @@ fn explanation(fate: Fate) -> Text {
     :lost(:damaged(generation)) => "damaged in generation {generation}"
     :lost(:deleted(generation)) => "only its deletion in generation {generation}: it comes back"
   }
-}
-
-// Lists what a rescue copies.
-pub fn rescued(found: Inventory) -> Text { rescue_lines(found).join("") }
-
-fn rescue_lines(found: Inventory) -> List<Text> {
-  // Before the totals, each file and each unreadable folder has one line.
-  claim result.size == 1 + found.files.size + found.unreadable_folders.size
-  claim every path, finding in found.files { result.has(rescue_line(found, path, finding)) }
-  claim every path, generation in found.unreadable_folders {
-    result.has(folder_line(UnreadableFolder { path, generation }))
-  }
-
-  var files = found.files.map((path, finding) => (path[..], finding))
-  files.sort_by(((path, _)) => path)
-  var folders =
-    found.unreadable_folders.map((path, generation) => UnreadableFolder { path, generation })
-  folders.sort_by(folder => folder.path[..])
-  totals =
-    Outcome.all.map(outcome => "{files.count(((_, it)) => it.outcome() == outcome)} {outcome.name}")
-
-  var lines = files.map(((path, finding)) => rescue_line(found, path, finding))
-  lines.append(folders.map(folder => folder_line(folder)))
-  lines.push("{totals.join(", ")}, {folders.size} unreadable.\n")
-  lines
 }
 
 fn rescue_line(found: Inventory, path: Str, finding: Finding) -> Text {
