@@ -86,6 +86,21 @@ pub spec fn Changes.tells_of(self, seen: Sighting) -> Bool {
   }
 }
 
+// No change is missed. None is made up, and a changed file's history is exact.
+pub spec fn Changes.are_all_since(self, scan: Scan, base: Root?, roots: [Root]) -> Bool {
+  (every seen: Sighting { not is_change(scan, base, roots, seen) or @tells_of(seen) })
+    and every path, history in @files {
+      history.has_changed() and history.is_of(scan, base, roots, path)
+    }
+}
+
+pub spec fn are_files_of(scan: Scan, root: Root, files: Map<Text, Branch>) -> Bool {
+  (every path, file in files { look(scan, root.top, path.bytes) == :known(file) })
+    and every path: Text {
+      look(scan, root.top, path.bytes) is not :known(some(_)) or files.has(path)
+    }
+}
+
 // A tree that has no such folder has an empty one here.
 data FolderVersion { generation: Generation, folder: Branch }
 
@@ -94,18 +109,8 @@ type Comparison { path: Text, base: Branch, newer: List<FolderVersion> }
 
 // `roots` are the ring's, with the newest first. With no base, all of their files are new.
 pub fn since(scan: Scan, base: Root?, roots: [Root]) -> Changes {
-  // No change is missed.
   claim if has_unique_names(scan) and verifies(scan, base?.top else Branch.empty(:folder)) {
-    every seen: Sighting {
-      not is_change(scan, base, roots, seen) or result.tells_of(seen)
-    }
-  }
-
-  // None is made up, and a changed file's history is exact.
-  claim if has_unique_names(scan) and verifies(scan, base?.top else Branch.empty(:folder)) {
-    every path, history in result.files {
-      history.has_changed() and history.is_of(scan, base, roots, path)
-    }
+    result.are_all_since(scan, base, roots)
   }
 
   claim if has_unique_names(scan) and verifies(scan, base?.top else Branch.empty(:folder)) {
@@ -134,6 +139,21 @@ pub fn since(scan: Scan, base: Root?, roots: [Root]) -> Changes {
   }
 
   walk(scan, top)
+}
+
+// Lists the files of one tree, which are all new when it's compared with none.
+pub fn files_in(scan: Scan, root: Root) -> Map<Text, Branch> {
+  claim if has_unique_names(scan) { are_files_of(scan, root, result) }
+
+  found = since(scan, none, [root])
+  proof if has_unique_names(scan) { one_tree_is_all_new(scan, root, found) }
+
+  var files = Map<Text, Branch>()
+  for path, history in found.files {
+    files[path] = history.newer[0].file else panic("the file differs from having none")
+  }
+
+  files
 }
 
 // Compares a folder and all that differs below it.

@@ -1,4 +1,6 @@
 // Decides which versions of each file a rescue copies, and where it puts them.
+part proofs/inventory
+
 import ./changes { Changes, History, Sighting, UnreadableFolder, Version, is_change, is_seen }
 import ./edits
 import ./folders { has_unique_names }
@@ -13,8 +15,8 @@ import ./survey { Survey, verifies }
 // A damaged version that has some bytes that verify.
 pub data Partial { file: Branch, generation: Generation, missing: List<ByteRange> }
 
-// The fate is decided as for a restore, but the chosen root's version counts too. So a file is
-// salvaged just if it has a whole copy.
+// The fate is decided as for a restore, but the chosen root's version counts too, and deletions
+// don't. So a file is salvaged just if it has a whole copy.
 pub data Finding { fate: Fate, partial: Partial? }
 
 pub type Outcome = whole | partial | lost
@@ -30,7 +32,9 @@ pub data Inventory {
 // Whether the chosen tree has a file, or a newer one has something else than it does.
 spec fn is_rescued(scan: Scan, chosen: Root?, roots: [Root], seen: Sighting) -> Bool {
   is_change(scan, chosen, roots, seen)
-    or (chosen is some(root) and is_change(scan, none, [root], seen))
+    or (chosen is some(root)
+      and root.generation == seen.generation
+      and changes.look(scan, root.top, seen.path.bytes) == seen.sight)
 }
 
 // Whether one of the roots has this generation, and this file at this path.
@@ -57,30 +61,6 @@ spec fn Finding.has_newest(self, scan: Scan, versions: [Version]) -> Bool {
   }
 }
 
-spec fn Finding.covers(self, scan: Scan, restored: Restores, history: History) -> Bool {
-  every it in history.newer {
-    if it.file is some(file) and file != history.base and verifies(scan, file) {
-      @is_as_new_as(restored, it.generation)
-    }
-  }
-}
-
-spec fn versions_at(files: Map<Text, History>, path: Text) -> [Version] {
-  if files.get(path) is some(history) { history.newer } else { [] }
-}
-
-// Whether each copy is of one of these versions, and has the right bytes.
-spec fn Finding.is_from(self, scan: Scan, versions: [Version]) -> Bool {
-  (if @fate is :salvaged(it) {
-    verifies(scan, it.file) and versions.has(Version { generation: it.generation, file: it.file })
-  })
-    and if @partial is some(it) {
-      lists_missing(scan, it)
-        and it.generation > @whole_generation()
-        and versions.has(Version { generation: it.generation, file: it.file })
-    }
-}
-
 // The rule for a partial copy, apart from which is best.
 spec fn is_candidate(survey: Survey, versions: [Version], after: Int, partial: Partial) -> Bool {
   partial.generation > after
@@ -104,42 +84,49 @@ spec fn is_right(survey: Survey, versions: [Version], finding: Finding) -> Bool 
     }
 }
 
+// A whole copy verifies. A partial one is newer, and lists just the bytes that don't.
+spec fn Finding.has_right_bytes(self, scan: Scan) -> Bool {
+  (if @fate is :salvaged(whole) { verifies(scan, whole.file) })
+    and if @partial is some(partial) {
+      lists_missing(scan, partial) and partial.generation > @whole_generation()
+    }
+}
+
+// Each copy is of what the generation that it names has at that path.
+spec fn are_in_trees(scan: Scan, roots: [Root], files: Map<Text, Finding>) -> Bool {
+  every path, finding in files {
+    (if finding.fate is :salvaged(it) { is_in_tree(scan, roots, path, it.generation, it.file) })
+      and if finding.partial is some(it) { is_in_tree(scan, roots, path, it.generation, it.file) }
+  }
+}
+
+// No file that can be reached is left out, and none that's intact goes without a whole copy.
+spec fn leave_nothing_out(
+  scan: Scan,
+  restored: Restores,
+  chosen: Root?,
+  roots: [Root],
+  files: Map<Text, Finding>,
+) -> Bool {
+  every seen: Sighting {
+    if is_rescued(scan, chosen, roots, seen) and seen.sight is :known(some(file)) {
+      files.get(seen.path) is some(finding)
+        and (not verifies(scan, file) or finding.is_as_new_as(restored, seen.generation))
+    }
+  }
+}
+
 // `chosen` is the newest sound root, if there is one.
 pub fn make(survey: Survey, chosen: Root?, roots: [Root]) -> Inventory {
   proved require if chosen is some(root) { roots.has(root) and verifies(survey.scan, root.top) }
-
-  // A whole copy verifies. A partial one is newer, and lists just the bytes that don't.
-  claim every _, finding in result.files {
-    (if finding.fate is :salvaged(whole) { verifies(survey.scan, whole.file) })
-      and if finding.partial is some(partial) {
-        lists_missing(survey.scan, partial) and partial.generation > finding.whole_generation()
-      }
-  }
-
-  // Each copy is of what the generation that it names has at that path.
-  claim if has_unique_names(survey.scan) {
-    every path, finding in result.files {
-      (if finding.fate is :salvaged(it) {
-        is_in_tree(survey.scan, roots, path, it.generation, it.file)
-      })
-        and if finding.partial is some(it) {
-          is_in_tree(survey.scan, roots, path, it.generation, it.file)
-        }
-    }
-  }
-
-  // No file that can be reached is left out, and none that's intact goes without a whole copy.
+  claim every _, finding in result.files { finding.has_right_bytes(survey.scan) }
+  claim if has_unique_names(survey.scan) { are_in_trees(survey.scan, roots, result.files) }
   claim if has_unique_names(survey.scan) {
     restored = restores.since(survey.scan, chosen, roots)
-    every seen: Sighting {
-      if is_rescued(survey.scan, chosen, roots, seen) and seen.sight is :known(some(file)) {
-        result.files.get(seen.path) is some(finding)
-          and (not verifies(survey.scan, file) or finding.is_as_new_as(restored, seen.generation))
-      }
-    }
+    leave_nothing_out(survey.scan, restored, chosen, roots, result.files)
   }
 
-  // Nor is a whole copy older than an intact version that the user made.
+  // No whole copy is older than an intact version that the user made.
   claim every path, history in changes.since(survey.scan, chosen, roots).files {
     result.files.get(path) is some(finding)
       and finding.has_newest(
@@ -150,50 +137,11 @@ pub fn make(survey: Survey, chosen: Root?, roots: [Root]) -> Inventory {
 
   found = changes.since(survey.scan, chosen, roots)
   restored = restores.since(survey.scan, chosen, roots)
-  originals = if chosen is some(root) {
-    changes.since(survey.scan, none, [root])
-  } else {
-    Changes {}
-  }
-
-  files = findings_of(survey, restored, found.files, originals.files)
+  spec changed = found
+  histories = with_unchanged_files(survey.scan, chosen, found.files)
+  files = findings_of(survey, restored, chosen, histories)
   proof if has_unique_names(survey.scan) {
-    prove every path, history in found.files {
-      every it in history.newer {
-        is_seen(survey.scan, chosen, roots, Sighting {
-          path,
-          generation: it.generation,
-          sight: :known(it.file),
-        })
-      }
-    }
-
-    prove every path, history in originals.files {
-      every it in history.newer {
-        chosen is some(root) and is_seen(survey.scan, none, [root], Sighting {
-          path,
-          generation: it.generation,
-          sight: :known(it.file),
-        })
-      }
-    }
-
-    prove every seen: Sighting {
-      if is_change(survey.scan, chosen, roots, seen) and seen.sight is :known(file) {
-        found.files.get(seen.path) is some(history)
-          and file != history.base
-          and history.newer.has(Version { generation: seen.generation, file })
-      }
-    }
-
-    prove every seen: Sighting {
-      if chosen is some(root)
-          and is_change(survey.scan, none, [root], seen)
-          and seen.sight is :known(file) {
-        originals.files.get(seen.path) is some(history)
-          and history.newer.has(Version { generation: seen.generation, file })
-      }
-    }
+    findings_match_trees(survey.scan, restored, chosen, roots, changed, histories, files)
   }
 
   Inventory {
@@ -203,48 +151,58 @@ pub fn make(survey: Survey, chosen: Root?, roots: [Root]) -> Inventory {
   }
 }
 
-// `changed` has the files that differ in a newer tree, and `originals` the chosen root's own.
+// Adds the chosen root's other files, whose histories need nothing newer.
+fn with_unchanged_files(
+  scan: Scan,
+  chosen: Root?,
+  take changed: Map<Text, History>,
+) -> Map<Text, History> {
+  claim every path, history in old changed { result.get(path) == history }
+  claim if has_unique_names(scan) { adds_unchanged_files(scan, chosen, old changed, result) }
+
+  root = chosen else return changed
+  for path, file in changes.files_in(scan, root) {
+    if not changed.has(path) { changed[path] = History { base: file, newer: [] } }
+  }
+
+  changed
+}
+
 fn findings_of(
   survey: Survey,
   restored: Restores,
-  changed: Map<Text, History>,
-  originals: Map<Text, History>,
+  chosen: Root?,
+  histories: Map<Text, History>,
 ) -> Map<Text, Finding> {
-  claim every path, _ in changed { result.has(path) }
-  claim every path, _ in originals { result.has(path) }
+  claim every path, _ in histories { result.has(path) }
   claim every path, finding in result {
-    is_right(survey, versions_of(survey, restored, changed, originals, path), finding)
-      and finding.is_from(survey.scan, versions_at(changed, path) + versions_at(originals, path))
-      and finding.has_newest(survey.scan, versions_at(originals, path))
-      and if changed.get(path) is some(history) {
-        finding.has_newest(survey.scan, edits.of(survey, history, restored))
-          and finding.covers(survey.scan, restored, history)
-      }
+    histories.get(path) is some(history)
+      and is_right(survey, versions_of(survey, restored, chosen, history), finding)
+      and finding.has_newest(survey.scan, edits.of(survey, history, restored))
+      and finding.follows_from(survey.scan, restored, chosen, history)
   }
 
   var findings = Map<Text, Finding>()
-  for path, _ in changed {
-    findings[path] = finding_of(survey, versions_of(survey, restored, changed, originals, path))
-  }
-
-  for path, _ in originals {
-    if changed.has(path) { continue }
-    findings[path] = finding_of(survey, versions_of(survey, restored, changed, originals, path))
+  for path, history in histories {
+    findings[path] = finding_of(survey, versions_of(survey, restored, chosen, history))
   }
 
   findings
 }
 
+// Returns the new versions and the chosen root's. A deletion makes no difference to a rescue.
 fn versions_of(
   survey: Survey,
   restored: Restores,
-  changed: Map<Text, History>,
-  originals: Map<Text, History>,
-  path: Text,
+  chosen: Root?,
+  history: History,
 ) -> List<Version> {
-  var versions = List<Version>()
-  if changed.get(path) is some(history) { versions = edits.of(survey, history, restored) }
-  if originals.get(path) is some(original) { versions.extend(original.newer) }
+  var versions = edits.of(survey, history, restored)
+  versions.retain(it => it.file is not none)
+  if chosen is some(root) and history.base is some(file) {
+    versions.push(Version { generation: root.generation, file })
+  }
+
   versions
 }
 

@@ -102,12 +102,7 @@ fn file_line(path: Str, fate: Fate) -> Text {
   claim result.contains(tree.show_path(path))
 
   label = if fate is :salvaged(_) { "salvaged  " } else { "lost      " }
-  var details = explanation(fate)
-  if fate is :salvaged(salvage) and salvage.deletion is some(generation) {
-    details.add("; deleted in generation {generation}")
-  }
-
-  "  {label}  {tree.show_path(path)}  ({details})\n"
+  "  {label}  {tree.show_path(path)}  ({explanation(fate)})\n"
 }
 
 fn folder_line(folder: UnreadableFolder) -> Text {
@@ -117,10 +112,11 @@ fn folder_line(folder: UnreadableFolder) -> Text {
 
 fn explanation(fate: Fate) -> Text {
   match fate {
-    :salvaged(salvage) => if salvage.later_damage is some(later) {
-      "from generation {salvage.generation}; a later version, in {later}, is damaged"
-    } else {
-      "from generation {salvage.generation}"
+    :salvaged(salvage) => {
+      var text = "from generation {salvage.generation}"
+      if salvage.later_damage is some(it) { text.add("; a later version, in {it}, is damaged") }
+      if salvage.deletion is some(it) { text.add("; deleted in generation {it}") }
+      text
     }
     :lost(:damaged(generation)) => "damaged in generation {generation}"
     :lost(:deleted(generation)) => "only its deletion in generation {generation}: it comes back"

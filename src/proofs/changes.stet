@@ -352,3 +352,52 @@ proof fn sound_tree_hides_nothing(scan: Scan, folder: Branch, path: [u8]) {
     sound_tree_hides_nothing(scan, folder_of(entry_in(scan, folder, name)), below)
   }
 }
+
+// Spells out exact histories in both directions, for the proofs of a plan and of a rescue.
+pub proof fn histories_match_trees(
+  scan: Scan,
+  base: Root?,
+  roots: [Root],
+  files: Map<Text, History>,
+) {
+  require every path, history in files { history.is_of(scan, base, roots, path) }
+  claim every path, history in files {
+    every it in history.newer {
+      is_seen(scan, base, roots, Sighting {
+        path,
+        generation: it.generation,
+        sight: :known(it.file),
+      })
+    }
+  }
+
+  claim every seen: Sighting {
+    if is_seen(scan, base, roots, seen)
+        and seen.sight is :known(file)
+        and files.get(seen.path) is some(history) {
+      history.newer.has(Version { generation: seen.generation, file })
+    }
+  }
+}
+
+proof fn one_tree_is_all_new(scan: Scan, root: Root, found: Changes) {
+  require found.are_all_since(scan, none, [root])
+  claim every path, history in found.files {
+    every it in history.newer { look(scan, root.top, path.bytes) == :known(it.file) }
+  }
+
+  claim every path: Text {
+    look(scan, root.top, path.bytes) is not :known(some(_)) or found.files.has(path)
+  }
+
+  histories_match_trees(scan, none, [root], found.files)
+  prove every path: Text {
+    if look(scan, root.top, path.bytes) is :known(some(file)) {
+      is_change(scan, none, [root], Sighting {
+        path,
+        generation: root.generation,
+        sight: :known(file),
+      })
+    }
+  }
+}
