@@ -1,5 +1,7 @@
 // Decides what a rewind does with each file that it would otherwise drop.
-import ./changes { History, Sighting, UnreadableFolder, Version, is_change, is_seen }
+part proofs/plan
+
+import ./changes { Changes, History, Sighting, UnreadableFolder, Version, is_change, is_seen }
 import ./edits
 import ./folders { has_unique_names }
 import ./layout { Branch }
@@ -96,26 +98,6 @@ spec fn is_right_for(scan: Scan, history: History, made: [Version], fate: Fate) 
   }
 }
 
-// What the right fate says of the whole history that its versions were picked from.
-spec fn follows_from(scan: Scan, history: History, restored: Restores, fate: Fate) -> Bool {
-  (every it in history.newer {
-    if is_intact(scan, it) and it.file != history.base {
-      fate is :salvaged(salvage)
-        and (salvage.generation >= it.generation
-          or any restore in restored.generations { restore <= it.generation })
-    }
-  })
-    and match fate {
-      :salvaged(salvage) =>
-        history.newer.has(Version { generation: salvage.generation, file: salvage.file })
-      :lost(:damaged(generation)) => any it in history.newer {
-        it.generation == generation and is_damaged(scan, it)
-      }
-      :lost(:deleted(generation)) => history.newer.has(Version { generation, file: none })
-        and every it in history.newer { it.file is not none or it.generation >= generation }
-    }
-}
-
 // Whether the plan deals with something that a newer tree has at a path. An intact file is
 // salvaged, in that version or a newer one unless a restore may have put it back.
 spec fn Plan.covers(self, scan: Scan, restored: Restores, seen: Sighting) -> Bool {
@@ -145,15 +127,42 @@ spec fn is_founded(scan: Scan, chosen: Root, roots: [Root], path: Text, fate: Fa
     }
 }
 
+// Nothing that's damaged gets into the restored tree.
+spec fn Plan.keeps_no_damage(self, scan: Scan) -> Bool {
+  verifies(scan, @chosen.top) and every _, fate in @fates {
+    if fate is :salvaged(salvage) { verifies(scan, salvage.file) }
+  }
+}
+
+// Every file that differs in a newer tree is salvaged or lost, and none that's intact is lost. No
+// other file is listed, and none is salvaged under another's path.
+spec fn Plan.lists_just_the_changes(self, scan: Scan, restored: Restores, roots: [Root]) -> Bool {
+  (every seen: Sighting {
+    if is_change(scan, @chosen, roots, seen) { @covers(scan, restored, seen) }
+  }) and every path, fate in @fates { is_founded(scan, @chosen, roots, path, fate) }
+}
+
+// A lost file's deletion is put in the first tree after the chosen one that's known to lack it.
+spec fn Plan.dates_deletions(self, scan: Scan, roots: [Root]) -> Bool {
+  every path, fate in @fates {
+    if fate is :lost(:deleted(generation)) {
+      every root in roots {
+        if @chosen.generation < root.generation < generation {
+          changes.look(scan, root.top, path.bytes) != :known(none)
+        }
+      }
+    }
+  }
+}
+
 // Returns none if no root is sound.
 pub fn make(survey: Survey, roots: [Root]) -> Plan? {
   claim result?.chosen == survey.choose(roots)
-
-  // Nothing that's damaged gets into the restored tree.
-  claim if result is some(plan) {
-    verifies(survey.scan, plan.chosen.top) and every _, fate in plan.fates {
-      if fate is :salvaged(salvage) { verifies(survey.scan, salvage.file) }
-    }
+  claim if result is some(plan) { plan.keeps_no_damage(survey.scan) }
+  claim if result is some(plan) and has_unique_names(survey.scan) {
+    restored = restores.since(survey.scan, plan.chosen, roots)
+    plan.lists_just_the_changes(survey.scan, restored, roots)
+      and plan.dates_deletions(survey.scan, roots)
   }
 
   // The plan leaves out nothing that was found.
@@ -168,93 +177,22 @@ pub fn make(survey: Survey, roots: [Root]) -> Plan? {
       }
   }
 
-  // Every file that differs in a newer tree is salvaged or lost, and none that's intact is lost.
-  claim if result is some(plan) and has_unique_names(survey.scan) {
-    restored = restores.since(survey.scan, plan.chosen, roots)
-    every seen: Sighting {
-      if is_change(survey.scan, plan.chosen, roots, seen) {
-        plan.covers(survey.scan, restored, seen)
-      }
-    }
-  }
-
-  // No other file is listed, and none is salvaged under another's path.
-  claim if result is some(plan) and has_unique_names(survey.scan) {
-    every path, fate in plan.fates { is_founded(survey.scan, plan.chosen, roots, path, fate) }
-  }
-
-  // A deletion is put in the first tree after the chosen one that's known to lack the file.
-  claim if result is some(plan) and has_unique_names(survey.scan) {
-    every path, fate in plan.fates {
-      if fate is :lost(:deleted(generation)) {
-        every root in roots {
-          if plan.chosen.generation < root.generation < generation {
-            changes.look(survey.scan, root.top, path.bytes) != :known(none)
-          }
-        }
-      }
-    }
-  }
-
   chosen = try survey.choose(roots)
   found = changes.since(survey.scan, chosen, roots)
   restored = restores.since(survey.scan, chosen, roots)
-  fates = fates_of(survey, restored, found.files)
-  proof if has_unique_names(survey.scan) {
-    prove every path, fate in fates {
-      found.files.get(path) is some(history)
-        and history.is_of(survey.scan, chosen, roots, path)
-        and history.has_changed()
-        and follows_from(survey.scan, history, restored, fate)
-    }
-
-    prove every path, history in found.files {
-      every it in history.newer {
-        is_seen(survey.scan, chosen, roots, Sighting {
-          path,
-          generation: it.generation,
-          sight: :known(it.file),
-        })
-      }
-    }
-
-    prove every seen: Sighting {
-      if is_seen(survey.scan, chosen, roots, seen)
-          and seen.sight is :known(file)
-          and found.files.get(seen.path) is some(history) {
-        history.newer.has(Version { generation: seen.generation, file })
-      }
-    }
-
-    prove every path, history in found.files {
-      every root in roots {
-        if root.generation > chosen.generation
-            and changes.look(survey.scan, root.top, path.bytes) == :known(none) {
-          history.newer.has(Version { generation: root.generation, file: none })
-        }
-      }
-    }
-  }
-
-  // A lost file's deletion is the oldest in its history, which has every tree that lacks it.
-  prove if has_unique_names(survey.scan) {
-    every path, fate in fates {
-      if fate is :lost(:deleted(generation)) {
-        found.files.get(path) is some(history) and every root in roots {
-          if root.generation < generation {
-            not history.newer.has(Version { generation: root.generation, file: none })
-          }
-        }
-      }
-    }
-  }
-
-  Plan {
+  spec changed = found
+  plan = Plan {
     chosen,
-    fates,
+    fates: fates_of(survey, restored, found.files),
     witnesses: sparing.witnesses(survey, restored, found.files, roots),
     unreadable_folders: found.unreadable_folders,
   }
+
+  proof if has_unique_names(survey.scan) {
+    fates_match_trees(survey.scan, restored, roots, changed, plan)
+  }
+
+  plan
 }
 
 fn fates_of(survey: Survey, restored: Restores, files: Map<Text, History>) -> Map<Text, Fate> {
