@@ -1,7 +1,7 @@
 // Decides which versions of each file a rescue copies, and where it puts them.
 part proofs/inventory
 
-import ./changes { Changes, History, Sighting, UnreadableFolder, Version, is_change, is_seen }
+import ./changes { Changes, History, Sighting, UnreadableFolder, Version, is_change }
 import ./edits
 import ./folders { has_unique_names }
 import ./layout { Branch }

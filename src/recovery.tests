@@ -15,7 +15,7 @@ import ./ring { Root }
 import ./model { ModelRewind }
 import ./scan { blocks_per_job }
 import ./simulator
-import ./volume { Damage, NoRoots }
+import ./volume { NoRoots }
 import ./tree
 
 with Fs, Disk, FileInfo, FileControl = FakeDisk.new(), Stdout, Console = FakeStdout.new()

@@ -390,7 +390,6 @@ proof fn one_tree_is_all_new(scan: Scan, root: Root, found: Changes) {
     look(scan, root.top, path.bytes) is not :known(some(_)) or found.files.has(path)
   }
 
-  histories_match_trees(scan, none, [root], found.files)
   prove every path: Text {
     if look(scan, root.top, path.bytes) is :known(some(file)) {
       is_change(scan, none, [root], Sighting {

@@ -73,11 +73,4 @@ proof fn findings_match_trees(
   claim leave_nothing_out(scan, restored, chosen, roots, files)
 
   changes.histories_match_trees(scan, chosen, roots, found.files)
-  prove every seen: Sighting {
-    if is_change(scan, chosen, roots, seen) and seen.sight is :known(file) {
-      histories.get(seen.path) is some(history)
-        and file != history.base
-        and history.newer.has(Version { generation: seen.generation, file })
-    }
-  }
 }
